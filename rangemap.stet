@@ -1,0 +1,3 @@
+// Folds noisy range readings into a scrolling grid of free, occupied and unknown cells.
+
+pub module

@@ -1,0 +1,38 @@
+test state_of {
+  none => :unknown
+  -1   => :free
+  0    => :occupied
+  1    => :occupied
+}
+
+fn after(count: Size, sighting: Sighting, start: Evidence?) -> Evidence? {
+  var evidence = start
+  for _ in 0..count { evidence = Weights {}.updated(evidence, sighting) }
+  evidence
+}
+
+test "each sighting adds its weight" {
+  expect after(2, :hit, none) == 34
+  expect after(2, :pass, none) == -16
+  expect after(1, :pass, after(1, :hit, none)) == 9
+}
+
+test "the firmest obstacle is forgotten after 9 passes" {
+  firmest = after(1000, :hit, none)
+  expect firmest == 70
+  expect state_of(after(8, :pass, firmest)) == :occupied
+  expect state_of(after(9, :pass, firmest)) == :free
+}
+
+test "the emptiest cell is occupied after 3 hits" {
+  emptiest = after(1000, :pass, none)
+  expect emptiest == -40
+  expect state_of(after(2, :hit, emptiest)) == :free
+  expect state_of(after(3, :hit, emptiest)) == :occupied
+}
+
+test "the largest weights don't overflow" {
+  weights = Weights { hit: 32_767, pass: 32_767, occupied_limit: 32_767, free_limit: 32_767 }
+  expect weights.updated(32_767, :hit) == 32_767
+  expect weights.updated(-32_767, :pass) == -32_767
+}

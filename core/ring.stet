@@ -1,0 +1,76 @@
+// The evidence for the cells in view. Rows and columns wrap around in memory, so a cell stays where
+// it is when the window scrolls, and only the cells that leave are touched.
+
+import ./evidence { Evidence }
+import ./window { Cell, Coordinate, Side, Window }
+
+pub type Ring {
+  pub readonly window: Window,
+  anchor: Cell,  // The cell in view that's stored at rows[0][0].
+  rows: List<List<Evidence?>>,
+}
+  claim @window.has(@anchor) and @rows.size == @window.height
+  claim every row in @rows { row.size == @window.width }
+
+pub fn Ring.new(window: Window) -> Ring {
+  Ring {
+    window,
+    anchor: Cell { x: window.left, y: window.bottom },
+    rows: List.filled(window.height, List<Evidence?>.filled(window.width, none)),
+  }
+}
+
+// Returns none for a cell that has no evidence, or is out of view.
+pub fn Ring.get(self, cell: Cell) -> Evidence? {
+  if not @window.has(cell) { return none }
+  @rows[slot(cell.y, @anchor.y, @window.height)][slot(cell.x, @anchor.x, @window.width)]
+}
+
+pub fn Ring.set(edit self, cell: Cell, evidence: Evidence?) {
+  require @window.has(cell)
+
+  @rows[slot(cell.y, @anchor.y, @window.height)][slot(cell.x, @anchor.x, @window.width)] = evidence
+}
+
+// Moves the window's corner. Returns the cells that left the view with evidence, row by row.
+pub fn Ring.scroll(edit self, left: Coordinate, bottom: Coordinate) -> List<(Cell, Evidence)> {
+  from = @window
+  to = Window { ..from, left, bottom }
+  var forgotten = List<(Cell, Evidence)>()
+  for y in from.bottom..from.top() {
+    (start, end) = leaving_columns(from, to, y)
+    for x in start..end {
+      cell = Cell { x, y }
+      if @get(cell) is some(evidence) {
+        forgotten.push((cell, evidence))
+        @set(cell, none)
+      }
+    }
+  }
+
+  // The cells that enter take over the slots that were just emptied.
+  @anchor = Cell {
+    x: moved_anchor(@anchor.x, left, to.width),
+    y: moved_anchor(@anchor.y, bottom, to.height),
+  }
+
+  @window = to
+  forgotten
+}
+
+// Where a row or a column is stored.
+fn slot(at: Int, anchor: Int, size: Side) -> Int {
+  if at >= anchor { at - anchor } else { at - anchor + size }
+}
+
+// Returns the range of the cells in row y that are in `from` and not in `to`.
+fn leaving_columns(from: Window, to: Window, y: Int) -> (Int, Int) {
+  if not (to.bottom <= y < to.top()) { return (from.left, from.right()) }
+  if to.left >= from.left { return (from.left, min(to.left, from.right())) }
+  (max(to.right(), from.left), from.right())
+}
+
+// Returns the row or column from `start` on that shares the old anchor's slot.
+fn moved_anchor(anchor: Int, start: Coordinate, size: Side) -> Int {
+  start + (anchor - start).floor_mod(size)
+}

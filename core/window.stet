@@ -1,0 +1,26 @@
+// Cells, and the rectangle of them that's in view.
+
+// The sensor and its rays stay within this many cells of (0, 0), which keeps the arithmetic on rays
+// exact in 64 bits. That's 34,000 km with cells of a millimeter.
+pub const world_radius = 1 << 35
+
+const max_side = 1 << 24  // A square of this side has as many cells as a list can hold.
+
+// A window that's centered on the world's last cell reaches past it.
+pub type Coordinate = Int where -2 * world_radius <= it <= 2 * world_radius
+pub type Side = Int where 1 <= it <= max_side
+
+// Cells are numbered in the world and not in the window, so scrolling never renames one.
+pub data Cell { x: Int, y: Int }
+
+pub data Window { left: Coordinate, bottom: Coordinate, width: Side, height: Side }
+
+// The first column past the window.
+pub fn Window.right(self) -> Int { @left + @width }
+
+// The first row past the window.
+pub fn Window.top(self) -> Int { @bottom + @height }
+
+pub fn Window.has(self, cell: Cell) -> Bool {
+  @left <= cell.x < @right() and @bottom <= cell.y < @top()
+}

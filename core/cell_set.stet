@@ -1,0 +1,24 @@
+// A set of a window's cells, with one bit for each.
+
+import bitset { BitSet }
+import ./window { Cell, Window }
+
+pub type CellSet { pub readonly window: Window, rows: List<BitSet> }
+  claim @rows.size == @window.height
+
+pub fn CellSet.new(window: Window) -> CellSet {
+  CellSet { window, rows: List.filled_by(window.height, _ => BitSet.new()) }
+}
+
+pub fn CellSet.has(self, cell: Cell) -> Bool {
+  @window.has(cell) and @rows[cell.y - @window.bottom].has(cell.x - @window.left)
+}
+
+// Adds the cells of row y in the columns `from..to`, which have to be in the window if there are
+// any.
+pub fn CellSet.add_run(edit self, y: Int, from: Int, to: Int) {
+  require @window.bottom <= y < @window.top(), @window.left <= from, to <= @window.right()
+
+  edit row = @rows[y - @window.bottom]
+  for x in from..to { row.add(x - @window.left) }
+}

@@ -1,0 +1,78 @@
+// Finds the cells that a straight line crosses. It works in whole numbers, so rounding can't make
+// it skip a cell or overrun the line's end.
+
+import ./cell_set { CellSet }
+import ./window { Cell, world_radius }
+
+const units_per_cell = 1 << 13
+
+// A position along one axis. It's odd, so it's never on the edge between two cells, and a segment
+// can't run along one.
+pub type Position = Int
+  where it % 2 != 0 and -world_radius * units_per_cell < it < world_radius * units_per_cell
+
+pub data Spot { x: Position, y: Position }
+pub data Segment { start: Spot, end: Spot }
+
+// Takes a distance from 0 in cells, and returns a position in the same cell, within 1/8192 of a
+// cell of it. Returns none if it's outside the world, or isn't a number.
+pub fn position_of(cells: F64) -> Position? {
+  limit = world_radius * units_per_cell / 2
+  pairs = try (cells * F64(units_per_cell / 2)).floor().to_int(-limit, limit - 1)
+  2 * pairs + 1
+}
+
+pub fn Spot.cell(self) -> Cell {
+  Cell { x: @x.floor_div(units_per_cell), y: @y.floor_div(units_per_cell) }
+}
+
+// Adds each cell of the set's window that the segment crosses. A cell that it only touches at a
+// corner isn't crossed. The work depends on the window's size, however long the segment is.
+pub fn Segment.trace(self, edit crossed: CellSet) {
+  (low, high) = if @start.y <= @end.y { (@start, @end) } else { (@end, @start) }
+
+  // Only the cells between the two ends can be crossed.
+  left = max(min(low.cell().x, high.cell().x), crossed.window.left)
+  right = min(max(low.cell().x, high.cell().x) + 1, crossed.window.right())
+  bottom = max(low.cell().y, crossed.window.bottom)
+  top = min(high.cell().y + 1, crossed.window.top())
+  if left >= right or bottom >= top { return }
+
+  rise = high.y - low.y
+  if rise == 0 {
+    crossed.add_run(bottom, left, right)
+    return
+  }
+
+  // In each row, the line covers the columns between where it meets the lower and the upper edge.
+  run = high.x - low.x
+  denominator = rise * units_per_cell
+  step = Fraction.of(i128(run) * units_per_cell, denominator)
+  var lower =
+    Fraction.of(i128(low.x) * rise + i128(bottom * units_per_cell - low.y) * run, denominator)
+
+  for y in bottom..top {
+    upper = lower.plus(step, denominator)
+    from = min(lower.floor, upper.floor)
+    to = max(lower.ceiling(), upper.ceiling())
+    crossed.add_run(y, max(from, left), min(to, right))
+    lower = upper
+  }
+}
+
+// A number of columns, `floor + remainder / denominator`. Adding these saves a division in each
+// row.
+type Fraction { floor: Int, remainder: Int }
+
+fn Fraction.of(numerator: i128, denominator: Int) -> Fraction {
+  floor = numerator.floor_div(denominator)
+  Fraction { floor: Int(floor), remainder: Int(numerator - floor * denominator) }
+}
+
+fn Fraction.plus(self, other: Fraction, denominator: Int) -> Fraction {
+  remainder = @remainder + other.remainder
+  carry = Int(remainder >= denominator)
+  Fraction { floor: @floor + other.floor + carry, remainder: remainder - carry * denominator }
+}
+
+fn Fraction.ceiling(self) -> Int { @floor + Int(@remainder > 0) }

@@ -22,3 +22,16 @@ pub fn CellSet.add_run(edit self, y: Int, from: Int, to: Int) {
   edit row = @rows[y - @window.bottom]
   for x in from..to { row.add(x - @window.left) }
 }
+
+pub fn CellSet.add(edit self, cell: Cell) {
+  require @window.has(cell)
+
+  @rows[cell.y - @window.bottom].add(cell.x - @window.left)
+}
+
+// Returns the first column from x on where row y has a cell.
+pub fn CellSet.next_column(self, y: Int, x: Int) -> Int? {
+  require @window.has(Cell { x: @window.left, y }), @window.left <= x <= @window.right()
+
+  @window.left + try @rows[y - @window.bottom].first_from(x - @window.left)
+}

@@ -27,15 +27,15 @@ pub fn state_of(evidence: Evidence?) -> State {
   if amount >= 0 { :occupied } else { :free }
 }
 
-pub fn Weights.updated(self, evidence: Evidence?, sighting: Sighting) -> Evidence {
-  claim -@free_limit <= result <= @occupied_limit
+pub fn updated(evidence: Evidence?, sighting: Sighting, weights: Weights) -> Evidence {
+  claim -weights.free_limit <= result <= weights.occupied_limit
   claim if sighting is :pass and state_of(evidence) != :occupied { state_of(result) == :free }
   claim if sighting is :hit and state_of(evidence) != :free { state_of(result) == :occupied }
 
   step = match sighting {
-    :hit => @hit
-    :pass => -@pass
+    :hit => weights.hit
+    :pass => -weights.pass
   }
 
-  i16((Int(evidence else 0) + step).clamp(-@free_limit, @occupied_limit))
+  i16((Int(evidence else 0) + step).clamp(-weights.free_limit, weights.occupied_limit))
 }

@@ -7,7 +7,7 @@ test state_of {
 
 fn after(count: Size, sighting: Sighting, start: Evidence?) -> Evidence? {
   var evidence = start
-  for _ in 0..count { evidence = Weights {}.updated(evidence, sighting) }
+  for _ in 0..count { evidence = updated(evidence, sighting, Weights {}) }
   evidence
 }
 
@@ -33,6 +33,6 @@ test "the emptiest cell is occupied after 3 hits" {
 
 test "the largest weights don't overflow" {
   weights = Weights { hit: 32_767, pass: 32_767, occupied_limit: 32_767, free_limit: 32_767 }
-  expect weights.updated(32_767, :hit) == 32_767
-  expect weights.updated(-32_767, :pass) == -32_767
+  expect updated(32_767, :hit, weights) == 32_767
+  expect updated(-32_767, :pass, weights) == -32_767
 }

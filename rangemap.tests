@@ -1,0 +1,113 @@
+import math { pi }
+
+const middle = Point { x: 0.5, y: 0.5 }
+
+fn hit(angle: F64, length: F64) -> Ray { Ray { origin: middle, angle, length, is_hit: true } }
+fn miss(angle: F64, length: F64) -> Ray { Ray { origin: middle, angle, length, is_hit: false } }
+fn at(x: Int, y: Int) -> Cell { Cell { x, y } }
+
+// Draws the window with its top row first.
+fn picture(grid: Grid) -> List<Text> {
+  view = grid.window()
+  List.filled_by(view.height, row => {
+    var line = ""
+    for x in view.left..view.right() {
+      line.add(match grid.state(at(x, view.top() - 1 - row)) {
+        :unknown => "?"
+        :free => "."
+        :occupied => "#"
+      })
+    }
+
+    line
+  })
+}
+
+test "rays clear their way, and only a hit marks an obstacle at its end" {
+  var grid = Grid.new(7, 5, 1.0)
+  _ = grid.add_rays([hit(0.0, 2.0), miss(pi, 2.0), hit(pi / 2.0, 1.0)])
+  expect picture(grid) == [
+    "???????",
+    "???#???",
+    "?....#?",
+    "???????",
+    "???????",
+  ]
+}
+
+test "a cell is updated once, however many rays reach it" {
+  var grid = Grid.new(7, 1, 1.0)
+  _ = grid.add_rays(List.filled(50, hit(0.0, 2.0)))
+  expect [0, 1, 2].map(x => grid.evidence(at(x, 0)) else 0) == [-8, -8, 17]
+}
+
+test "a hit wins over passing rays, in any order" {
+  var rays = List.filled(4, miss(0.0, 3.0)), grid = Grid.new(7, 1, 1.0)
+  rays.insert(each(0..5), hit(0.0, 2.0))
+  _ = grid.add_rays(rays)
+  expect grid.evidence(at(2, 0)) == 17
+  expect picture(grid) == ["???..#."]
+}
+
+test "a ray of no length reaches only its own cell" {
+  var grid = Grid.new(3, 1, 1.0)
+  expect grid.add_rays([hit(1.0, 0.0)])
+    == [Change { cell: at(0, 0), before: :unknown, after: :occupied }]
+}
+
+test "a hit outside the window marks no obstacle on its rim" {
+  var grid = Grid.new(7, 1, 1.0)
+  _ = grid.add_rays([hit(0.0, each(4.0, 3e10))])
+  expect picture(grid) == ["???...."]
+}
+
+test "a ray can start outside the window" {
+  var grid = Grid.new(7, 1, 1.0)
+  _ = grid.add_rays([Ray { ..hit(0.0, 1e10), origin: Point { x: 0.5 - 1e10, y: 0.5 } }])
+  expect picture(grid) == ["...#???"]
+}
+
+test "an obstacle that has moved is forgotten, however long it stood there" {
+  var grid = Grid.new(7, 1, 1.0)
+  for _ in 0..500 { _ = grid.add_rays([hit(0.0, 2.0), miss(0.0, 3.0)]) }
+  for _ in 0..8 { expect grid.add_rays([miss(0.0, 3.0)]).is_empty() }
+  expect grid.add_rays([miss(0.0, 3.0)])
+    == [Change { cell: at(2, 0), before: :occupied, after: :free }]
+}
+
+test "a grid uses its own cell size and weights" {
+  var grid = Grid.new(9, 9, 0.25, Weights { hit: 3, pass: 1, occupied_limit: 4, free_limit: 2 })
+  for _ in 0..3 { _ = grid.add_rays([hit(pi, 1.1)]) }
+  expect grid.evidence(at(-3, 2)) == 4 and grid.evidence(at(-2, 2)) == -2
+  expect grid.cell_at(Point { x: -0.6, y: 0.5 }) == at(-3, 2)
+  expect grid.center_of(at(-3, 2)) == Point { x: -0.625, y: 0.625 }
+}
+
+test "any cell can be asked about" (cell: Cell) {
+  grid = Grid.new(3, 3, 1.0)
+  expect grid.state(cell) == :unknown and grid.evidence(cell) is none
+}
+
+test "a sweep with a bad ray is refused, and changes nothing" {
+  cases: List<(Ray, Problem)> = [
+    (Ray { ..hit(0.0, 1.0), origin: Point { x: 0.0, y: F64.nan() } }, :bad_origin),
+    (Ray { ..hit(0.0, 1.0), origin: Point { x: -4e10, y: 0.0 } }, :bad_origin),
+    (hit(F64.nan(), 1.0), :bad_angle),
+    (hit(-1e16, 1.0), :bad_angle),
+    (hit(0.0, -0.1), :bad_length),
+    (hit(0.0, F64.nan()), :bad_length),
+    (miss(0.0, F64.infinity()), :bad_length),
+    (miss(0.0, 4e10), :too_long),
+  ]
+
+  var grid = Grid.new(3, 1, 1.0)
+  for (ray, problem) in cases {
+    expect grid.add_rays([hit(0.0, 1.0), ray]) fails BadRay { index: 1, problem }
+    expect picture(grid) == ["???"]
+  }
+}
+
+test "a refusal says which ray was bad, and why" {
+  expect "{BadRay { index: 7, problem: :bad_length }}"
+    == "ray 7 has a length that's negative or isn't finite"
+}

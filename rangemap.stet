@@ -49,6 +49,15 @@ BadRay is Shown {
   }
 }
 
+// The window can't be centered on this point.
+pub data BadCenter { point: Point }
+
+BadCenter is Shown {
+  fn text(self) -> Text {
+    "({@point.x}, {@point.y}) isn't a point within 2^35 cells of (0, 0)"
+  }
+}
+
 pub type CellSize = F64 where it > 0.0 and it.is_finite()
 
 pub type Grid { pub readonly cell_size: CellSize, pub readonly weights: Weights, ring: Ring }
@@ -80,6 +89,26 @@ pub fn Grid.cell_at(self, point: Point) -> Cell? { (try @spot(point)).cell() }
 
 pub fn Grid.center_of(self, cell: Cell) -> Point {
   Point { x: (F64(cell.x) + 0.5) * @cell_size, y: (F64(cell.y) + 0.5) * @cell_size }
+}
+
+// Centers the window on the sensor, and then folds in one sweep. Returns the cells whose state
+// changed: first those that left the view and so became unknown, and then those that the rays
+// changed. If the sensor's position or any ray is bad, nothing changes.
+pub fn Grid.add_sweep(edit self, sensor: Point, rays: [Ray]) -> List<Change>
+    fails BadCenter | BadRay {
+  beams = @beams(rays)
+  var changes = @center_on(sensor)
+  changes.append(sweep.fold(edit @ring, beams, @weights))
+  changes
+}
+
+// Scrolls the window so that a point is in its middle cell. If a side is even, that's the one just
+// right of or above the middle. Returns the known cells that left the view and so became unknown.
+pub fn Grid.center_on(edit self, point: Point) -> List<Change> fails BadCenter {
+  center = @cell_at(point) else fail BadCenter { point }
+  view = @window()
+  forgotten = @ring.scroll(center.x - view.width / 2, center.y - view.height / 2)
+  forgotten.map(((cell, known)) => Change { cell, before: state_of(known), after: :unknown })
 }
 
 // Folds in one sweep and leaves the window where it is, as suits a sensor that doesn't move.

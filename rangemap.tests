@@ -111,3 +111,39 @@ test "a refusal says which ray was bad, and why" {
   expect "{BadRay { index: 7, problem: :bad_length }}"
     == "ray 7 has a length that's negative or isn't finite"
 }
+
+test "the window follows the sensor, and keeps what's still in view" {
+  var grid = Grid.new(5, 3, 1.0)
+  _ = grid.add_sweep(middle, [hit(0.0, 2.0), hit(pi, 2.0)])
+  expect picture(grid) == ["?????", "#...#", "?????"]
+
+  sensor = Point { x: 1.5, y: 1.5 }
+  expect grid.add_sweep(sensor, [Ray { ..hit(0.0, 1.0), origin: sensor }]) == [
+    Change { cell: at(-2, 0), before: :occupied, after: :unknown },
+    Change { cell: at(1, 1), before: :unknown, after: :free },
+    Change { cell: at(2, 1), before: :unknown, after: :occupied },
+  ]
+
+  expect grid.window() == Window { left: -1, bottom: 0, width: 5, height: 3 }
+  expect picture(grid) == ["?????", "??.#?", "...#?"]
+}
+
+test "a refused sweep doesn't scroll the window" {
+  var grid = Grid.new(3, 1, 1.0)
+  _ = grid.add_rays([hit(0.0, 1.0)])
+  expect grid.add_sweep(Point { x: 9.0, y: 9.0 }, [hit(0.0, -1.0)]) fails BadRay { index: 0, .. }
+  expect grid.add_sweep(Point { x: F64.nan(), y: 0.0 }, [hit(pi, 1.0)]) fails BadCenter { .. }
+  expect grid.center_on(Point { x: 0.0, y: 4e10 }) fails BadCenter { .. }
+  expect picture(grid) == ["?.#"]
+  expect "{BadCenter { point: Point { x: F64.nan(), y: 1.5 } }}"
+    == "(NaN, 1.5) isn't a point within 2^35 cells of (0, 0)"
+}
+
+test "the window can go to the corners of the world" {
+  var grid = Grid.new(3, 3, 1.0)
+  last = F64(1 << 35) - 0.5
+  for sensor in [Point { x: last, y: -last }, Point { x: -last, y: last }] {
+    _ = grid.add_sweep(sensor, [Ray { ..hit(0.0, 0.1), origin: sensor }])
+    expect picture(grid) == ["???", "?#?", "???"]
+  }
+}

@@ -79,6 +79,41 @@ pub fn Grid.window(self) -> Window { @ring.window }
 // A cell that's out of view is unknown.
 pub fn Grid.state(self, cell: Cell) -> State { state_of(@ring.get(cell)) }
 
+// Returns the state of each cell in view, row by row from the window's bottom left.
+pub fn Grid.states(self) -> List<State> {
+  view = @window()
+  var states = List<State>()
+  for y in view.bottom..view.top() {
+    for x in view.left..view.right() { states.push(@state(Cell { x, y })) }
+  }
+
+  states
+}
+
+// Whether a cell is at the edge of unexplored space: it's free, and shares a side with an unknown
+// cell, which may be out of view.
+pub fn Grid.is_frontier(self, cell: Cell) -> Bool {
+  if @state(cell) != :free { return false }
+  Cell { x, y } = cell
+  @state(Cell { x: x - 1, y }) == :unknown
+    or @state(Cell { x: x + 1, y }) == :unknown
+    or @state(Cell { x, y: y - 1 }) == :unknown
+    or @state(Cell { x, y: y + 1 }) == :unknown
+}
+
+// Returns the cells at the edge of unexplored space, row by row. It looks at the whole window.
+pub fn Grid.frontier(self) -> List<Cell> {
+  view = @window()
+  var cells = List<Cell>()
+  for y in view.bottom..view.top() {
+    for x in view.left..view.right() {
+      if @is_frontier(Cell { x, y }) { cells.push(Cell { x, y }) }
+    }
+  }
+
+  cells
+}
+
 // Returns how strongly the sweeps speak for an obstacle in a cell (0 or more) or against one (less
 // than 0), or none if the cell is unknown.
 pub fn Grid.evidence(self, cell: Cell) -> Int? { Int(try @ring.get(cell)) }

@@ -1,4 +1,5 @@
-// Times a sensor that moves one cell in each sweep, through a round room that nearly fills the view.
+// Times a sensor that moves one cell in each sweep, through a round room that nearly fills the
+// view.
 
 import math { tau }
 import rangemap { Grid, Point, Ray, Side }
@@ -25,7 +26,7 @@ fn measure(side: Side, ray_count: Size, sweep_count: Size) {
   end = Clock.monotonic()
   Console.print(
     "{side} x {side} cells, {ray_count} rays: {(swept - start) / sweep_count} a sweep "
-      + "({change_count} changes), {end - swept} for the frontier ({frontier.size} cells)",
+      + "({change_count} changes), {end - swept} for the frontier ({frontier.size} cells)"
   )
 }
 

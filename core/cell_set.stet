@@ -29,9 +29,9 @@ pub fn CellSet.add(edit self, cell: Cell) {
   @rows[cell.y - @window.bottom].add(cell.x - @window.left)
 }
 
-// Returns the first column from x on where row y has a cell.
-pub fn CellSet.next_column(self, y: Int, x: Int) -> Int? {
-  require @window.has(Cell { x: @window.left, y }), @window.left <= x <= @window.right()
+// Returns the cells of row y in order, as their distances from the window's left side.
+pub fn CellSet.offsets_in_row(self, y: Int) -> List<Size> {
+  require @window.bottom <= y < @window.top()
 
-  @window.left + try @rows[y - @window.bottom].first_from(x - @window.left)
+  @rows[y - @window.bottom].list()
 }

@@ -20,15 +20,13 @@ pub fn fold(edit ring: Ring, beams: [Beam], weights: Weights) -> List<Change> {
   marks = Marks.of(beams, window)
   var changes = List<Change>()
   for y in window.bottom..window.top() {
-    var from = window.left
-    while marks.reached.next_column(y, from) is some(x) {
-      cell = Cell { x, y }
+    for offset in marks.reached.offsets_in_row(y) {
+      cell = Cell { x: window.left + offset, y }
       known = ring.get(cell)
       learned = updated(known, if marks.hit.has(cell) { :hit } else { :pass }, weights)
       ring.set(cell, learned)
       change = Change { cell, before: state_of(known), after: state_of(learned) }
       if change.before != change.after { changes.push(change) }
-      from = x + 1
     }
   }
 

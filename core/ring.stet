@@ -2,7 +2,7 @@
 // it is when the window scrolls, and only the cells that leave are touched.
 
 import ./evidence { Evidence }
-import ./window { Cell, Coordinate, Side, Window }
+import ./window { Cell, Coordinate, Side, Window, is_before }
 
 pub type Ring {
   pub readonly window: Window,
@@ -13,6 +13,9 @@ pub type Ring {
   claim every row in @rows { row.size == @window.width }
 
 pub fn Ring.new(window: Window) -> Ring {
+  claim result.window == window
+  claim every cell: Cell { result.get(cell) is none }
+
   Ring {
     window,
     anchor: Cell { x: window.left, y: window.bottom },
@@ -28,18 +31,38 @@ pub fn Ring.get(self, cell: Cell) -> Evidence? {
 
 pub fn Ring.set(edit self, cell: Cell, evidence: Evidence?) {
   require @window.has(cell)
+  claim @window == old @window
+  claim every other: Cell {
+    @get(other) == if other == cell { evidence } else { (old self).get(other) }
+  }
 
   @rows[slot(cell.y, @anchor.y, @window.height)][slot(cell.x, @anchor.x, @window.width)] = evidence
 }
 
 // Moves the window's corner. Returns the cells that left the view with evidence, row by row.
 pub fn Ring.scroll(edit self, left: Coordinate, bottom: Coordinate) -> List<(Cell, Evidence)> {
+  claim @window == Window { ..old @window, left, bottom }
+  claim every cell: Cell {
+    @get(cell) == if @window.has(cell) { (old self).get(cell) } else { none }
+  }
+
   from = @window
   to = Window { ..from, left, bottom }
   var forgotten = List<(Cell, Evidence)>()
   for y in from.bottom..from.top() {
+    invariant @window == from and @anchor == old @anchor
+    invariant every cell: Cell {
+      @get(cell) == if cell.y < y and not to.has(cell) { none } else { (old self).get(cell) }
+    }
+
     (start, end) = leaving_columns(from, to, y)
     for x in start..end {
+      invariant @window == from and @anchor == old @anchor
+      invariant every other: Cell {
+        @get(other)
+          == if is_before(other, x, y) and not to.has(other) { none } else { (old self).get(other) }
+      }
+
       cell = Cell { x, y }
       if @get(cell) is some(evidence) {
         forgotten.push((cell, evidence))
@@ -49,12 +72,19 @@ pub fn Ring.scroll(edit self, left: Coordinate, bottom: Coordinate) -> List<(Cel
   }
 
   // The cells that enter take over the slots that were just emptied.
+  spec emptied = self
   @anchor = Cell {
     x: moved_anchor(@anchor.x, left, to.width),
     y: moved_anchor(@anchor.y, bottom, to.height),
   }
 
   @window = to
+  prove every cell: Cell {
+    if to.has(cell) {
+      @get(cell) == emptied.get(emptied.cell_in_slot_of(cell, self))
+    }
+  }
+
   forgotten
 }
 
@@ -72,5 +102,20 @@ fn leaving_columns(from: Window, to: Window, y: Int) -> (Int, Int) {
 
 // Returns the row or column from `start` on that shares the old anchor's slot.
 fn moved_anchor(anchor: Int, start: Coordinate, size: Side) -> Int {
+  claim start <= result < start + size
+  claim if start - size <= anchor < start + 2 * size {
+    result == anchor or result == anchor + size or result == anchor - size
+  }
+
   start + (anchor - start).floor_mod(size)
+}
+
+// The cell that this ring keeps where another of the same size keeps `cell`.
+spec fn Ring.cell_in_slot_of(self, cell: Cell, other: Ring) -> Cell {
+  x = @anchor.x + slot(cell.x, other.anchor.x, @window.width)
+  y = @anchor.y + slot(cell.y, other.anchor.y, @window.height)
+  Cell {
+    x: if x < @window.right() { x } else { x - @window.width },
+    y: if y < @window.top() { y } else { y - @window.height },
+  }
 }

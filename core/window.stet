@@ -24,3 +24,8 @@ pub fn Window.top(self) -> Int { @bottom + @height }
 pub fn Window.has(self, cell: Cell) -> Bool {
   @left <= cell.x < @right() and @bottom <= cell.y < @top()
 }
+
+// Whether a cell comes before (x, y) when cells are listed row by row.
+pub spec fn is_before(cell: Cell, x: Int, y: Int) -> Bool {
+  cell.y < y or (cell.y == y and cell.x < x)
+}

@@ -7,6 +7,9 @@ pub type CellSet { pub readonly window: Window, rows: List<BitSet> }
   claim @rows.size == @window.height
 
 pub fn CellSet.new(window: Window) -> CellSet {
+  claim result.window == window
+  claim every cell: Cell { not result.has(cell) }
+
   CellSet { window, rows: List.filled_by(window.height, _ => BitSet.new()) }
 }
 
@@ -18,13 +21,26 @@ pub fn CellSet.has(self, cell: Cell) -> Bool {
 // any.
 pub fn CellSet.add_run(edit self, y: Int, from: Int, to: Int) {
   require @window.bottom <= y < @window.top(), @window.left <= from, to <= @window.right()
+  claim @window == old @window
+  claim every cell: Cell {
+    @has(cell) == ((old self).has(cell) or (cell.y == y and from <= cell.x < to))
+  }
 
   edit row = @rows[y - @window.bottom]
-  for x in from..to { row.add(x - @window.left) }
+  spec before = row
+  for x in from..to {
+    invariant every n: Int {
+      row.has(n) == (before.has(n) or from <= @window.left + n < x)
+    }
+
+    row.add(x - @window.left)
+  }
 }
 
 pub fn CellSet.add(edit self, cell: Cell) {
   require @window.has(cell)
+  claim @window == old @window
+  claim every other: Cell { @has(other) == ((old self).has(other) or other == cell) }
 
   @rows[cell.y - @window.bottom].add(cell.x - @window.left)
 }

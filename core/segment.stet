@@ -1,6 +1,8 @@
 // Finds the cells that a straight line crosses. It works in whole numbers, so rounding can't make
 // it skip a cell or overrun the line's end.
 
+part proofs/segment
+
 import ./cell_set { CellSet }
 import ./window { Cell, world_radius }
 
@@ -26,10 +28,43 @@ pub fn Spot.cell(self) -> Cell {
   Cell { x: @x.floor_div(units_per_cell), y: @y.floor_div(units_per_cell) }
 }
 
+// Whether a cell is in the rectangle of cells that has the segment's ends in opposite corners.
+pub spec fn Segment.spans(self, cell: Cell) -> Bool {
+  min(@start.cell().x, @end.cell().x) <= cell.x <= max(@start.cell().x, @end.cell().x)
+    and min(@start.cell().y, @end.cell().y) <= cell.y <= max(@start.cell().y, @end.cell().y)
+}
+
+// Whether the segment has a point inside a cell.
+pub spec fn Segment.crosses(self, cell: Cell) -> Bool {
+  @spans(cell) and (@start == @end or @splits(cell.x, cell.y))
+}
+
+// Whether a cell has corners on both sides of the line that the segment is part of.
+spec fn Segment.splits(self, x: Int, y: Int) -> Bool {
+  opaque
+  (@side(x, y) < 0 or @side(x + 1, y) < 0 or @side(x, y + 1) < 0 or @side(x + 1, y + 1) < 0)
+    and (@side(x, y) > 0 or @side(x + 1, y) > 0 or @side(x, y + 1) > 0 or @side(x + 1, y + 1) > 0)
+}
+
+// Positive if a cell's bottom left corner is to the right of the line, and negative to its left.
+spec fn Segment.side(self, x: Int, y: Int) -> Int {
+  (x * units_per_cell - @start.x) * (@end.y - @start.y)
+    - (y * units_per_cell - @start.y) * (@end.x - @start.x)
+}
+
 // Adds each cell of the set's window that the segment crosses. A cell that it only touches at a
 // corner isn't crossed. The work depends on the window's size, however long the segment is.
 pub fn Segment.trace(self, edit crossed: CellSet) {
+  claim crossed.window == old crossed.window
+  claim every cell: Cell {
+    crossed.has(cell) == ((old crossed).has(cell) or (crossed.window.has(cell) and @crosses(cell)))
+  }
+
   (low, high) = if @start.y <= @end.y { (@start, @end) } else { (@end, @start) }
+  spec upward = Segment { start: low, end: high }
+  prove every cell: Cell { @crosses(cell) == upward.crosses(cell) } by {
+    direction_is_ignored(self, cell)
+  }
 
   // Only the cells between the two ends can be crossed.
   left = max(min(low.cell().x, high.cell().x), crossed.window.left)
@@ -40,6 +75,10 @@ pub fn Segment.trace(self, edit crossed: CellSet) {
 
   rise = high.y - low.y
   if rise == 0 {
+    prove every cell: Cell { upward.crosses(cell) == upward.spans(cell) } by {
+      level_segment_crosses_its_span(upward, cell)
+    }
+
     crossed.add_run(bottom, left, right)
     return
   }
@@ -52,9 +91,22 @@ pub fn Segment.trace(self, edit crossed: CellSet) {
     Fraction.of(i128(low.x) * rise + i128(bottom * units_per_cell - low.y) * run, denominator)
 
   for y in bottom..top {
+    invariant crossed.window == old crossed.window
+    invariant lower.equals(upward.numerator(y), denominator)
+    invariant every cell: Cell {
+      crossed.has(cell)
+        == ((old crossed).has(cell)
+          or (cell.y < y and crossed.window.has(cell) and upward.crosses(cell)))
+    }
+
     upper = lower.plus(step, denominator)
+    prove upper.equals(upward.numerator(y + 1), denominator)
     from = min(lower.floor, upper.floor)
     to = max(lower.ceiling(), upper.ceiling())
+    prove every x: Int { upward.splits(x, y) == (from <= x < to) } by {
+      splits_between_crossings(upward, x, y, lower, upper)
+    }
+
     crossed.add_run(y, max(from, left), min(to, right))
     lower = upper
   }
@@ -65,6 +117,9 @@ pub fn Segment.trace(self, edit crossed: CellSet) {
 type Fraction { floor: Int, remainder: Int }
 
 fn Fraction.of(numerator: i128, denominator: Int) -> Fraction {
+  require denominator > 0
+  claim result.equals(numerator, denominator)
+
   floor = numerator.floor_div(denominator)
   Fraction { floor: Int(floor), remainder: Int(numerator - floor * denominator) }
 }

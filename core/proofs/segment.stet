@@ -1,0 +1,70 @@
+// Why the columns that `trace` works out for a row are the ones that the segment crosses.
+
+part of segment
+
+spec fn Fraction.equals(self, numerator: Int, denominator: Int) -> Bool {
+  0 <= @remainder < denominator and @floor * denominator + @remainder == numerator
+}
+
+// The line meets the lower edge of row y at this many columns, over its rise times units_per_cell.
+spec fn Segment.numerator(self, y: Int) -> Int {
+  @start.x * (@end.y - @start.y) + (y * units_per_cell - @start.y) * (@end.x - @start.x)
+}
+
+proof fn direction_is_ignored(segment: Segment, cell: Cell) {
+  spec back = Segment { start: segment.end, end: segment.start }
+  claim segment.crosses(cell) == back.crosses(cell)
+
+  prove segment.side(cell.x, cell.y) == -back.side(cell.x, cell.y)
+  prove segment.side(cell.x + 1, cell.y) == -back.side(cell.x + 1, cell.y)
+  prove segment.side(cell.x, cell.y + 1) == -back.side(cell.x, cell.y + 1)
+  prove segment.side(cell.x + 1, cell.y + 1) == -back.side(cell.x + 1, cell.y + 1)
+}
+
+proof fn level_segment_crosses_its_span(segment: Segment, cell: Cell) {
+  require segment.start.y == segment.end.y
+  claim segment.crosses(cell) == segment.spans(cell)
+
+  if segment.spans(cell) and segment.start != segment.end {
+    prove cell.y * units_per_cell < segment.start.y < (cell.y + 1) * units_per_cell
+    if segment.start.x < segment.end.x {
+      prove segment.side(cell.x, cell.y) > 0 and segment.side(cell.x, cell.y + 1) < 0
+    } else {
+      prove segment.side(cell.x, cell.y) < 0 and segment.side(cell.x, cell.y + 1) > 0
+    }
+  }
+}
+
+// A corner is on one side of the line or the other, as it's before or after the crossing.
+proof fn side_by_crossing(segment: Segment, x: Int, y: Int, crossing: Fraction) {
+  spec denominator = (segment.end.y - segment.start.y) * units_per_cell
+
+  require crossing.equals(segment.numerator(y), denominator)
+
+  claim (segment.side(x, y) > 0) == (x > crossing.floor)
+  claim (segment.side(x, y) < 0) == (x < crossing.floor + Int(crossing.remainder > 0))
+
+  prove segment.side(x, y) == (x - crossing.floor) * denominator - crossing.remainder
+}
+
+proof fn splits_between_crossings(
+  segment: Segment,
+  x: Int,
+  y: Int,
+  lower: Fraction,
+  upper: Fraction,
+) {
+  spec denominator = (segment.end.y - segment.start.y) * units_per_cell
+
+  require lower.equals(segment.numerator(y), denominator)
+  require upper.equals(segment.numerator(y + 1), denominator)
+
+  claim segment.splits(x, y)
+    == (min(lower.floor, upper.floor) <= x
+      and x < max(lower.floor + Int(lower.remainder > 0), upper.floor + Int(upper.remainder > 0)))
+
+  side_by_crossing(segment, x, y, lower)
+  side_by_crossing(segment, x + 1, y, lower)
+  side_by_crossing(segment, x, y + 1, upper)
+  side_by_crossing(segment, x + 1, y + 1, upper)
+}

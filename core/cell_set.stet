@@ -5,6 +5,11 @@ import ./window { Cell, Window }
 
 pub type CellSet { pub readonly window: Window, rows: List<BitSet> }
   claim @rows.size == @window.height
+  claim every row in @rows {
+    every offset: Int {
+      if row.has(offset) { offset < @window.width }
+    }
+  }
 
 pub fn CellSet.new(window: Window) -> CellSet {
   claim result.window == window
@@ -48,6 +53,17 @@ pub fn CellSet.add(edit self, cell: Cell) {
 // Returns the cells of row y in order, as their distances from the window's left side.
 pub fn CellSet.offsets_in_row(self, y: Int) -> List<Size> {
   require @window.bottom <= y < @window.top()
+  claim every offset in result {
+    offset < @window.width and @has(Cell { x: @window.left + offset, y })
+  }
+
+  claim every cell: Cell {
+    if cell.y == y and @has(cell) { result.has(cell.x - @window.left) }
+  }
+
+  claim every i in 0..result.size {
+    every j in 0..i { result[j] < result[i] }
+  }
 
   @rows[y - @window.bottom].list()
 }

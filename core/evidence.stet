@@ -21,6 +21,9 @@ pub type State = unknown | free | occupied
 pub type Sighting = hit | pass
 
 pub fn state_of(evidence: Evidence?) -> State {
+  claim (result == :unknown) == (evidence is none)
+  claim (result == :free) == (evidence is some(n) and n < 0)
+
   amount = evidence else return :unknown
 
   // A tie counts as an obstacle, since driving into one costs more than driving around nothing.
@@ -28,6 +31,8 @@ pub fn state_of(evidence: Evidence?) -> State {
 }
 
 pub fn updated(evidence: Evidence?, sighting: Sighting, weights: Weights) -> Evidence {
+  spec sum = (evidence else 0) + if sighting is :hit { weights.hit } else { -weights.pass }
+  claim result == max(-weights.free_limit, min(sum, weights.occupied_limit))
   claim -weights.free_limit <= result <= weights.occupied_limit
   claim if sighting is :pass and state_of(evidence) != :occupied { state_of(result) == :free }
   claim if sighting is :hit and state_of(evidence) != :free { state_of(result) == :occupied }

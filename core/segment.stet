@@ -52,6 +52,12 @@ spec fn Segment.side(self, x: Int, y: Int) -> Int {
     - (y * units_per_cell - @start.y) * (@end.x - @start.x)
 }
 
+pub proof fn crosses_its_end(segment: Segment) {
+  claim segment.crosses(segment.end.cell())
+
+  end_splits_its_cell(segment)
+}
+
 // Adds each cell of the set's window that the segment crosses. A cell that it only touches at a
 // corner isn't crossed. The work depends on the window's size, however long the segment is.
 pub fn Segment.trace(self, edit crossed: CellSet) {

@@ -2,10 +2,10 @@
 // once, so neither the number of beams through a cell nor their order matters.
 
 import ./cell_set { CellSet }
-import ./evidence { State, Weights, state_of, updated }
+import ./evidence { Evidence, State, Weights, state_of, updated }
 import ./ring { Ring }
-import ./segment { Segment }
-import ./window { Cell, Window }
+import ./segment { Segment, crosses_its_end }
+import ./window { Cell, Window, is_before }
 
 // A ray that has been checked and placed on the grid.
 pub data Beam { segment: Segment, is_hit: Bool }
@@ -14,13 +14,65 @@ pub data Change { cell: Cell, before: State, after: State }
 
 type Marks { reached: CellSet, hit: CellSet }
 
+pub spec fn is_hit(cell: Cell, beams: [Beam]) -> Bool {
+  any beam in beams { beam.is_hit and beam.segment.end.cell() == cell }
+}
+
+pub spec fn is_crossed(cell: Cell, beams: [Beam]) -> Bool {
+  any beam in beams { beam.segment.crosses(cell) }
+}
+
+// A sweep updates a cell once or not at all, and a hit wins.
+pub spec fn swept(known: Evidence?, is_hit: Bool, is_crossed: Bool, weights: Weights) -> Evidence? {
+  if is_hit { return updated(known, :hit, weights) }
+  if is_crossed { updated(known, :pass, weights) } else { known }
+}
+
+// Whether a list has each cell whose state differs between two rings, once, and no other cell.
+pub spec fn are_changes(changes: [Change], before: Ring, after: Ring) -> Bool {
+  (every change in changes {
+    change.before == state_of(before.get(change.cell))
+      and change.after == state_of(after.get(change.cell))
+      and change.before != change.after
+  })
+    and (every cell: Cell {
+      state_of(before.get(cell)) == state_of(after.get(cell))
+        or any change in changes { change.cell == cell }
+    })
+    and every i in 0..changes.size {
+      every j in 0..i { changes[j].cell != changes[i].cell }
+    }
+}
+
 // Returns the cells whose state changed, row by row.
 pub fn fold(edit ring: Ring, beams: [Beam], weights: Weights) -> List<Change> {
+  claim ring.window == old ring.window
+  claim are_changes(result, old ring, ring)
+  claim every cell: Cell {
+    if ring.window.has(cell) {
+      ring.get(cell)
+        == swept((old ring).get(cell), is_hit(cell, beams), is_crossed(cell, beams), weights)
+    }
+  }
+
   window = ring.window
   marks = Marks.of(beams, window)
   var changes = List<Change>()
   for y in window.bottom..window.top() {
-    for offset in marks.reached.offsets_in_row(y) {
+    invariant marks.are_folded_before(window.left, y, old ring, ring, weights)
+    invariant are_changes(changes, old ring, ring)
+
+    offsets = marks.reached.offsets_in_row(y)
+    for at, offset in offsets {
+      invariant marks.are_folded_before(
+        window.left + (offsets.get(at) else window.width),
+        y,
+        old ring,
+        ring,
+        weights,
+      )
+      invariant are_changes(changes, old ring, ring)
+
       cell = Cell { x: window.left + offset, y }
       known = ring.get(cell)
       learned = updated(known, if marks.hit.has(cell) { :hit } else { :pass }, weights)
@@ -34,12 +86,58 @@ pub fn fold(edit ring: Ring, beams: [Beam], weights: Weights) -> List<Change> {
 }
 
 fn Marks.of(beams: [Beam], window: Window) -> Marks {
+  claim result.reached.window == window
+  claim every cell: Cell {
+    result.reached.has(cell) == (window.has(cell) and is_crossed(cell, beams))
+  }
+
+  claim every cell: Cell {
+    result.hit.has(cell) == (window.has(cell) and is_hit(cell, beams))
+  }
+
+  claim every cell: Cell {
+    if result.hit.has(cell) { result.reached.has(cell) }
+  }
+
   var reached = CellSet.new(window), hit = CellSet.new(window)
-  for beam in beams {
+  for at, beam in beams {
+    invariant reached.window == window and hit.window == window
+    invariant every cell: Cell {
+      reached.has(cell) == (window.has(cell) and is_crossed(cell, beams[..at]))
+    }
+
+    invariant every cell: Cell {
+      hit.has(cell) == (window.has(cell) and is_hit(cell, beams[..at]))
+    }
+
+    invariant every cell: Cell {
+      if hit.has(cell) { reached.has(cell) }
+    }
+
     beam.segment.trace(edit reached)
     end = beam.segment.end.cell()
+    proof crosses_its_end(beam.segment)
     if beam.is_hit and window.has(end) { hit.add(end) }
   }
 
   Marks { reached, hit }
+}
+
+// The marked cells that come before (x, y) have been updated, and no others.
+spec fn Marks.are_folded_before(
+  self,
+  x: Int,
+  y: Int,
+  before: Ring,
+  after: Ring,
+  weights: Weights,
+) -> Bool {
+  after.window == before.window and every cell: Cell {
+    after.get(cell)
+      == if is_before(cell, x, y) and @reached.has(cell) {
+        swept(before.get(cell), @hit.has(cell), true, weights)
+      } else {
+        before.get(cell)
+      }
+  }
 }

@@ -68,3 +68,30 @@ proof fn splits_between_crossings(
   side_by_crossing(segment, x, y + 1, upper)
   side_by_crossing(segment, x + 1, y + 1, upper)
 }
+
+proof fn end_splits_its_cell(segment: Segment) {
+  spec end = segment.end
+  claim segment.start == end or segment.splits(end.cell().x, end.cell().y)
+
+  spec x = end.cell().x
+  spec y = end.cell().y
+  spec run = end.x - segment.start.x
+  spec rise = end.y - segment.start.y
+  spec left = x * units_per_cell - end.x
+  spec below = y * units_per_cell - end.y
+  prove left < 0 < left + units_per_cell and below < 0 < below + units_per_cell
+  prove segment.side(x, y) == left * rise - below * run
+  prove segment.side(x + 1, y) == (left + units_per_cell) * rise - below * run
+  prove segment.side(x, y + 1) == left * rise - (below + units_per_cell) * run
+  prove segment.side(x + 1, y + 1)
+    == (left + units_per_cell) * rise - (below + units_per_cell) * run
+  corners_surround_zero(left, below, run, rise)
+}
+
+proof fn corners_surround_zero(left: Int, below: Int, run: Int, rise: Int) {
+  require -units_per_cell < left < 0, -units_per_cell < below < 0
+  claim if rise > 0 { left * rise < 0 < (left + units_per_cell) * rise }
+  claim if rise < 0 { left * rise > 0 > (left + units_per_cell) * rise }
+  claim if run > 0 { below * run < 0 < (below + units_per_cell) * run }
+  claim if run < 0 { below * run > 0 > (below + units_per_cell) * run }
+}

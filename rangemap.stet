@@ -61,6 +61,16 @@ BadCenter is Shown {
 pub type CellSize = F64 where it > 0.0 and it.is_finite()
 
 pub type Grid { pub readonly cell_size: CellSize, pub readonly weights: Weights, ring: Ring }
+  claim every cell: Cell {
+    if @ring.get(cell) is some(amount) { -@weights.free_limit <= amount <= @weights.occupied_limit }
+  }
+
+  claim every method {
+    @ring.window.width == old @ring.window.width
+      and @ring.window.height == old @ring.window.height
+      and identical(@cell_size, old @cell_size)
+      and @weights == old @weights
+  }
 
 // Returns a grid of `width` by `height` unknown cells, which is centered on (0, 0).
 pub fn Grid.new(
@@ -69,6 +79,9 @@ pub fn Grid.new(
   cell_size: CellSize,
   weights: Weights = Weights {},
 ) -> Grid {
+  claim result.window().width == width and result.window().height == height
+  claim every cell: Cell { result.state(cell) == :unknown }
+
   ring = Ring.new(Window { left: -(width / 2), bottom: -(height / 2), width, height })
   Grid { cell_size, weights, ring }
 }
@@ -120,7 +133,7 @@ pub fn Grid.evidence(self, cell: Cell) -> Int? { Int(try @ring.get(cell)) }
 
 // Returns the cell that a point is in, whether or not it's in view, or none if the point is outside
 // the world. A point on an edge is in the cell with the greater x or y.
-pub fn Grid.cell_at(self, point: Point) -> Cell? { (try @spot(point)).cell() }
+pub fn Grid.cell_at(self, point: Point) -> Cell? { (try spot_at(point, @cell_size)).cell() }
 
 pub fn Grid.center_of(self, cell: Cell) -> Point {
   Point { x: (F64(cell.x) + 0.5) * @cell_size, y: (F64(cell.y) + 0.5) * @cell_size }
@@ -131,7 +144,13 @@ pub fn Grid.center_of(self, cell: Cell) -> Point {
 // changed. If the sensor's position or any ray is bad, nothing changes.
 pub fn Grid.add_sweep(edit self, sensor: Point, rays: [Ray]) -> List<Change>
     fails BadCenter | BadRay {
-  beams = @beams(rays)
+  claim succeeds
+    == ((old self).cell_at(sensor) is not none and every ray in rays { is_good(ray, @cell_size) })
+  claim if fails { identical(self, old self) }
+  claim if succeeds { @is_centered_on(sensor) and @is_swept_from(old self, rays) }
+  claim if succeeds { sweep.are_changes(result, old @ring, @ring) }
+
+  beams = beams_of(rays, @cell_size)
   var changes = @center_on(sensor)
   changes.append(sweep.fold(edit @ring, beams, @weights))
   changes
@@ -140,6 +159,16 @@ pub fn Grid.add_sweep(edit self, sensor: Point, rays: [Ray]) -> List<Change>
 // Scrolls the window so that a point is in its middle cell. If a side is even, that's the one just
 // right of or above the middle. Returns the known cells that left the view and so became unknown.
 pub fn Grid.center_on(edit self, point: Point) -> List<Change> fails BadCenter {
+  claim succeeds == ((old self).cell_at(point) is not none)
+  claim if fails { identical(self, old self) }
+  claim if succeeds {
+    @is_centered_on(point) and sweep.are_changes(result, old @ring, @ring)
+  }
+
+  claim every cell: Cell {
+    @evidence(cell) == if @window().has(cell) { (old self).evidence(cell) } else { none }
+  }
+
   center = @cell_at(point) else fail BadCenter { point }
   view = @window()
   forgotten = @ring.scroll(center.x - view.width / 2, center.y - view.height / 2)
@@ -149,29 +178,98 @@ pub fn Grid.center_on(edit self, point: Point) -> List<Change> fails BadCenter {
 // Folds in one sweep and leaves the window where it is, as suits a sensor that doesn't move.
 // Returns the cells whose state changed. If any ray is bad, nothing changes.
 pub fn Grid.add_rays(edit self, rays: [Ray]) -> List<Change> fails BadRay {
-  beams = @beams(rays)
+  claim succeeds == every ray in rays { is_good(ray, @cell_size) }
+  claim if fails { identical(self, old self) }
+  claim if succeeds {
+    @window() == (old self).window() and @is_swept_from(old self, rays)
+  }
+
+  claim if succeeds { sweep.are_changes(result, old @ring, @ring) }
+
+  beams = beams_of(rays, @cell_size)
   sweep.fold(edit @ring, beams, @weights)
 }
 
-fn Grid.spot(self, point: Point) -> Spot? {
-  Spot { x: try position_of(point.x / @cell_size), y: try position_of(point.y / @cell_size) }
+fn spot_at(point: Point, cell_size: CellSize) -> Spot? {
+  Spot { x: try position_of(point.x / cell_size), y: try position_of(point.y / cell_size) }
 }
 
-fn Grid.beams(self, rays: [Ray]) -> List<Beam> fails BadRay {
+fn beams_of(rays: [Ray], cell_size: CellSize) -> List<Beam> fails BadRay {
+  claim succeeds == every ray in rays { is_good(ray, cell_size) }
+  claim if succeeds {
+    every cell: Cell {
+      sweep.is_hit(cell, result) == (any ray in rays { hits(ray, cell, cell_size) })
+        and sweep.is_crossed(cell, result) == (any ray in rays { crosses(ray, cell, cell_size) })
+    }
+  }
+
   var beams = List<Beam>()
   for index, ray in rays {
-    beams.push(@beam(ray) catch problem { fail BadRay { index, problem } })
+    invariant beams.size == index
+    invariant every i in 0..index {
+      is_good(rays[i], cell_size) and is_placed(rays[i], beams[i], cell_size)
+    }
+
+    beams.push(beam_of(ray, cell_size) catch problem { fail BadRay { index, problem } })
   }
 
   beams
 }
 
-fn Grid.beam(self, ray: Ray) -> Beam fails Problem {
-  start = @spot(ray.origin) else fail :bad_origin
+fn beam_of(ray: Ray, cell_size: CellSize) -> Beam fails Problem {
+  claim succeeds == is_good(ray, cell_size)
+  claim if succeeds { is_placed(ray, result, cell_size) }
+
+  start = spot_at(ray.origin, cell_size) else fail :bad_origin
   if not (ray.angle.abs() <= F64(1 << 53)) { fail :bad_angle }  // It would have no sine.
 
   // Sensors report a lost echo as infinity or NaN. Only the caller knows how far that ray saw.
   if not (ray.length >= 0.0 and ray.length.is_finite()) { fail :bad_length }
-  end = @spot(ray.end()) else fail :too_long
+  end = spot_at(ray.end(), cell_size) else fail :too_long
   Beam { segment: Segment { start, end }, is_hit: ray.is_hit }
+}
+
+// The claims above are written in these terms.
+
+pub spec fn is_good(ray: Ray, cell_size: CellSize) -> Bool {
+  spot_at(ray.origin, cell_size) is not none
+    and spot_at(ray.end(), cell_size) is not none
+    and ray.angle.abs() <= F64(1 << 53)
+    and ray.length >= 0.0
+    and ray.length.is_finite()
+}
+
+pub spec fn hits(ray: Ray, cell: Cell, cell_size: CellSize) -> Bool {
+  ray.is_hit and spot_at(ray.end(), cell_size) is some(end) and end.cell() == cell
+}
+
+pub spec fn crosses(ray: Ray, cell: Cell, cell_size: CellSize) -> Bool {
+  spot_at(ray.origin, cell_size) is some(start)
+    and spot_at(ray.end(), cell_size) is some(end)
+    and Segment { start, end }.crosses(cell)
+}
+
+spec fn is_placed(ray: Ray, beam: Beam, cell_size: CellSize) -> Bool {
+  spot_at(ray.origin, cell_size) == beam.segment.start
+    and spot_at(ray.end(), cell_size) == beam.segment.end
+    and ray.is_hit == beam.is_hit
+}
+
+// Each cell in view has the evidence that it had before, with one sweep of the rays folded in.
+spec fn Grid.is_swept_from(self, before: Grid, rays: [Ray]) -> Bool {
+  every cell: Cell {
+    if @window().has(cell) {
+      @ring.get(cell) == sweep.swept(
+        before.ring.get(cell),
+        any ray in rays { hits(ray, cell, @cell_size) },
+        any ray in rays { crosses(ray, cell, @cell_size) },
+        @weights,
+      )
+    }
+  }
+}
+
+spec fn Grid.is_centered_on(self, point: Point) -> Bool {
+  view = @window()
+  @cell_at(point) == Cell { x: view.left + view.width / 2, y: view.bottom + view.height / 2 }
 }

@@ -39,6 +39,21 @@ pub fn Ring.set(edit self, cell: Cell, evidence: Evidence?) {
   @rows[slot(cell.y, @anchor.y, @window.height)][slot(cell.x, @anchor.x, @window.width)] = evidence
 }
 
+// Whether a list has each cell that lost its evidence between two rings, once, and no other cell.
+pub spec fn are_forgotten(forgotten: [(Cell, Evidence)], before: Ring, after: Ring) -> Bool {
+  (every entry in forgotten {
+    before.get(entry.0) == entry.1 and after.get(entry.0) is none
+  })
+    and (every cell: Cell {
+      before.get(cell) is none
+        or after.get(cell) is not none
+        or any entry in forgotten { entry.0 == cell }
+    })
+    and every i in 0..forgotten.size {
+      every j in 0..i { forgotten[j].0 != forgotten[i].0 }
+    }
+}
+
 // Moves the window's corner. Returns the cells that left the view with evidence, row by row.
 pub fn Ring.scroll(edit self, left: Coordinate, bottom: Coordinate) -> List<(Cell, Evidence)> {
   claim @window == Window { ..old @window, left, bottom }
@@ -46,11 +61,14 @@ pub fn Ring.scroll(edit self, left: Coordinate, bottom: Coordinate) -> List<(Cel
     @get(cell) == if @window.has(cell) { (old self).get(cell) } else { none }
   }
 
+  claim are_forgotten(result, old self, self)
+
   from = @window
   to = Window { ..from, left, bottom }
   var forgotten = List<(Cell, Evidence)>()
   for y in from.bottom..from.top() {
     invariant @window == from and @anchor == old @anchor
+    invariant are_forgotten(forgotten, old self, self)
     invariant every cell: Cell {
       @get(cell) == if cell.y < y and not to.has(cell) { none } else { (old self).get(cell) }
     }
@@ -58,6 +76,7 @@ pub fn Ring.scroll(edit self, left: Coordinate, bottom: Coordinate) -> List<(Cel
     (start, end) = leaving_columns(from, to, y)
     for x in start..end {
       invariant @window == from and @anchor == old @anchor
+      invariant are_forgotten(forgotten, old self, self)
       invariant every other: Cell {
         @get(other)
           == if is_before(other, x, y) and not to.has(other) { none } else { (old self).get(other) }

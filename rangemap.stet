@@ -2,6 +2,8 @@
 
 pub module
 
+must only panic explicitly
+
 import ./core/evidence { state_of }
 import ./core/ring { Ring }
 import ./core/segment { Segment, Spot, position_of }
@@ -106,6 +108,11 @@ pub fn Grid.states(self) -> List<State> {
 // Whether a cell is at the edge of unexplored space: it's free, and shares a side with an unknown
 // cell, which may be out of view.
 pub fn Grid.is_frontier(self, cell: Cell) -> Bool {
+  claim result
+    == (@state(cell) == :free and any other: Cell {
+      (other.x - cell.x).abs() + (other.y - cell.y).abs() == 1 and @state(other) == :unknown
+    })
+
   if @state(cell) != :free { return false }
   Cell { x, y } = cell
   @state(Cell { x: x - 1, y }) == :unknown
@@ -116,10 +123,18 @@ pub fn Grid.is_frontier(self, cell: Cell) -> Bool {
 
 // Returns the cells at the edge of unexplored space, row by row. It looks at the whole window.
 pub fn Grid.frontier(self) -> List<Cell> {
+  claim every cell: Cell { result.has(cell) == @is_frontier(cell) }
+
   view = @window()
   var cells = List<Cell>()
   for y in view.bottom..view.top() {
+    invariant every cell: Cell { cells.has(cell) == (cell.y < y and @is_frontier(cell)) }
+
     for x in view.left..view.right() {
+      invariant every cell: Cell {
+        cells.has(cell) == (window.is_before(cell, x, y) and @is_frontier(cell))
+      }
+
       if @is_frontier(Cell { x, y }) { cells.push(Cell { x, y }) }
     }
   }

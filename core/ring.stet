@@ -2,7 +2,7 @@
 // it is when the window scrolls, and only the cells that leave are touched.
 
 import ./evidence { Evidence }
-import ./window { Cell, Coordinate, Side, Window, is_before }
+import ./window { Cell, Coordinate, Side, Window, is_before, world_radius }
 
 pub type Ring {
   pub readonly window: Window,
@@ -109,6 +109,8 @@ pub fn Ring.scroll(edit self, left: Coordinate, bottom: Coordinate) -> List<(Cel
 
 // Where a row or a column is stored.
 fn slot(at: Int, anchor: Int, size: Side) -> Int {
+  proved require -size < at - anchor < size
+
   if at >= anchor { at - anchor } else { at - anchor + size }
 }
 
@@ -121,6 +123,7 @@ fn leaving_columns(from: Window, to: Window, y: Int) -> (Int, Int) {
 
 // Returns the row or column from `start` on that shares the old anchor's slot.
 fn moved_anchor(anchor: Int, start: Coordinate, size: Side) -> Int {
+  proved require -4 * world_radius < anchor < 4 * world_radius
   claim start <= result < start + size
   claim if start - size <= anchor < start + 2 * size {
     result == anchor or result == anchor + size or result == anchor - size

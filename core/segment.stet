@@ -92,6 +92,7 @@ pub fn Segment.trace(self, edit crossed: CellSet) {
   // In each row, the line covers the columns between where it meets the lower and the upper edge.
   run = high.x - low.x
   denominator = rise * units_per_cell
+  proof line_stays_in_range(upward, bottom)
   step = Fraction.of(i128(run) * units_per_cell, denominator)
   var lower =
     Fraction.of(i128(low.x) * rise + i128(bottom * units_per_cell - low.y) * run, denominator)
@@ -105,6 +106,8 @@ pub fn Segment.trace(self, edit crossed: CellSet) {
           or (cell.y < y and crossed.window.has(cell) and upward.crosses(cell)))
     }
 
+    proof line_stays_in_range(upward, y)
+    proof floor_stays_in_range(lower, upward.numerator(y), denominator)
     upper = lower.plus(step, denominator)
     prove upper.equals(upward.numerator(y + 1), denominator)
     from = min(lower.floor, upper.floor)
@@ -118,22 +121,33 @@ pub fn Segment.trace(self, edit crossed: CellSet) {
   }
 }
 
+// The flattest line gets no further than this from column 0, within the rows of its segment.
+const max_columns = 1 << 51
+
 // A number of columns, `floor + remainder / denominator`. Adding these saves a division in each
 // row.
 type Fraction { floor: Int, remainder: Int }
 
 fn Fraction.of(numerator: i128, denominator: Int) -> Fraction {
   require denominator > 0
-  claim result.equals(numerator, denominator)
+  proved require -max_columns * denominator <= numerator <= max_columns * denominator
+  claim result.equals(numerator, denominator) and result.floor.abs() <= max_columns
 
   floor = numerator.floor_div(denominator)
   Fraction { floor: Int(floor), remainder: Int(numerator - floor * denominator) }
 }
 
 fn Fraction.plus(self, other: Fraction, denominator: Int) -> Fraction {
+  proved require 0 <= @remainder < denominator <= 1 << 62, 0 <= other.remainder < denominator
+  proved require @floor.abs() <= max_columns, other.floor.abs() <= max_columns
+
   remainder = @remainder + other.remainder
   carry = Int(remainder >= denominator)
   Fraction { floor: @floor + other.floor + carry, remainder: remainder - carry * denominator }
 }
 
-fn Fraction.ceiling(self) -> Int { @floor + Int(@remainder > 0) }
+fn Fraction.ceiling(self) -> Int {
+  proved require @floor < Int.max_value()
+
+  @floor + Int(@remainder > 0)
+}

@@ -95,3 +95,29 @@ proof fn corners_surround_zero(left: Int, below: Int, run: Int, rise: Int) {
   claim if run > 0 { below * run < 0 < (below + units_per_cell) * run }
   claim if run < 0 { below * run > 0 > (below + units_per_cell) * run }
 }
+
+proof fn line_stays_in_range(segment: Segment, y: Int) {
+  spec rise = segment.end.y - segment.start.y
+  spec limit = max_columns * rise * units_per_cell
+
+  require rise > 0, segment.start.cell().y <= y <= segment.end.cell().y
+
+  claim -limit <= segment.numerator(y) <= limit
+
+  spec run = segment.end.x - segment.start.x
+  spec height = y * units_per_cell - segment.start.y
+  prove -rise * units_per_cell <= height <= rise * units_per_cell
+  product_is_bounded(height, rise * units_per_cell, run, 1 << 49)
+  product_is_bounded(rise, rise, segment.start.x, 1 << 48)
+}
+
+proof fn floor_stays_in_range(fraction: Fraction, numerator: Int, denominator: Int) {
+  require fraction.equals(numerator, denominator)
+  require -max_columns * denominator <= numerator <= max_columns * denominator
+  claim -max_columns <= fraction.floor <= max_columns
+}
+
+proof fn product_is_bounded(a: Int, a_limit: Int, b: Int, b_limit: Int) {
+  require -a_limit <= a <= a_limit, -b_limit <= b <= b_limit
+  claim -a_limit * b_limit <= a * b <= a_limit * b_limit
+}

@@ -1,0 +1,60 @@
+// Harms that must never happen, stated with only the calls that a user has. This file is here for
+// its proofs, and users can't import it.
+
+import ./rangemap { Cell, Grid, Point, Ray, crosses, hits, is_good }
+
+// An obstacle only ever appears where a ray hit something.
+pub fn no_obstacle_is_invented(edit grid: Grid, sensor: Point, rays: [Ray], cell: Cell) {
+  claim if grid.state(cell) == :occupied and (old grid).state(cell) != :occupied {
+    any ray in rays { ray.is_hit and grid.cell_at(ray.end()) == cell }
+  }
+
+  _ = grid.add_sweep(sensor, rays)
+}
+
+// No number of passing rays can wear an obstacle down in a sweep that hits it.
+pub fn a_hit_is_never_outvoted(edit grid: Grid, sensor: Point, rays: [Ray], cell: Cell) {
+  spec is_hit = any ray in rays { ray.is_hit and (old grid).cell_at(ray.end()) == cell }
+  claim if succeeds and is_hit and grid.window().has(cell) {
+    grid.evidence(cell) is some(now) and now >= ((old grid).evidence(cell) else 0)
+  }
+
+  _ = grid.add_sweep(sensor, rays)
+}
+
+// What's behind a wall, or behind the sensor, is left alone.
+pub fn nothing_changes_past_the_ends(edit grid: Grid, sensor: Point, rays: [Ray], cell: Cell) {
+  claim if grid.window().has(cell) and grid.evidence(cell) != (old grid).evidence(cell) {
+    any ray in rays {
+      grid.cell_at(ray.origin) is some(start)
+        and grid.cell_at(ray.end()) is some(end)
+        and min(start.x, end.x) <= cell.x <= max(start.x, end.x)
+        and min(start.y, end.y) <= cell.y <= max(start.y, end.y)
+    }
+  }
+
+  _ = grid.add_sweep(sensor, rays)
+}
+
+// Whatever the grid has seen before, enough sweeps through a cell leave it free.
+pub fn a_moved_obstacle_is_forgotten(edit grid: Grid, sweeps: [List<Ray>], cell: Cell) {
+  require grid.window().has(cell)
+  proved require sweeps.size * grid.weights.pass > grid.weights.occupied_limit
+  proved require every rays in sweeps {
+    (any ray in rays { crosses(ray, cell, grid.cell_size) }) and every ray in rays {
+      is_good(ray, grid.cell_size) and not hits(ray, cell, grid.cell_size)
+    }
+  }
+
+  claim succeeds and grid.state(cell) == :free
+
+  for done, rays in sweeps {
+    invariant grid.window().has(cell) and grid.weights == old grid.weights
+    invariant identical(grid.cell_size, old grid.cell_size)
+    invariant done == 0
+      or grid.evidence(cell) is some(amount)
+        and amount <= max(grid.weights.occupied_limit - done * grid.weights.pass, -1)
+
+    _ = grid.add_rays(rays)
+  }
+}

@@ -14,3 +14,12 @@
 5. Scrolling keeps every cell that's still in view exactly as it was, and a cell that comes into view is unknown.
 6. Confidence is bounded, so an obstacle that has moved is forgotten after a fixed number of sweeps through its cell, however long it stood there.
 7. The changes that a call returns are exactly the cells whose state it changed, and a call that's refused changes nothing.
+
+## Other rules that a user would notice
+- A ray that passes exactly through a corner doesn't reach the two cells that only touch it there.
+- A ray of no length reaches just the cell that it's in.
+- A hit outside the window clears the ray's way through the window, and marks no obstacle.
+- `add_sweep` scrolls before it folds, and centers the window on every call. So a sensor that wobbles across a cell's edge loses the outermost row or column.
+- If a side of the window is even, the sensor's cell is the one just right of or above the middle.
+- Changes list the cells that left the view first. Each of the two groups, and the frontier, goes row by row from the bottom left.
+- An angle that isn't a number within 2^53 of 0 is refused.

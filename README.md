@@ -1,2 +1,76 @@
 # rangemap
-A Stet package that folds noisy range readings into a scrolling grid of free, occupied and unknown cells.
+A Stet package that folds noisy range readings into a flat grid of free, occupied and unknown cells. The grid is a window of a fixed size that follows the sensor. Confidence in each cell is bounded, so an obstacle that moves is soon forgotten.
+
+Add it to a project with `stet add PATH/TO/THIS/FOLDER local/rangemap`, and then:
+
+```stet
+import local/rangemap { Cell, Grid, Point, Ray }
+
+fn main() {
+  // 10 m by 10 m, in cells of 5 cm.
+  var grid = Grid.new(width: 200, height: 200, cell_size: 0.05)
+
+  sensor = Point { x: 1.02, y: 0.02 }
+  changes = grid.add_sweep(sensor, [
+    Ray { origin: sensor, angle: 0.0, length: 2.0, is_hit: true },  // A wall 2 m along x.
+    Ray { origin: sensor, angle: 1.57, length: 4.0, is_hit: false },  // Nothing for 4 m along y.
+  ])
+
+  Console.print("{changes.size} cells changed")  // 121 cells changed
+  Console.print("{grid.state(Cell { x: 60, y: 0 })}")  // occupied
+  Console.print("{grid.frontier().size} cells border the unknown")  // 120 cells border the unknown
+}
+```
+
+demo/main.stet drives a robot down a hall, and draws its map as a crate is found and then taken away. Build it with `stet build demo/main.stet -o tmp/demo`, and run `tmp/demo`.
+
+## Calls
+| Call | What it does |
+|-|-|
+| `Grid.new(width, height, cell_size, weights)` | Makes a grid of unknown cells around (0, 0). `weights` is optional. |
+| `add_sweep(sensor, rays)` | Centers the window on the sensor, and folds in a sweep. |
+| `add_rays(rays)` | Folds in a sweep without scrolling, as for a scanner above a bin. |
+| `center_on(point)` | Only scrolls. |
+| `state(cell)`, `states()` | Gives `:free`, `:occupied` or `:unknown`, for one cell or for the window, row by row. |
+| `evidence(cell)` | Gives the whole number behind a cell's state, or none if it's unknown. |
+| `frontier()`, `is_frontier(cell)` | Finds the edges of unexplored space: free cells that share a side with an unknown one. |
+| `window()` | Says which cells are in view. |
+| `cell_at(point)`, `center_of(cell)` | Converts between points and cells. Scrolling never renumbers a cell. |
+
+The three calls that change the grid return a `Change { cell, before, after }` for each cell whose state changed, including known cells that scrolled out of view and became unknown. That's enough to keep a copy of the map up to date.
+
+Angles are in radians, from the x axis toward the y axis. Each ray has its own origin, which may be outside the window. **For a ray that hit nothing, pass the sensor's range as its length,** and leave out readings that failed. A sweep with an infinite, negative or NaN length fails with a `BadRay` that says which ray it was, and changes nothing. So does one with a ray that reaches more than 2^35 cells from (0, 0), and a sensor that far away fails with `BadCenter`. A side of the window can be from 1 to 2^24 cells.
+
+A point exactly on an edge is in the cell with the greater x or y. If your walls lie exactly on cells' edges, as in a tile map, add a little to each hit's length so that it ends inside the wall.
+
+## Evidence
+A cell is unknown until a ray reaches it. After that it's free while its evidence is below 0, and otherwise occupied.
+
+| Field of `Weights` | Default | Meaning |
+|-|-:|-|
+| `hit` | 17 | Added by a sweep in which any ray hits the cell |
+| `pass` | 8 | Subtracted by a sweep whose rays only pass through it |
+| `occupied_limit` | 70 | Evidence never rises above this |
+| `free_limit` | 40 | Evidence never falls below minus this |
+
+Each can be from 1 to 32,767. With the defaults, the firmest obstacle is forgotten after 9 sweeps pass through it, and the emptiest cell is occupied after 3 hits. Time alone changes nothing.
+
+## Cost
+A grid takes 4 bytes a cell. A sweep's time goes by the cells in view that its rays cross, plus the window's height, and scrolling touches only the cells that leave. `frontier` and `states` read the whole window. In open space, bench/main.stet took about 0.6 ms for a sweep of 360 rays in 200 by 200 cells, and 12 ms for 1,080 rays in 1,000 by 1,000.
+
+## What's proved
+A ray's two ends are first worked out in floating point, and rounded to 1/4096 of a cell without leaving their cells. **That step, which `cell_at` shares, is only tested.** From those ends on, these hold for every grid and every sweep:
+
+- A sweep updates each cell in view once if any ray crosses it, and otherwise leaves it alone. The update is a hit if any ray hit that cell, however many others passed through.
+- A ray changes no cell beyond the one that it ends in, or behind the one that it starts in.
+- An obstacle only appears in a cell where a ray hit something.
+- Scrolling centers the window, and keeps the exact evidence of every cell that's still in view. Cells that come into view start out unknown.
+- Evidence stays within its limits. A cell in view is free after more than `occupied_limit / pass` sweeps in a row cross it without a hit, while the window stands still.
+- The changes that a call returns are exactly the cells whose state it changed, each once, with the right states.
+- A call fails only for a bad ray or sensor position, and then changes nothing.
+- `frontier` has exactly the free cells that share a side with an unknown one.
+- No index is out of range, and no integer overflows.
+
+Also only tested are `states`, `center_of`, the order of the lists, that `frontier` repeats no cell, and which ray and problem a failure names. The tests compare the package with a slow model on generated sweeps.
+
+A size or a weight that's outside its range is checked at run time, and panics.

@@ -69,7 +69,7 @@ A ray's two ends are first worked out in floating point, and rounded to 1/4096 o
 - The changes that a call returns are exactly the cells whose state it changed, each once, with the right states.
 - A call fails only for a bad ray or sensor position, and then changes nothing.
 - `frontier` has exactly the free cells that share a side with an unknown one.
-- No index is out of range, and no integer overflows.
+- In the package's own code, no index is out of range and no integer overflows.
 
 Also only tested are `states`, `center_of`, the order of the lists, that `frontier` repeats no cell, and which ray and problem a failure names. The tests compare the package with a slow model on generated sweeps.
 

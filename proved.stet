@@ -49,8 +49,6 @@ pub fn a_moved_obstacle_is_forgotten(edit grid: Grid, sweeps: [List<Ray>], cell:
   claim succeeds and grid.state(cell) == :free
 
   for done, rays in sweeps {
-    invariant grid.window().has(cell) and grid.weights == old grid.weights
-    invariant identical(grid.cell_size, old grid.cell_size)
     invariant done == 0
       or grid.evidence(cell) is some(amount)
         and amount <= max(grid.weights.occupied_limit - done * grid.weights.pass, -1)

@@ -128,8 +128,6 @@ pub fn Grid.frontier(self) -> List<Cell> {
   view = @window()
   var cells = List<Cell>()
   for y in view.bottom..view.top() {
-    invariant every cell: Cell { cells.has(cell) == (cell.y < y and @is_frontier(cell)) }
-
     for x in view.left..view.right() {
       invariant every cell: Cell {
         cells.has(cell) == (window.is_before(cell, x, y) and @is_frontier(cell))

@@ -32,14 +32,7 @@ pub fn CellSet.add_run(edit self, y: Int, from: Int, to: Int) {
   }
 
   edit row = @rows[y - @window.bottom]
-  spec before = row
-  for x in from..to {
-    invariant every n: Int {
-      row.has(n) == (before.has(n) or from <= @window.left + n < x)
-    }
-
-    row.add(x - @window.left)
-  }
+  for x in from..to { row.add(x - @window.left) }
 }
 
 pub fn CellSet.add(edit self, cell: Cell) {

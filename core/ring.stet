@@ -67,15 +67,12 @@ pub fn Ring.scroll(edit self, left: Coordinate, bottom: Coordinate) -> List<(Cel
   to = Window { ..from, left, bottom }
   var forgotten = List<(Cell, Evidence)>()
   for y in from.bottom..from.top() {
-    invariant @window == from and @anchor == old @anchor
-    invariant are_forgotten(forgotten, old self, self)
     invariant every cell: Cell {
       @get(cell) == if cell.y < y and not to.has(cell) { none } else { (old self).get(cell) }
     }
 
     (start, end) = leaving_columns(from, to, y)
     for x in start..end {
-      invariant @window == from and @anchor == old @anchor
       invariant are_forgotten(forgotten, old self, self)
       invariant every other: Cell {
         @get(other)

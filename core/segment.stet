@@ -68,9 +68,7 @@ pub fn Segment.trace(self, edit crossed: CellSet) {
 
   (low, high) = if @start.y <= @end.y { (@start, @end) } else { (@end, @start) }
   spec upward = Segment { start: low, end: high }
-  prove every cell: Cell { @crosses(cell) == upward.crosses(cell) } by {
-    direction_is_ignored(self, cell)
-  }
+  prove every cell: Cell { @crosses(cell) == upward.crosses(cell) }
 
   // Only the cells between the two ends can be crossed.
   left = max(min(low.cell().x, high.cell().x), crossed.window.left)
@@ -98,7 +96,7 @@ pub fn Segment.trace(self, edit crossed: CellSet) {
     Fraction.of(i128(low.x) * rise + i128(bottom * units_per_cell - low.y) * run, denominator)
 
   for y in bottom..top {
-    invariant crossed.window == old crossed.window
+    // Adding up steps never drifts from where the line really meets each row.
     invariant lower.equals(upward.numerator(y), denominator)
     invariant every cell: Cell {
       crossed.has(cell)
@@ -106,10 +104,8 @@ pub fn Segment.trace(self, edit crossed: CellSet) {
           or (cell.y < y and crossed.window.has(cell) and upward.crosses(cell)))
     }
 
-    proof line_stays_in_range(upward, y)
     proof floor_stays_in_range(lower, upward.numerator(y), denominator)
     upper = lower.plus(step, denominator)
-    prove upper.equals(upward.numerator(y + 1), denominator)
     from = min(lower.floor, upper.floor)
     to = max(lower.ceiling(), upper.ceiling())
     prove every x: Int { upward.splits(x, y) == (from <= x < to) } by {

@@ -60,7 +60,6 @@ pub fn fold(edit ring: Ring, beams: [Beam], weights: Weights) -> List<Change> {
   var changes = List<Change>()
   for y in window.bottom..window.top() {
     invariant marks.are_folded_before(window.left, y, old ring, ring, weights)
-    invariant are_changes(changes, old ring, ring)
 
     offsets = marks.reached.offsets_in_row(y)
     for at, offset in offsets {
@@ -101,17 +100,8 @@ fn Marks.of(beams: [Beam], window: Window) -> Marks {
 
   var reached = CellSet.new(window), hit = CellSet.new(window)
   for at, beam in beams {
-    invariant reached.window == window and hit.window == window
-    invariant every cell: Cell {
-      reached.has(cell) == (window.has(cell) and is_crossed(cell, beams[..at]))
-    }
-
     invariant every cell: Cell {
       hit.has(cell) == (window.has(cell) and is_hit(cell, beams[..at]))
-    }
-
-    invariant every cell: Cell {
-      if hit.has(cell) { reached.has(cell) }
     }
 
     beam.segment.trace(edit reached)

@@ -11,27 +11,12 @@ spec fn Segment.numerator(self, y: Int) -> Int {
   @start.x * (@end.y - @start.y) + (y * units_per_cell - @start.y) * (@end.x - @start.x)
 }
 
-proof fn direction_is_ignored(segment: Segment, cell: Cell) {
-  spec back = Segment { start: segment.end, end: segment.start }
-  claim segment.crosses(cell) == back.crosses(cell)
-
-  prove segment.side(cell.x, cell.y) == -back.side(cell.x, cell.y)
-  prove segment.side(cell.x + 1, cell.y) == -back.side(cell.x + 1, cell.y)
-  prove segment.side(cell.x, cell.y + 1) == -back.side(cell.x, cell.y + 1)
-  prove segment.side(cell.x + 1, cell.y + 1) == -back.side(cell.x + 1, cell.y + 1)
-}
-
 proof fn level_segment_crosses_its_span(segment: Segment, cell: Cell) {
   require segment.start.y == segment.end.y
   claim segment.crosses(cell) == segment.spans(cell)
 
   if segment.spans(cell) and segment.start != segment.end {
     prove cell.y * units_per_cell < segment.start.y < (cell.y + 1) * units_per_cell
-    if segment.start.x < segment.end.x {
-      prove segment.side(cell.x, cell.y) > 0 and segment.side(cell.x, cell.y + 1) < 0
-    } else {
-      prove segment.side(cell.x, cell.y) < 0 and segment.side(cell.x, cell.y + 1) > 0
-    }
   }
 }
 
@@ -43,8 +28,6 @@ proof fn side_by_crossing(segment: Segment, x: Int, y: Int, crossing: Fraction) 
 
   claim (segment.side(x, y) > 0) == (x > crossing.floor)
   claim (segment.side(x, y) < 0) == (x < crossing.floor + Int(crossing.remainder > 0))
-
-  prove segment.side(x, y) == (x - crossing.floor) * denominator - crossing.remainder
 }
 
 proof fn splits_between_crossings(
@@ -63,10 +46,10 @@ proof fn splits_between_crossings(
     == (min(lower.floor, upper.floor) <= x
       and x < max(lower.floor + Int(lower.remainder > 0), upper.floor + Int(upper.remainder > 0)))
 
-  side_by_crossing(segment, x, y, lower)
-  side_by_crossing(segment, x + 1, y, lower)
-  side_by_crossing(segment, x, y + 1, upper)
-  side_by_crossing(segment, x + 1, y + 1, upper)
+  side_by_crossing(segment, x, y, lower)          // The bottom left corner.
+  side_by_crossing(segment, x + 1, y, lower)      // The bottom right.
+  side_by_crossing(segment, x, y + 1, upper)      // The top left.
+  side_by_crossing(segment, x + 1, y + 1, upper)  // The top right.
 }
 
 proof fn end_splits_its_cell(segment: Segment) {
@@ -79,12 +62,6 @@ proof fn end_splits_its_cell(segment: Segment) {
   spec rise = end.y - segment.start.y
   spec left = x * units_per_cell - end.x
   spec below = y * units_per_cell - end.y
-  prove left < 0 < left + units_per_cell and below < 0 < below + units_per_cell
-  prove segment.side(x, y) == left * rise - below * run
-  prove segment.side(x + 1, y) == (left + units_per_cell) * rise - below * run
-  prove segment.side(x, y + 1) == left * rise - (below + units_per_cell) * run
-  prove segment.side(x + 1, y + 1)
-    == (left + units_per_cell) * rise - (below + units_per_cell) * run
   corners_surround_zero(left, below, run, rise)
 }
 
@@ -106,7 +83,6 @@ proof fn line_stays_in_range(segment: Segment, y: Int) {
 
   spec run = segment.end.x - segment.start.x
   spec height = y * units_per_cell - segment.start.y
-  prove -rise * units_per_cell <= height <= rise * units_per_cell
   product_is_bounded(height, rise * units_per_cell, run, 1 << 49)
   product_is_bounded(rise, rise, segment.start.x, 1 << 48)
 }

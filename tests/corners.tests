@@ -1,0 +1,119 @@
+// Checks rays that meet corners, given as users give them, by an angle and a length that can't be
+// exact. The right cells are worked out from where each ray was aimed.
+
+import math { pi }
+import random
+import rangemap { Cell, Grid, Point, Ray }
+
+const cell_sizes = [1.0, 0.05, 0.1, 0.3, 0.001, 7.0]
+
+type Scale = Int where 0 <= it <= 33
+type Run = Int where -15 <= it <= 15
+
+fn number_within(scale: Scale, edit rng: random.Rng) -> Int {
+  rng.below((2 << scale) + 1) - (1 << scale)
+}
+
+fn cell_within(scale: Scale, edit rng: random.Rng) -> Cell {
+  Cell { x: number_within(scale, edit rng), y: number_within(scale, edit rng) }
+}
+
+// Sends a ray from one cell's middle, `times` as far as the middle that's `run` and `rise` cells
+// away. Then checks each cell in the grid's view.
+fn expect_aimed_ray(edit grid: Grid, start: Cell, run: Int, rise: Int, times: F64, is_hit: Bool) {
+  ray = Ray {
+    origin: grid.center_of(start),
+    angle: F64(rise).atan2(F64(run)),
+    length: times * F64(run).hypot(F64(rise)) * grid.cell_size,
+    is_hit,
+  }
+
+  _ = grid.add_rays([ray])
+  end = grid.cell_at(ray.end()) else panic("the ray leaves the world")
+  view = grid.window()
+  for y in view.bottom..view.top() {
+    for x in view.left..view.right() {
+      cell = Cell { x, y }
+      is_between = min(start.x, end.x) <= x <= max(start.x, end.x)
+        and min(start.y, end.y) <= y <= max(start.y, end.y)
+
+      // The line gets `depth / side` of a cell inside this one, so 0 is for a touch at a corner.
+      side = 2 * (run.abs() + rise.abs())
+      depth = side / 2 - 2 * (i128(x - start.x) * rise - i128(y - start.y) * run).abs()
+      if cell == end {
+        expect grid.state(cell) == if is_hit { :occupied } else { :free }
+      } else if depth <= 0 or not is_between {
+        expect grid.state(cell) == :unknown
+      } else if depth * 1000 >= side {
+        expect grid.state(cell) == :free
+      }
+    }
+  }
+}
+
+test "a ray from a middle reaches the cells that it enters, and none that it only touches" (
+  seed: u32,
+  far: Scale,
+  run: Run,
+  rise: Run,
+  is_hit: Bool,
+) {
+  if run == 0 and rise == 0 { return }
+  var rng = random.new(seed)
+  start = cell_within(far, edit rng)
+
+  // It ends in the middle that it's aimed at, on an edge or a corner, or just anywhere.
+  for times in [1.0, 0.5, 1.5, 3.0 * rng.float()] {
+    var grid = Grid.new(33, 33, cell_sizes[rng.below(cell_sizes.size)])
+    _ = grid.center_on(grid.center_of(start))
+    expect_aimed_ray(edit grid, start, run, rise, times, is_hit)
+  }
+}
+
+test "a ray between two middles leaves the cells that it touches alone, however long or flat" (
+  seed: u32,
+  far: Scale,
+) {
+  var rng = random.new(seed)
+  for _ in 0..20 {
+    // With an odd run and rise, there's a corner halfway. The window is put there.
+    start = cell_within(far, edit rng)
+    x = number_within(rng.below(34), edit rng)
+    y = number_within(rng.below(34), edit rng)
+    var grid = Grid.new(9, 9, cell_sizes[rng.below(cell_sizes.size)])
+    _ = grid.center_on(grid.center_of(Cell { x: start.x + x, y: start.y + y }))
+    expect_aimed_ray(edit grid, start, 2 * x + 1, 2 * y + 1, 1.0, is_hit: true)
+  }
+}
+
+test "a ray from anywhere goes through a corner that it's aimed at, and cuts one that it's beside" (
+  seed: u32,
+  far: Scale,
+) {
+  var rng = random.new(seed)
+  for offset in [0.0, 0.0001, -0.0001, 0.001, -0.001] {
+    var grid = Grid.new(2, 2, cell_sizes[rng.below(cell_sizes.size)])
+    corner = cell_within(far, edit rng)
+    _ = grid.center_on(grid.center_of(corner))
+
+    // The ray passes `offset` cells to the left of the corner in the window's middle.
+    quarter = rng.below(4)
+    angle = (F64(quarter) + 0.01 + 0.98 * rng.float()) * pi / 2.0
+    before = 0.5 + 20.0 * rng.float()
+    origin = Point {
+      x: (F64(corner.x) - before * angle.cos() - offset * angle.sin()) * grid.cell_size,
+      y: (F64(corner.y) - before * angle.sin() + offset * angle.cos()) * grid.cell_size,
+    }
+
+    length = (before + 0.5 + 20.0 * rng.float()) * grid.cell_size
+    _ = grid.add_rays([Ray { origin, angle, length, is_hit: false }])
+
+    // These are the cells ahead of the corner, to its left, behind it and to its right.
+    is_free = List.filled_by(4, turns => {
+      (x, y) = [(0, 0), (-1, 0), (-1, -1), (0, -1)][(quarter + turns) % 4]
+      grid.state(Cell { x: corner.x + x, y: corner.y + y }) == :free
+    })
+
+    expect is_free == [true, offset >= 0.001, true, offset <= -0.001]
+  }
+}

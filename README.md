@@ -43,6 +43,13 @@ Angles are in radians, from the x axis toward the y axis. Each ray has its own o
 
 A point exactly on an edge is in the cell with the greater x or y. If your walls lie exactly on cells' edges, as in a tile map, add a little to each hit's length so that it ends inside the wall.
 
+## Corners
+A ray leaves alone the cells that it only touches at a corner, as on a diagonal between tiles' middles. An angle can't be exact, so the rule is that **a ray reaches a cell if it gets 1/4096 of a cell inside it, gets halfway across it, or starts or ends in it.** That's judged after the ray's ends are rounded to 1/8192 of a cell.
+
+- A ray that misses a corner by up to 1/10,000 of a cell goes through it. One that cuts 1/1,000 of a cell deep reaches the cell.
+- A ray that ends on a corner reaches whichever of the four cells `cell_at(ray.end())` gives, and marks it if it's a hit.
+- Going halfway across counts so that a ray along an edge leaves no gap. The price is that rounding can move a ray that's almost parallel to an edge into a cell that it only touched. From a cell's middle, that never happens to a ray that ends in another middle, or to any that's up to 2,000 cells long.
+
 ## Evidence
 A cell is unknown until a ray reaches it. After that it's free while its evidence is below 0, and otherwise occupied.
 
@@ -59,9 +66,9 @@ Each can be from 1 to 32,767. With the defaults, the firmest obstacle is forgott
 A grid takes 4 bytes a cell. A sweep's time goes by the cells in view that its rays cross, plus the window's height, and scrolling touches only the cells that leave. `frontier` and `states` read the whole window. In open space, bench/main.stet took about 0.6 ms for a sweep of 360 rays in 200 by 200 cells, and 12 ms for 1,080 rays in 1,000 by 1,000.
 
 ## What's proved
-A ray's two ends are first worked out in floating point, and rounded to 1/4096 of a cell without leaving their cells. **That step, which `cell_at` shares, is only tested.** From those ends on, these hold for every grid and every sweep:
+A ray's two ends are first worked out in floating point, and rounded to 1/8192 of a cell without leaving their cells. **That step, which `cell_at` shares, is only tested,** and so are the limits under Corners that allow for it. From those ends on, these hold for every grid and every sweep:
 
-- A sweep updates each cell in view once if any ray crosses it, and otherwise leaves it alone. The update is a hit if any ray hit that cell, however many others passed through.
+- A sweep updates each cell in view once if any ray reaches it, by the rule under Corners, and otherwise leaves it alone. The update is a hit if any ray hit that cell, however many others passed through.
 - A ray changes no cell beyond the one that it ends in, or behind the one that it starts in.
 - An obstacle only appears in a cell where a ray hit something.
 - Scrolling centers the window, and keeps the exact evidence of every cell that's still in view. Cells that come into view start out unknown.

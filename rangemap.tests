@@ -236,6 +236,34 @@ test "a wall beside a diagonal isn't worn away" {
   expect free.all(((x, y)) => grid.evidence(at(x, y)) == -40)
 }
 
+test "a ray that starts or ends on a corner reaches the cells that its ends are in" {
+  var grid = Grid.new(9, 9, 1.0)
+  angle = degrees(each(45.0, 135.0, 225.0, 315.0))
+  (dx, dy) = (if angle.cos() > 0.0 { 1 } else { -1 }, if angle.sin() > 0.0 { 1 } else { -1 })
+  origin = Point { x: 0.0, y: 0.0 }
+  ray = Ray { origin, angle, length: 2.0 * 2.0.sqrt(), is_hit: each(false, true) }
+  _ = grid.add_rays([ray])
+
+  end = grid.cell_at(ray.end()) else panic("the ray leaves the world")
+  way = [(0, 0), ((dx - 1) / 2, (dy - 1) / 2), ((3 * dx - 1) / 2, (3 * dy - 1) / 2)]
+  if ray.is_hit {
+    expect_known(grid, way.filter(cell => cell != (end.x, end.y)), occupied: [(end.x, end.y)])
+  } else {
+    expect_known(grid, way + [(end.x, end.y)], occupied: [])
+  }
+}
+
+test "a ray along an edge leaves no gap" {
+  var grid = Grid.new(9, 9, 1.0)
+  quarter = each(-4..=4)
+  _ = grid.add_rays([
+    Ray { ..miss(F64(quarter) * pi / 2.0, 3.7), origin: Point { x: 0.0, y: 0.0 } },
+  ])
+  steps = Set.of(cells_that_are(grid, :free).map(((x, y)) => if quarter % 2 == 0 { x } else { y }))
+  expect steps
+    == if quarter.floor_mod(4) < 2 { Set.of([0, 1, 2, 3]) } else { Set.of([0, -1, -2, -3, -4]) }
+}
+
 test "a ray that's a degree off a diagonal reaches the cells whose corners it cuts" {
   var grid = Grid.new(9, 9, 1.0)
   _ = grid.add_rays([hit(degrees(134.0), 4.0)])

@@ -8,20 +8,26 @@ import ./window { Cell, world_radius }
 
 const units_per_cell = 1 << 13
 
-// A position along one axis. It's odd, so it's never on the edge between two cells, and a segment
-// can't run along one.
+// A segment has to get this many units inside a cell's corner to cross that cell. Rounding its ends
+// moves it by up to one unit, and the other allows for errors in floating point.
+const hair = 2
+
+// A position along one axis. It's never on the edge between two cells, so a segment can't run along
+// one.
 pub type Position = Int
-  where it % 2 != 0 and -world_radius * units_per_cell < it < world_radius * units_per_cell
+  where it % units_per_cell != 0
+    and -world_radius * units_per_cell < it < world_radius * units_per_cell
 
 pub data Spot { x: Position, y: Position }
 pub data Segment { start: Spot, end: Spot }
 
-// Takes a distance from 0 in cells, and returns a position in the same cell, within 1/8192 of a
-// cell of it. Returns none if it's outside the world, or isn't a number.
+// Takes a distance from 0 in cells, and returns the nearest position in the same cell, so a middle
+// that's slightly off becomes exact. Returns none if it's outside the world, or isn't a number.
 pub fn position_of(cells: F64) -> Position? {
-  limit = world_radius * units_per_cell / 2
-  pairs = try (cells * F64(units_per_cell / 2)).floor().to_int(-limit, limit - 1)
-  2 * pairs + 1
+  limit = 2 * world_radius * units_per_cell
+  half_units = try (cells * F64(2 * units_per_cell)).floor().to_int(-limit, limit - 1)
+  edge = half_units.floor_div(2 * units_per_cell) * units_per_cell
+  half_units.ceil_div(2).clamp(edge + 1, edge + units_per_cell - 1)
 }
 
 pub fn Spot.cell(self) -> Cell {
@@ -34,32 +40,36 @@ pub spec fn Segment.spans(self, cell: Cell) -> Bool {
     and min(@start.cell().y, @end.cell().y) <= cell.y <= max(@start.cell().y, @end.cell().y)
 }
 
-// Whether the segment has a point inside a cell.
+// Whether the segment has an end in a cell, or passes through it and doesn't just graze a corner.
 pub spec fn Segment.crosses(self, cell: Cell) -> Bool {
-  @spans(cell) and (@start == @end or @splits(cell.x, cell.y))
+  cell == @start.cell() or cell == @end.cell() or (@spans(cell) and @splits(cell.x, cell.y))
 }
 
-// Whether a cell has corners on both sides of the line that the segment is part of.
+// Whether the line that the segment is part of gets a hair inside a cell, or halfway across it. A
+// line that runs beside an edge only does the second.
 spec fn Segment.splits(self, x: Int, y: Int) -> Bool {
   opaque
-  (@side(x, y) < 0 or @side(x + 1, y) < 0 or @side(x, y + 1) < 0 or @side(x + 1, y + 1) < 0)
-    and (@side(x, y) > 0 or @side(x + 1, y) > 0 or @side(x, y + 1) > 0 or @side(x + 1, y + 1) > 0)
+  (left, right) = (x * units_per_cell, (x + 1) * units_per_cell)
+  (bottom, top) = (y * units_per_cell, (y + 1) * units_per_cell)
+  half = units_per_cell / 2
+  @meets(left + hair, right - hair, bottom + hair, top - hair)
+    or @meets(left + half, left + half, bottom, top)
+    or @meets(left, right, bottom + half, bottom + half)
 }
 
-// Positive if a cell's bottom left corner is to the right of the line, and negative to its left.
+// Whether the line has a point in a rectangle, or on its outline.
+spec fn Segment.meets(self, left: Int, right: Int, bottom: Int, top: Int) -> Bool {
+  (a, b, c, d) = (@side(left, bottom), @side(right, bottom), @side(left, top), @side(right, top))
+  min(min(a, b), min(c, d)) <= 0 <= max(max(a, b), max(c, d))
+}
+
+// Positive if a point is to the right of the line, and negative if it's to the left.
 spec fn Segment.side(self, x: Int, y: Int) -> Int {
-  (x * units_per_cell - @start.x) * (@end.y - @start.y)
-    - (y * units_per_cell - @start.y) * (@end.x - @start.x)
+  (x - @start.x) * (@end.y - @start.y) - (y - @start.y) * (@end.x - @start.x)
 }
 
-pub proof fn crosses_its_end(segment: Segment) {
-  claim segment.crosses(segment.end.cell())
-
-  end_splits_its_cell(segment)
-}
-
-// Adds each cell of the set's window that the segment crosses. A cell that it only touches at a
-// corner isn't crossed. The work depends on the window's size, however long the segment is.
+// Adds each cell of the set's window that the segment crosses. The work depends on the window's
+// size, however long the segment is.
 pub fn Segment.trace(self, edit crossed: CellSet) {
   claim crossed.window == old crossed.window
   claim every cell: Cell {
@@ -87,33 +97,45 @@ pub fn Segment.trace(self, edit crossed: CellSet) {
     return
   }
 
-  // In each row, the line covers the columns between where it meets the lower and the upper edge.
+  // The ends' cells are crossed even if the segment only grazes them.
+  if crossed.window.has(low.cell()) { crossed.add(low.cell()) }
+  if crossed.window.has(high.cell()) { crossed.add(high.cell()) }
+  spec with_ends = crossed
+
+  // In each row, the line covers the columns between where it meets the lower and the upper edge,
+  // except for one that it gets less than a margin into. That's where it only grazes a corner.
+  // These are all numbers of columns, times the denominator.
   run = high.x - low.x
   denominator = rise * units_per_cell
+  margin = min(hair * (run.abs() + rise), units_per_cell / 2 * min(run.abs(), rise))
+  lower = i128(low.x) * rise + i128(bottom * units_per_cell - low.y) * run
+  to_first = min(run, 0) * units_per_cell + margin - 1
+  to_last = max(run, 0) * units_per_cell - margin
+
   proof line_stays_in_range(upward, bottom)
   step = Fraction.of(i128(run) * units_per_cell, denominator)
-  var lower =
-    Fraction.of(i128(low.x) * rise + i128(bottom * units_per_cell - low.y) * run, denominator)
-
+  var first = Fraction.of(lower + to_first, denominator)
+  var last = Fraction.of(lower + to_last, denominator)
   for y in bottom..top {
     // Adding up steps never drifts from where the line really meets each row.
-    invariant lower.equals(upward.numerator(y), denominator)
+    invariant first.equals(upward.numerator(y) + to_first, denominator)
+    invariant last.equals(upward.numerator(y) + to_last, denominator)
     invariant every cell: Cell {
       crossed.has(cell)
-        == ((old crossed).has(cell)
+        == (with_ends.has(cell)
           or (cell.y < y and crossed.window.has(cell) and upward.crosses(cell)))
     }
 
-    proof floor_stays_in_range(lower, upward.numerator(y), denominator)
-    upper = lower.plus(step, denominator)
-    from = min(lower.floor, upper.floor)
-    to = max(lower.ceiling(), upper.ceiling())
-    prove every x: Int { upward.splits(x, y) == (from <= x < to) } by {
-      splits_between_crossings(upward, x, y, lower, upper)
+    proof line_stays_in_range(upward, y)
+    proof floor_stays_in_range(first, upward.numerator(y) + to_first, denominator)
+    proof floor_stays_in_range(last, upward.numerator(y) + to_last, denominator)
+    prove every x: Int { upward.splits(x, y) == (first.floor <= x <= last.floor) } by {
+      splits_between_crossings(upward, x, y, first, last, margin)
     }
 
-    crossed.add_run(y, max(from, left), min(to, right))
-    lower = upper
+    crossed.add_run(y, max(first.floor, left), min(last.floor + 1, right))
+    first = first.plus(step, denominator)
+    last = last.plus(step, denominator)
   }
 }
 
@@ -140,10 +162,4 @@ fn Fraction.plus(self, other: Fraction, denominator: Int) -> Fraction {
   remainder = @remainder + other.remainder
   carry = Int(remainder >= denominator)
   Fraction { floor: @floor + other.floor + carry, remainder: remainder - carry * denominator }
-}
-
-fn Fraction.ceiling(self) -> Int {
-  proved require @floor < Int.max_value()
-
-  @floor + Int(@remainder > 0)
 }

@@ -32,8 +32,11 @@ test path {
   0.0, 0.0, 0.0, -1.5   => [(0, -2), (0, -1), (0, 0)]  // Along an edge.
   0.5, 0.5, 2.5, 1.5    => [(0, 0), (1, 0), (1, 1), (2, 1)]
   0.5, 0.5, 2.5, 2.5    => [(0, 0), (1, 1), (2, 2)]  // Through corners.
-  -9.5, 1.5, -1.5, 1.5  => [(-3, 1), (-2, 1)]        // From outside.
-  -9.5, 0.5, 0.5, 9.5   => []                        // Past the window's corner.
+  2.5, -0.5, 0.5, 1.5   => [(2, -1), (1, 0), (0, 1)]
+  -1.5, 0.0, 2.5, -1e-9 => [(0, -1), (1, -1), (2, -1), (-2, 0), (-1, 0), (0, 0)]  // Over an edge.
+  0.0, -1.5, -1e-9, 1.9 => [(0, -2), (0, -1), (-1, 0), (-1, 1)]
+  -9.5, 1.5, -1.5, 1.5  => [(-3, 1), (-2, 1)]  // From outside.
+  -9.5, 0.5, 0.5, 9.5   => []                  // Past the window's corner.
   2.5, -3e10, 2.5, 3e10 => [(2, -2), (2, -1), (2, 0), (2, 1), (2, 2)]
 }
 
@@ -44,27 +47,43 @@ test "a position is in the cell that its number is in" {
     == Cell { x: -world_radius, y: world_radius - 1 }
 }
 
+test "a cell's middle is placed exactly, despite an error to either side" {
+  cell = each(0, -1, 10, world_radius - 1, -world_radius)
+  expect position_of(F64(cell) + 0.5 + each(0.0, 5e-5, -5e-5)) == cell * 8192 + 4096
+}
+
 test "there's no position outside the world" {
   radius = F64(world_radius)
   expect position_of(each(radius, -radius - 1e-5, F64.infinity(), F64.nan())) is none
 }
 
-// The plain version clips the segment to one cell, as an open range of times from 0 to 1.
+// The plain version asks whether the segment has an end in the cell, gets 1/4096 of a cell inside
+// it, or gets to the middle of its width or of its height.
 fn plainly_crosses(start: Spot, end: Spot, cell: Cell) -> Bool {
+  start.cell() == cell
+    or end.cell() == cell
+    or plainly_meets(start, end, cell, 2, 2)
+    or plainly_meets(start, end, cell, 4096, 0)
+    or plainly_meets(start, end, cell, 0, 4096)
+}
+
+// Clips the segment to a cell whose sides are moved inward, as a range of times from 0 to 1.
+fn plainly_meets(start: Spot, end: Spot, cell: Cell, x_inset: Int, y_inset: Int) -> Bool {
   var entries: List<(i128, i128)> = [(0, 1)], exits: List<(i128, i128)> = [(1, 1)]
-  for (from, to, at) in [(start.x, end.x, cell.x), (start.y, end.y, cell.y)] {
-    near = i128(at) * 8192 - from
-    far = near + 8192
+  axes = [(start.x, end.x, cell.x, x_inset), (start.y, end.y, cell.y, y_inset)]
+  for (from, to, at, inset) in axes {
+    near = i128(at) * 8192 + inset - from
+    far = near + 8192 - 2 * inset
     speed = i128(to) - from
     if speed == 0 {
-      if not (near < 0 < far) { return false }
+      if not (near <= 0 <= far) { return false }
     } else {
       entries.push(if speed > 0 { (near, speed) } else { (-far, -speed) })
       exits.push(if speed > 0 { (far, speed) } else { (-near, -speed) })
     }
   }
 
-  entries.all(entry => exits.all(exit => entry.0 * exit.1 < exit.0 * entry.1))
+  entries.all(entry => exits.all(exit => entry.0 * exit.1 <= exit.0 * entry.1))
 }
 
 fn expect_plain_cells(start: Spot, end: Spot, window: Window) {
@@ -78,6 +97,15 @@ test "segments that graze or meet corners cross the plain version's cells" {
   start = Spot { x: positions[each(0..7)], y: positions[each(0..7)] }
   for x in positions {
     for y in positions { expect_plain_cells(start, Spot { x, y }, window) }
+  }
+}
+
+test "segments that cut corners by about a hair cross the plain version's cells" {
+  window = Window { left: -3, bottom: -3, width: 6, height: 6 }
+  (run, rise) = each((1, 1), (-1, 1), (3, 1), (-3, 1), (1, 3), (-1, 3))
+  for shift in -9..=9 {
+    start = Spot { x: shift - 4096 * run, y: -4096 * rise }
+    expect_plain_cells(start, Spot { x: shift + 4096 * run, y: 4096 * rise }, window)
   }
 }
 

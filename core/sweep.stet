@@ -4,7 +4,7 @@
 import ./cell_set { CellSet }
 import ./evidence { Evidence, State, Weights, state_of, updated }
 import ./ring { Ring }
-import ./segment { Segment, crosses_its_end }
+import ./segment { Segment }
 import ./window { Cell, Window, is_before }
 
 // A ray that has been checked and placed on the grid.
@@ -106,7 +106,6 @@ fn Marks.of(beams: [Beam], window: Window) -> Marks {
 
     beam.segment.trace(edit reached)
     end = beam.segment.end.cell()
-    proof crosses_its_end(beam.segment)
     if beam.is_hit and window.has(end) { hit.add(end) }
   }
 

@@ -86,6 +86,24 @@ test "a ray between two middles leaves the cells that it touches alone, however 
   }
 }
 
+test "a flat ray of up to 2,000 cells leaves the cells that it touches alone, wherever it ends" (
+  seed: u32,
+  far: Scale,
+) {
+  var rng = random.new(seed)
+  for _ in 0..20 {
+    // It moves one cell sideways in `long`, and so meets a corner halfway.
+    start = cell_within(far, edit rng)
+    long = (3999 - 2 * rng.below(1 << rng.below(11))) * (2 * rng.below(2) - 1)
+    short = 2 * rng.below(2) - 1
+    (run, rise) = if rng.below(2) == 0 { (long, short) } else { (short, long) }
+    var grid = Grid.new(9, 9, cell_sizes[rng.below(cell_sizes.size)])
+    _ = grid.center_on(grid.center_of(Cell { x: start.x + run / 2, y: start.y + rise / 2 }))
+    times = 0.5 + (2000.0 / F64(long.abs()) - 0.5) * rng.float().powi(4)
+    expect_aimed_ray(edit grid, start, run, rise, times, is_hit: false)
+  }
+}
+
 test "a ray from anywhere goes through a corner that it's aimed at, and cuts one that it's beside" (
   seed: u32,
   far: Scale,

@@ -76,23 +76,38 @@ fn end_of(ray: Ray) -> Point {
   }
 }
 
-// Narrows the stretch of the ray that's within the cell's column, and then within its row.
+// A ray reaches the cells that its ends are in, and those that it gets 1/4096 of a cell inside or
+// halfway across.
 fn enters(ray: Ray, cell: Cell) -> Bool {
-  if cell_of(ray.origin) == cell { return true }
+  hair = 1.0 / 4096.0
+  cell_of(ray.origin) == cell
+    or cell_of(end_of(ray)) == cell
+    or meets(ray, cell, hair, hair)
+    or meets(ray, cell, 0.5, 0.0)
+    or meets(ray, cell, 0.0, 0.5)
+}
+
+// Narrows the stretch of the ray that's within the cell's column, and then within its row. Their
+// sides are first moved inward by these parts of a cell.
+fn meets(ray: Ray, cell: Cell, x_inset: F64, y_inset: F64) -> Bool {
   var from = 0.0, to = ray.length
-  axes = [(ray.origin.x, ray.angle.cos(), cell.x), (ray.origin.y, ray.angle.sin(), cell.y)]
-  for (origin, speed, at) in axes {
-    near = (F64(at) * cell_size - origin) / speed
-    far = (F64(at + 1) * cell_size - origin) / speed
+  axes = [
+    (ray.origin.x, ray.angle.cos(), cell.x, x_inset),
+    (ray.origin.y, ray.angle.sin(), cell.y, y_inset),
+  ]
+
+  for (origin, speed, at, inset) in axes {
+    near = ((F64(at) + inset) * cell_size - origin) / speed
+    far = ((F64(at + 1) - inset) * cell_size - origin) / speed
     from = max(from, min(near, far))
     to = min(to, max(near, far))
   }
 
-  to - from > 1e-9  // A ray that only touches a corner may be left with a rounding error.
+  to - from > -1e-9  // A ray that only just gets there may be left with a rounding error.
 }
 
-// The package moves a ray's ends to the middle of 1/4096 of a cell. These are there already, so the
-// model has to agree with it exactly.
+// The package rounds a ray's ends to 1/8192 of a cell. These need no rounding, so the model has to
+// agree with it exactly.
 fn point_near(center: Cell, reach: Int, edit rng: random.Rng) -> Point {
   x = (center.x - reach) * 4096 + 64 * rng.below((2 * reach + 1) * 64)
   y = (center.y - reach) * 4096 + 64 * rng.below((2 * reach + 1) * 64)

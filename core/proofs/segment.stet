@@ -15,67 +15,52 @@ proof fn level_segment_crosses_its_span(segment: Segment, cell: Cell) {
   require segment.start.y == segment.end.y
   claim segment.crosses(cell) == segment.spans(cell)
 
-  if segment.spans(cell) and segment.start != segment.end {
+  if segment.spans(cell) {
+    spec middle = cell.x * units_per_cell + units_per_cell / 2
     prove cell.y * units_per_cell < segment.start.y < (cell.y + 1) * units_per_cell
+    level_line_meets(segment, middle, cell.y * units_per_cell, (cell.y + 1) * units_per_cell)
   }
 }
 
-// A corner is on one side of the line or the other, as it's before or after the crossing.
-proof fn side_by_crossing(segment: Segment, x: Int, y: Int, crossing: Fraction) {
-  spec denominator = (segment.end.y - segment.start.y) * units_per_cell
-
-  require crossing.equals(segment.numerator(y), denominator)
-
-  claim (segment.side(x, y) > 0) == (x > crossing.floor)
-  claim (segment.side(x, y) < 0) == (x < crossing.floor + Int(crossing.remainder > 0))
+proof fn level_line_meets(segment: Segment, x: Int, bottom: Int, top: Int) {
+  require segment.start.y == segment.end.y, bottom < segment.start.y < top
+  claim segment.meets(x, x, bottom, top)
 }
 
 proof fn splits_between_crossings(
   segment: Segment,
   x: Int,
   y: Int,
-  lower: Fraction,
-  upper: Fraction,
+  first: Fraction,
+  last: Fraction,
+  margin: Int,
 ) {
-  spec denominator = (segment.end.y - segment.start.y) * units_per_cell
+  spec run = segment.end.x - segment.start.x
+  spec rise = segment.end.y - segment.start.y
+  spec denominator = rise * units_per_cell
+  spec leftmost = segment.numerator(y) + min(run, 0) * units_per_cell
+  spec rightmost = segment.numerator(y) + max(run, 0) * units_per_cell
 
-  require lower.equals(segment.numerator(y), denominator)
-  require upper.equals(segment.numerator(y + 1), denominator)
+  require margin == min(hair * (run.abs() + rise), units_per_cell / 2 * min(run.abs(), rise))
+  require first.equals(leftmost + margin - 1, denominator)
+  require last.equals(rightmost - margin, denominator)
 
-  claim segment.splits(x, y)
-    == (min(lower.floor, upper.floor) <= x
-      and x < max(lower.floor + Int(lower.remainder > 0), upper.floor + Int(upper.remainder > 0)))
+  claim segment.splits(x, y) == (first.floor <= x <= last.floor)
 
-  side_by_crossing(segment, x, y, lower)          // The bottom left corner.
-  side_by_crossing(segment, x + 1, y, lower)      // The bottom right.
-  side_by_crossing(segment, x, y + 1, upper)      // The top left.
-  side_by_crossing(segment, x + 1, y + 1, upper)  // The top right.
+  prove segment.splits(x, y)
+    == (leftmost + margin <= (x + 1) * denominator and x * denominator <= rightmost - margin)
+  floor_is_last_column(first, leftmost + margin - 1, denominator, x + 1)
+  floor_is_last_column(last, rightmost - margin, denominator, x)
 }
 
-proof fn end_splits_its_cell(segment: Segment) {
-  spec end = segment.end
-  claim segment.start == end or segment.splits(end.cell().x, end.cell().y)
-
-  spec x = end.cell().x
-  spec y = end.cell().y
-  spec run = end.x - segment.start.x
-  spec rise = end.y - segment.start.y
-  spec left = x * units_per_cell - end.x
-  spec below = y * units_per_cell - end.y
-  corners_surround_zero(left, below, run, rise)
-}
-
-proof fn corners_surround_zero(left: Int, below: Int, run: Int, rise: Int) {
-  require -units_per_cell < left < 0, -units_per_cell < below < 0
-  claim if rise > 0 { left * rise < 0 < (left + units_per_cell) * rise }
-  claim if rise < 0 { left * rise > 0 > (left + units_per_cell) * rise }
-  claim if run > 0 { below * run < 0 < (below + units_per_cell) * run }
-  claim if run < 0 { below * run > 0 > (below + units_per_cell) * run }
+proof fn floor_is_last_column(fraction: Fraction, numerator: Int, denominator: Int, x: Int) {
+  require fraction.equals(numerator, denominator)
+  claim (x <= fraction.floor) == (x * denominator <= numerator)
 }
 
 proof fn line_stays_in_range(segment: Segment, y: Int) {
   spec rise = segment.end.y - segment.start.y
-  spec limit = max_columns * rise * units_per_cell
+  spec limit = max_columns / 2 * rise * units_per_cell  // The rest is room for a step and a margin.
 
   require rise > 0, segment.start.cell().y <= y <= segment.end.cell().y
 

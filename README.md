@@ -70,6 +70,7 @@ A ray's two ends are first worked out in floating point, and rounded to 1/8192 o
 
 - A sweep updates each cell in view once if any ray reaches it, by the rule under Corners, and otherwise leaves it alone. The update is a hit if any ray hit that cell, however many others passed through.
 - A ray changes no cell beyond the one that it ends in, or behind the one that it starts in.
+- A ray doesn't reach a cell that it only touches at a corner, unless it starts or ends in that cell.
 - An obstacle only appears in a cell where a ray hit something.
 - Scrolling centers the window, and keeps the exact evidence of every cell that's still in view. Cells that come into view start out unknown.
 - Evidence stays within its limits. A cell in view is free after more than `occupied_limit / pass` sweeps in a row cross it without a hit, while the window stands still.

@@ -68,6 +68,26 @@ spec fn Segment.side(self, x: Int, y: Int) -> Int {
   (x - @start.x) * (@end.y - @start.y) - (y - @start.y) * (@end.x - @start.x)
 }
 
+// A cell that's wholly on one side of the line, or that only touches it, is left alone unless the
+// segment has an end there.
+pub proof fn a_touch_is_no_crossing(segment: Segment, cell: Cell) {
+  spec (left, right) = (cell.x * units_per_cell, (cell.x + 1) * units_per_cell)
+  spec (bottom, top) = (cell.y * units_per_cell, (cell.y + 1) * units_per_cell)
+  spec (a, b) = (segment.side(left, bottom), segment.side(right, bottom))
+  spec (c, d) = (segment.side(left, top), segment.side(right, top))
+
+  require min(min(a, b), min(c, d)) >= 0 or max(max(a, b), max(c, d)) <= 0
+
+  claim segment.crosses(cell) == (cell == segment.start.cell() or cell == segment.end.cell())
+
+  if segment.spans(cell) and segment.start != segment.end {
+    prove if segment.start.y == segment.end.y { bottom < segment.start.y < top }
+    prove if segment.start.x == segment.end.x { left < segment.start.x < right }
+    prove segment.start.x != segment.end.x and segment.start.y != segment.end.y
+    prove not segment.splits(cell.x, cell.y)
+  }
+}
+
 // Adds each cell of the set's window that the segment crosses. The work depends on the window's
 // size, however long the segment is.
 pub fn Segment.trace(self, edit crossed: CellSet) {

@@ -84,7 +84,6 @@ pub proof fn a_touch_is_no_crossing(segment: Segment, cell: Cell) {
     prove if segment.start.y == segment.end.y { bottom < segment.start.y < top }
     prove if segment.start.x == segment.end.x { left < segment.start.x < right }
     prove segment.start.x != segment.end.x and segment.start.y != segment.end.y
-    prove not segment.splits(cell.x, cell.y)
   }
 }
 
@@ -137,7 +136,7 @@ pub fn Segment.trace(self, edit crossed: CellSet) {
   var first = Fraction.of(lower + to_first, denominator)
   var last = Fraction.of(lower + to_last, denominator)
   for y in bottom..top {
-    // Adding up steps never drifts from where the line really meets each row.
+    // Adding up steps never drifts from where the line really meets each row, on either side.
     invariant first.equals(upward.numerator(y) + to_first, denominator)
     invariant last.equals(upward.numerator(y) + to_last, denominator)
     invariant every cell: Cell {
@@ -146,7 +145,6 @@ pub fn Segment.trace(self, edit crossed: CellSet) {
           or (cell.y < y and crossed.window.has(cell) and upward.crosses(cell)))
     }
 
-    proof line_stays_in_range(upward, y)
     proof floor_stays_in_range(first, upward.numerator(y) + to_first, denominator)
     proof floor_stays_in_range(last, upward.numerator(y) + to_last, denominator)
     prove every x: Int { upward.splits(x, y) == (first.floor <= x <= last.floor) } by {

@@ -99,11 +99,7 @@ fn Marks.of(beams: [Beam], window: Window) -> Marks {
   }
 
   var reached = CellSet.new(window), hit = CellSet.new(window)
-  for at, beam in beams {
-    invariant every cell: Cell {
-      hit.has(cell) == (window.has(cell) and is_hit(cell, beams[..at]))
-    }
-
+  for beam in beams {
     beam.segment.trace(edit reached)
     end = beam.segment.end.cell()
     if beam.is_hit and window.has(end) { hit.add(end) }

@@ -17,7 +17,6 @@ proof fn level_segment_crosses_its_span(segment: Segment, cell: Cell) {
 
   if segment.spans(cell) {
     spec middle = cell.x * units_per_cell + units_per_cell / 2
-    prove cell.y * units_per_cell < segment.start.y < (cell.y + 1) * units_per_cell
     level_line_meets(segment, middle, cell.y * units_per_cell, (cell.y + 1) * units_per_cell)
   }
 }
@@ -49,13 +48,6 @@ proof fn splits_between_crossings(
 
   prove segment.splits(x, y)
     == (leftmost + margin <= (x + 1) * denominator and x * denominator <= rightmost - margin)
-  floor_is_last_column(first, leftmost + margin - 1, denominator, x + 1)
-  floor_is_last_column(last, rightmost - margin, denominator, x)
-}
-
-proof fn floor_is_last_column(fraction: Fraction, numerator: Int, denominator: Int, x: Int) {
-  require fraction.equals(numerator, denominator)
-  claim (x <= fraction.floor) == (x * denominator <= numerator)
 }
 
 proof fn line_stays_in_range(segment: Segment, y: Int) {

@@ -41,7 +41,7 @@ The three calls that change the grid return a `Change { cell, before, after }` f
 
 Angles are in radians, from the x axis toward the y axis. Each ray has its own origin, which may be outside the window. **For a ray that hit nothing, pass the sensor's range as its length,** and leave out readings that failed. A sweep with an infinite, negative or NaN length fails with a `BadRay` that says which ray it was, and changes nothing. So does one with a ray that reaches more than 2^35 cells from (0, 0), and a sensor that far away fails with `BadCenter`. A side of the window can be from 1 to 2^24 cells.
 
-A point exactly on an edge is in the cell with the greater x or y. If your walls lie exactly on cells' edges, as in a tile map, add a little to each hit's length so that it ends inside the wall.
+A point exactly on an edge is in the cell with the greater x or y. That's judged by dividing by the cell size in floating point, so with cells of 0.1, which a float can't hold exactly, 0.5 is in cell 5 but 0.3 is in cell 2. If your walls lie exactly on cells' edges, as in a tile map, add a little to each hit's length so that it ends inside the wall.
 
 ## Corners
 A ray leaves alone the cells that it only touches at a corner, as on a diagonal between tiles' middles. An angle can't be exact, so the rule is that **a ray reaches a cell if it gets 1/4096 of a cell inside it, gets halfway across it, or starts or ends in it.** That's judged after the ray's ends are rounded to 1/8192 of a cell.

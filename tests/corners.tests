@@ -30,6 +30,11 @@ fn expect_aimed_ray(edit grid: Grid, start: Cell, run: Int, rise: Int, times: F6
 
   _ = grid.add_rays([ray])
   end = grid.cell_at(ray.end()) else panic("the ray leaves the world")
+
+  // That has to be the cell that it was aimed at, or either cell if it was aimed at an edge.
+  expect (F64(end.x - start.x) - times * F64(run)).abs() <= 0.5001
+  expect (F64(end.y - start.y) - times * F64(rise)).abs() <= 0.5001
+
   view = grid.window()
   for y in view.bottom..view.top() {
     for x in view.left..view.right() {

@@ -3,6 +3,18 @@
 
 import ./rangemap { Cell, Grid, Point, Ray, crosses, hits, is_good }
 
+// A cell's middle is never placed in another cell.
+pub proof fn a_middle_is_in_its_cell(grid: Grid, cell: Cell) {
+  require 1e-30 <= grid.cell_size <= 1e30
+  require -(1 << 35) <= cell.x < 1 << 35, -(1 << 35) <= cell.y < 1 << 35
+
+  claim grid.cell_at(grid.center_of(cell)) == cell
+
+  spec middle = grid.center_of(cell)
+  prove (middle.x / grid.cell_size - (F64(cell.x) + 0.5)).abs() <= 0.1
+  prove (middle.y / grid.cell_size - (F64(cell.y) + 0.5)).abs() <= 0.1
+}
+
 // An obstacle only ever appears where a ray hit something.
 pub fn no_obstacle_is_invented(edit grid: Grid, sensor: Point, rays: [Ray], cell: Cell) {
   claim if grid.state(cell) == :occupied and (old grid).state(cell) != :occupied {

@@ -6,7 +6,7 @@ must only panic explicitly
 
 import ./core/evidence { state_of }
 import ./core/ring { Ring }
-import ./core/segment { Segment, Spot, position_of }
+import ./core/segment { Segment, Spot, is_rounded_from, position_of }
 import ./core/sweep { Beam }
 import ./core/window
 
@@ -146,7 +146,16 @@ pub fn Grid.evidence(self, cell: Cell) -> Int? { Int(try @ring.get(cell)) }
 
 // Returns the cell that a point is in, whether or not it's in view, or none if the point is outside
 // the world. A point on an edge is in the cell with the greater x or y.
-pub fn Grid.cell_at(self, point: Point) -> Cell? { (try spot_at(point, @cell_size)).cell() }
+pub fn Grid.cell_at(self, point: Point) -> Cell? {
+  spec x = point.x / @cell_size
+  spec y = point.y / @cell_size
+  spec radius = F64(1 << 35)
+
+  claim (result is not none) == (-radius <= x < radius and -radius <= y < radius)
+  claim if result is some(cell) { F64(cell.x) == x.floor() and F64(cell.y) == y.floor() }
+
+  (try spot_at(point, @cell_size)).cell()
+}
 
 pub fn Grid.center_of(self, cell: Cell) -> Point {
   Point { x: (F64(cell.x) + 0.5) * @cell_size, y: (F64(cell.y) + 0.5) * @cell_size }
@@ -204,6 +213,10 @@ pub fn Grid.add_rays(edit self, rays: [Ray]) -> List<Change> fails BadRay {
 }
 
 fn spot_at(point: Point, cell_size: CellSize) -> Spot? {
+  claim if result is some(spot) {
+    is_rounded_from(spot.x, point.x / cell_size) and is_rounded_from(spot.y, point.y / cell_size)
+  }
+
   Spot { x: try position_of(point.x / cell_size), y: try position_of(point.y / cell_size) }
 }
 

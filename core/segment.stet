@@ -24,10 +24,19 @@ pub data Segment { start: Spot, end: Spot }
 // Takes a distance from 0 in cells, and returns the nearest position in the same cell, so a middle
 // that's slightly off becomes exact. Returns none if it's outside the world, or isn't a number.
 pub fn position_of(cells: F64) -> Position? {
-  limit = 2 * world_radius * units_per_cell
-  half_units = try (cells * F64(2 * units_per_cell)).floor().to_int(-limit, limit - 1)
-  edge = half_units.floor_div(2 * units_per_cell) * units_per_cell
+  claim (result is not none) == (-F64(world_radius) <= cells < F64(world_radius))
+  claim if result is some(position) { is_rounded_from(position, cells) }
+
+  edge = (try cells.floor().to_int(-world_radius, world_radius - 1)) * units_per_cell
+  half_units = try (cells * F64(2 * units_per_cell)).floor().to_int()
   half_units.ceil_div(2).clamp(edge + 1, edge + units_per_cell - 1)
+}
+
+// Whether a position is in the same cell as a distance from 0, and next to it. Rounding really
+// stays within one unit, but the prover allows for an error even in products that are exact.
+pub spec fn is_rounded_from(position: Position, cells: F64) -> Bool {
+  F64(position.floor_div(units_per_cell)) == cells.floor()
+    and (F64(position) - cells * F64(units_per_cell)).abs() <= 1.2
 }
 
 pub fn Spot.cell(self) -> Cell {

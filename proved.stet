@@ -1,7 +1,8 @@
 // Harms that must never happen, stated with only the calls that a user has. This file is here for
 // its proofs, and users can't import it.
 
-import ./rangemap { Cell, Grid, Point, Ray, crosses, hits, is_good }
+import ./core/window { is_step_toward }
+import ./rangemap { Cell, Grid, Point, Ray, a_ray_joins_up, crosses, hits, is_good }
 
 // A cell's middle is never placed in another cell.
 pub proof fn a_middle_is_in_its_cell(grid: Grid, cell: Cell) {
@@ -46,6 +47,34 @@ pub fn nothing_changes_past_the_ends(edit grid: Grid, sensor: Point, rays: [Ray]
   }
 
   _ = grid.add_sweep(sensor, rays)
+}
+
+// On a blank map, the cells that a ray makes known lead from its start to its end, with no gap.
+pub fn a_ray_leaves_no_gap(edit grid: Grid, sensor: Point, ray: Ray, start: Cell, end: Cell) {
+  require grid.cell_at(ray.origin) == start, grid.cell_at(ray.end()) == end
+  proved require every cell: Cell { grid.state(cell) == :unknown }
+
+  claim if succeeds and grid.window().has(start) { grid.state(start) != :unknown }
+  claim if succeeds and grid.window().has(end) {
+    every cell: Cell {
+      if grid.state(cell) != :unknown and cell != end {
+        any next: Cell {
+          is_step_toward(cell, next, end) and grid.state(next) != :unknown
+        }
+      }
+    }
+  }
+
+  _ = grid.add_sweep(sensor, [ray])
+  prove every cell: Cell {
+    if crosses(ray, cell, grid.cell_size) and cell != end {
+      any next: Cell {
+        is_step_toward(cell, next, end) and crosses(ray, next, grid.cell_size)
+      }
+    }
+  } by {
+    a_ray_joins_up(grid, ray, cell, end)
+  }
 }
 
 // Whatever the grid has seen before, enough sweeps through a cell leave it free.

@@ -6,7 +6,7 @@ must only panic explicitly
 
 import ./core/evidence { state_of }
 import ./core/ring { Ring }
-import ./core/segment { Segment, Spot, is_rounded_from, position_of }
+import ./core/segment { Segment, Spot, crossed_cells_join_up, is_rounded_from, position_of }
 import ./core/sweep { Beam }
 import ./core/window
 
@@ -273,6 +273,19 @@ pub spec fn crosses(ray: Ray, cell: Cell, cell_size: CellSize) -> Bool {
   spot_at(ray.origin, cell_size) is some(start)
     and spot_at(ray.end(), cell_size) is some(end)
     and Segment { start, end }.crosses(cell)
+}
+
+// From any cell that a ray crosses, there's a step to another that's nearer to its end.
+pub proof fn a_ray_joins_up(grid: Grid, ray: Ray, cell: Cell, end: Cell) {
+  require crosses(ray, cell, grid.cell_size), grid.cell_at(ray.end()) == end, cell != end
+  claim any next: Cell {
+    window.is_step_toward(cell, next, end) and crosses(ray, next, grid.cell_size)
+  }
+
+  if spot_at(ray.origin, grid.cell_size) is some(first)
+      and spot_at(ray.end(), grid.cell_size) is some(last) {
+    crossed_cells_join_up(Segment { start: first, end: last }, cell)
+  }
 }
 
 spec fn is_placed(ray: Ray, beam: Beam, cell_size: CellSize) -> Bool {

@@ -1,10 +1,10 @@
 // Finds the cells that a straight line crosses. It works in whole numbers, so rounding can't make
 // it skip a cell or overrun the line's end.
 
-part proofs/segment
+part proofs/gaps, proofs/segment
 
 import ./cell_set { CellSet }
-import ./window { Cell, world_radius }
+import ./window { Cell, is_step_toward, world_radius }
 
 const units_per_cell = 1 << 13
 
@@ -94,6 +94,20 @@ pub proof fn a_touch_is_no_crossing(segment: Segment, cell: Cell) {
     prove if segment.start.x == segment.end.x { left < segment.start.x < right }
     prove segment.start.x != segment.end.x and segment.start.y != segment.end.y
   }
+}
+
+// From any cell that a segment crosses, including its first, there's a step to another that's
+// nearer to its last. So its cells join up from end to end.
+pub proof fn crossed_cells_join_up(segment: Segment, cell: Cell) {
+  require segment.crosses(cell), cell != segment.end.cell()
+  claim any next: Cell {
+    is_step_toward(cell, next, segment.end.cell()) and segment.crosses(next)
+  }
+
+  spec end = segment.end.cell()
+  spec x = cell.x + (end.x - cell.x).sign()
+  spec y = cell.y + (end.y - cell.y).sign()
+  a_neighbor_is_crossed(segment, cell, Cell { x, y })
 }
 
 // Adds each cell of the set's window that the segment crosses. The work depends on the window's

@@ -25,6 +25,13 @@ pub fn Window.has(self, cell: Cell) -> Bool {
   @left <= cell.x < @right() and @bottom <= cell.y < @top()
 }
 
+// Whether `next` shares a side or a corner with `cell`, and is between it and `goal` on both axes.
+pub spec fn is_step_toward(cell: Cell, next: Cell, goal: Cell) -> Bool {
+  max((next.x - cell.x).abs(), (next.y - cell.y).abs()) == 1
+    and min(cell.x, goal.x) <= next.x <= max(cell.x, goal.x)
+    and min(cell.y, goal.y) <= next.y <= max(cell.y, goal.y)
+}
+
 // Whether a cell comes before (x, y) when cells are listed row by row.
 pub spec fn is_before(cell: Cell, x: Int, y: Int) -> Bool {
   cell.y < y or (cell.y == y and cell.x < x)

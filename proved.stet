@@ -97,3 +97,50 @@ pub fn a_moved_obstacle_is_forgotten(edit grid: Grid, sweeps: [List<Ray>], cell:
     _ = grid.add_rays(rays)
   }
 }
+
+// One call of `add_sweep`.
+pub data Sweep { sensor: Point, rays: List<Ray> }
+
+spec fn Sweep.is_accepted_by(self, grid: Grid) -> Bool {
+  grid.cell_at(@sensor) is not none and every ray in @rays { is_good(ray, grid.cell_size) }
+}
+
+spec fn Sweep.passes_through(self, cell: Cell, grid: Grid) -> Bool {
+  @is_accepted_by(grid) and any ray in @rays { crosses(ray, cell, grid.cell_size) }
+}
+
+// The same goes for a sensor that moves anywhere. Between the sweeps that pass through the cell,
+// others may miss it, be refused, or scroll it out of view, where it's unknown.
+pub fn a_moving_sensor_forgets_it_too(edit grid: Grid, sweeps: [Sweep], cell: Cell) {
+  spec first = old grid
+
+  proved require every sweep in sweeps {
+    every ray in sweep.rays { not hits(ray, cell, grid.cell_size) }
+  }
+
+  proved require sweeps.count(sweep => sweep.passes_through(cell, grid)) * grid.weights.pass
+    > grid.weights.occupied_limit
+
+  claim grid.state(cell) != :occupied
+  claim if grid.window().has(cell)
+      and sweeps.last() is some(last)
+      and last.passes_through(cell, first) {
+    grid.state(cell) == :free
+  }
+
+  for done, sweep in sweeps {
+    spec passes = sweeps[..done].count(earlier => earlier.passes_through(cell, first))
+
+    invariant if grid.evidence(cell) is some(amount) {
+      amount <= max(grid.weights.occupied_limit - passes * grid.weights.pass, -1)
+    }
+
+    invariant if done > 0
+        and grid.window().has(cell)
+        and sweeps[done - 1].passes_through(cell, first) {
+      grid.state(cell) != :unknown
+    }
+
+    _ = grid.add_sweep(sweep.sensor, sweep.rays) catch _ { continue }
+  }
+}

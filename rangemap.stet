@@ -96,10 +96,33 @@ pub fn Grid.state(self, cell: Cell) -> State { state_of(@ring.get(cell)) }
 
 // Returns the state of each cell in view, row by row from the window's bottom left.
 pub fn Grid.states(self) -> List<State> {
+  claim result.size == @window().width * @window().height
+  claim every cell: Cell {
+    if @window().has(cell) {
+      result.get(index_of(cell.x, cell.y, @window())) == @state(cell)
+    }
+  }
+
   view = @window()
   var states = List<State>()
   for y in view.bottom..view.top() {
-    for x in view.left..view.right() { states.push(@state(Cell { x, y })) }
+    invariant states.size == index_of(view.left, y, view)
+    invariant every cell: Cell {
+      if view.has(cell) and cell.y < y {
+        states.get(index_of(cell.x, cell.y, view)) == @state(cell)
+      }
+    }
+
+    for x in view.left..view.right() {
+      invariant states.size == index_of(x, y, view)
+      invariant every cell: Cell {
+        if view.has(cell) and window.is_before(cell, x, y) {
+          states.get(index_of(cell.x, cell.y, view)) == @state(cell)
+        }
+      }
+
+      states.push(@state(Cell { x, y }))
+    }
   }
 
   states
@@ -124,11 +147,13 @@ pub fn Grid.is_frontier(self, cell: Cell) -> Bool {
 // Returns the cells at the edge of unexplored space, row by row. It looks at the whole window.
 pub fn Grid.frontier(self) -> List<Cell> {
   claim every cell: Cell { result.has(cell) == @is_frontier(cell) }
+  claim is_row_by_row(result)
 
   view = @window()
   var cells = List<Cell>()
   for y in view.bottom..view.top() {
     for x in view.left..view.right() {
+      invariant is_row_by_row(cells)
       invariant every cell: Cell {
         cells.has(cell) == (window.is_before(cell, x, y) and @is_frontier(cell))
       }
@@ -171,6 +196,7 @@ pub fn Grid.add_sweep(edit self, sensor: Point, rays: [Ray]) -> List<Change>
   claim if fails { identical(self, old self) }
   claim if succeeds { @is_centered_on(sensor) and @is_swept_from(old self, rays) }
   claim if succeeds { sweep.are_changes(result, old @ring, @ring) }
+  claim if succeeds { are_in_order(result, @window()) }
 
   beams = beams_of(rays, @cell_size)
   var changes = @center_on(sensor)
@@ -187,6 +213,7 @@ pub fn Grid.center_on(edit self, point: Point) -> List<Change> fails BadCenter {
     @is_centered_on(point) and sweep.are_changes(result, old @ring, @ring)
   }
 
+  claim if succeeds { sweep.are_row_by_row(result) }
   claim every cell: Cell {
     @evidence(cell) == if @window().has(cell) { (old self).evidence(cell) } else { none }
   }
@@ -207,6 +234,7 @@ pub fn Grid.add_rays(edit self, rays: [Ray]) -> List<Change> fails BadRay {
   }
 
   claim if succeeds { sweep.are_changes(result, old @ring, @ring) }
+  claim if succeeds { sweep.are_row_by_row(result) }
 
   beams = beams_of(rays, @cell_size)
   sweep.fold(edit @ring, beams, @weights)
@@ -311,4 +339,29 @@ spec fn Grid.is_swept_from(self, before: Grid, rays: [Ray]) -> Bool {
 spec fn Grid.is_centered_on(self, point: Point) -> Bool {
   view = @window()
   @cell_at(point) == Cell { x: view.left + view.width / 2, y: view.bottom + view.height / 2 }
+}
+
+// Where a cell comes in a list of the whole view.
+spec fn index_of(x: Int, y: Int, view: Window) -> Int {
+  (y - view.bottom) * view.width + x - view.left
+}
+
+// The order is strict, so no cell is repeated.
+spec fn is_row_by_row(cells: [Cell]) -> Bool {
+  every i in 0..cells.size {
+    every j in 0..i { window.precedes(cells[j], cells[i]) }
+  }
+}
+
+// The cells that are out of view come first, and each of the two groups goes row by row.
+spec fn are_in_order(changes: [Change], view: Window) -> Bool {
+  every i in 0..changes.size {
+    every j in 0..i {
+      if view.has(changes[j].cell) == view.has(changes[i].cell) {
+        window.precedes(changes[j].cell, changes[i].cell)
+      } else {
+        view.has(changes[i].cell)
+      }
+    }
+  }
 }

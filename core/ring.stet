@@ -2,7 +2,7 @@
 // it is when the window scrolls, and only the cells that leave are touched.
 
 import ./evidence { Evidence }
-import ./window { Cell, Coordinate, Side, Window, is_before, world_radius }
+import ./window { Cell, Coordinate, Side, Window, is_before, precedes, world_radius }
 
 pub type Ring {
   pub readonly window: Window,
@@ -40,6 +40,7 @@ pub fn Ring.set(edit self, cell: Cell, evidence: Evidence?) {
 }
 
 // Whether a list has each cell that lost its evidence between two rings, once, and no other cell.
+// They have to go row by row.
 pub spec fn are_forgotten(forgotten: [(Cell, Evidence)], before: Ring, after: Ring) -> Bool {
   (every entry in forgotten {
     before.get(entry.0) == entry.1 and after.get(entry.0) is none
@@ -50,7 +51,7 @@ pub spec fn are_forgotten(forgotten: [(Cell, Evidence)], before: Ring, after: Ri
         or any entry in forgotten { entry.0 == cell }
     })
     and every i in 0..forgotten.size {
-      every j in 0..i { forgotten[j].0 != forgotten[i].0 }
+      every j in 0..i { precedes(forgotten[j].0, forgotten[i].0) }
     }
 }
 

@@ -5,7 +5,7 @@ import ./cell_set { CellSet }
 import ./evidence { Evidence, State, Weights, state_of, updated }
 import ./ring { Ring }
 import ./segment { Segment }
-import ./window { Cell, Window, is_before }
+import ./window { Cell, Window, is_before, precedes }
 
 // A ray that has been checked and placed on the grid.
 pub data Beam { segment: Segment, is_hit: Bool }
@@ -44,10 +44,17 @@ pub spec fn are_changes(changes: [Change], before: Ring, after: Ring) -> Bool {
     }
 }
 
+pub spec fn are_row_by_row(changes: [Change]) -> Bool {
+  every i in 0..changes.size {
+    every j in 0..i { precedes(changes[j].cell, changes[i].cell) }
+  }
+}
+
 // Returns the cells whose state changed, row by row.
 pub fn fold(edit ring: Ring, beams: [Beam], weights: Weights) -> List<Change> {
   claim ring.window == old ring.window
   claim are_changes(result, old ring, ring)
+  claim are_row_by_row(result)
   claim every cell: Cell {
     if ring.window.has(cell) {
       ring.get(cell)
@@ -71,6 +78,7 @@ pub fn fold(edit ring: Ring, beams: [Beam], weights: Weights) -> List<Change> {
         weights,
       )
       invariant are_changes(changes, old ring, ring)
+      invariant are_row_by_row(changes)
 
       cell = Cell { x: window.left + offset, y }
       known = ring.get(cell)

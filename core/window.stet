@@ -36,3 +36,5 @@ pub spec fn is_step_toward(cell: Cell, next: Cell, goal: Cell) -> Bool {
 pub spec fn is_before(cell: Cell, x: Int, y: Int) -> Bool {
   cell.y < y or (cell.y == y and cell.x < x)
 }
+
+pub spec fn precedes(cell: Cell, other: Cell) -> Bool { is_before(cell, other.x, other.y) }

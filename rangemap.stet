@@ -82,6 +82,8 @@ pub fn Grid.new(
   weights: Weights = Weights {},
 ) -> Grid {
   claim result.window().width == width and result.window().height == height
+  claim result.middle() == Cell { x: 0, y: 0 }
+  claim result.cell_size == cell_size and result.weights == weights
   claim every cell: Cell { result.state(cell) == :unknown }
 
   ring = Ring.new(Window { left: -(width / 2), bottom: -(height / 2), width, height })
@@ -92,7 +94,17 @@ pub fn Grid.new(
 pub fn Grid.window(self) -> Window { @ring.window }
 
 // A cell that's out of view is unknown.
-pub fn Grid.state(self, cell: Cell) -> State { state_of(@ring.get(cell)) }
+pub fn Grid.state(self, cell: Cell) -> State {
+  spec view = @window()
+
+  claim (result == :unknown) == (@evidence(cell) is none)
+  claim (result == :free) == (@evidence(cell) is some(amount) and amount < 0)
+  claim if result != :unknown {
+    0 <= cell.x - view.left < view.width and 0 <= cell.y - view.bottom < view.height
+  }
+
+  state_of(@ring.get(cell))
+}
 
 // Returns the state of each cell in view, row by row from the window's bottom left.
 pub fn Grid.states(self) -> List<State> {
@@ -193,6 +205,8 @@ pub fn Grid.add_sweep(edit self, sensor: Point, rays: [Ray]) -> List<Change>
     fails BadCenter | BadRay {
   claim succeeds
     == ((old self).cell_at(sensor) is not none and every ray in rays { is_good(ray, @cell_size) })
+  claim if fails BadRay(bad) { is_first_bad(bad, rays, @cell_size) }
+  claim if fails BadCenter(bad) { identical(bad.point, sensor) and @cell_at(sensor) is none }
   claim if fails { identical(self, old self) }
   claim if succeeds { @is_centered_on(sensor) and @is_swept_from(old self, rays) }
   claim if succeeds { sweep.are_changes(result, old @ring, @ring) }
@@ -208,6 +222,7 @@ pub fn Grid.add_sweep(edit self, sensor: Point, rays: [Ray]) -> List<Change>
 // right of or above the middle. Returns the known cells that left the view and so became unknown.
 pub fn Grid.center_on(edit self, point: Point) -> List<Change> fails BadCenter {
   claim succeeds == ((old self).cell_at(point) is not none)
+  claim if fails bad { identical(bad.point, point) }
   claim if fails { identical(self, old self) }
   claim if succeeds {
     @is_centered_on(point) and sweep.are_changes(result, old @ring, @ring)
@@ -228,6 +243,7 @@ pub fn Grid.center_on(edit self, point: Point) -> List<Change> fails BadCenter {
 // Returns the cells whose state changed. If any ray is bad, nothing changes.
 pub fn Grid.add_rays(edit self, rays: [Ray]) -> List<Change> fails BadRay {
   claim succeeds == every ray in rays { is_good(ray, @cell_size) }
+  claim if fails bad { is_first_bad(bad, rays, @cell_size) }
   claim if fails { identical(self, old self) }
   claim if succeeds {
     @window() == (old self).window() and @is_swept_from(old self, rays)
@@ -250,6 +266,7 @@ fn spot_at(point: Point, cell_size: CellSize) -> Spot? {
 
 fn beams_of(rays: [Ray], cell_size: CellSize) -> List<Beam> fails BadRay {
   claim succeeds == every ray in rays { is_good(ray, cell_size) }
+  claim if fails bad { is_first_bad(bad, rays, cell_size) }
   claim if succeeds {
     every cell: Cell {
       sweep.is_hit(cell, result) == (any ray in rays { hits(ray, cell, cell_size) })
@@ -272,6 +289,7 @@ fn beams_of(rays: [Ray], cell_size: CellSize) -> List<Beam> fails BadRay {
 
 fn beam_of(ray: Ray, cell_size: CellSize) -> Beam fails Problem {
   claim succeeds == is_good(ray, cell_size)
+  claim if fails problem { has_problem(ray, problem, cell_size) }
   claim if succeeds { is_placed(ray, result, cell_size) }
 
   start = spot_at(ray.origin, cell_size) else fail :bad_origin
@@ -291,6 +309,25 @@ pub spec fn is_good(ray: Ray, cell_size: CellSize) -> Bool {
     and ray.angle.abs() <= F64(1 << 53)
     and ray.length >= 0.0
     and ray.length.is_finite()
+}
+
+spec fn has_problem(ray: Ray, problem: Problem, cell_size: CellSize) -> Bool {
+  has_origin = spot_at(ray.origin, cell_size) is not none
+  has_angle = ray.angle.abs() <= F64(1 << 53)
+  has_length = ray.length >= 0.0 and ray.length.is_finite()
+  match problem {
+    :bad_origin => not has_origin
+    :bad_angle => not has_angle
+    :bad_length => not has_length
+    :too_long => has_origin and has_angle and has_length and spot_at(ray.end(), cell_size) is none
+  }
+}
+
+// Whether a failure names the first bad ray of a sweep, and a problem that it has.
+spec fn is_first_bad(bad: BadRay, rays: [Ray], cell_size: CellSize) -> Bool {
+  bad.index < rays.size
+    and has_problem(rays[bad.index], bad.problem, cell_size)
+    and every i in 0..bad.index { is_good(rays[i], cell_size) }
 }
 
 pub spec fn hits(ray: Ray, cell: Cell, cell_size: CellSize) -> Bool {
@@ -336,9 +373,11 @@ spec fn Grid.is_swept_from(self, before: Grid, rays: [Ray]) -> Bool {
   }
 }
 
-spec fn Grid.is_centered_on(self, point: Point) -> Bool {
+spec fn Grid.is_centered_on(self, point: Point) -> Bool { @cell_at(point) == @middle() }
+
+spec fn Grid.middle(self) -> Cell {
   view = @window()
-  @cell_at(point) == Cell { x: view.left + view.width / 2, y: view.bottom + view.height / 2 }
+  Cell { x: view.left + view.width / 2, y: view.bottom + view.height / 2 }
 }
 
 // Where a cell comes in a list of the whole view.

@@ -143,6 +143,12 @@ test "a sweep with a bad ray is refused, and changes nothing" {
 }
 
 test "a refusal says which ray was bad, and why" {
+  expect "{BadRay { index: 0, problem: :bad_origin }}"
+    == "ray 0 has an origin that isn't a point within 2^35 cells of (0, 0)"
+  expect "{BadRay { index: 1, problem: :bad_angle }}"
+    == "ray 1 has an angle that isn't a number within 2^53 of 0"
+  expect "{BadRay { index: 2, problem: :too_long }}"
+    == "ray 2 has an end that isn't within 2^35 cells of (0, 0)"
   expect "{BadRay { index: 7, problem: :bad_length }}"
     == "ray 7 has a length that's negative or isn't finite"
 }

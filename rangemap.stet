@@ -2,7 +2,7 @@
 
 pub module
 
-must only panic explicitly
+must not panic
 
 import ./core/evidence { state_of }
 import ./core/ring { Ring }

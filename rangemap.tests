@@ -1,4 +1,6 @@
 import math { pi }
+import sim
+import tasks
 
 const middle = Point { x: 0.5, y: 0.5 }
 
@@ -117,6 +119,22 @@ test "a grid uses its own cell size and weights" {
   expect grid.center_of(at(-3, 2)) == Point { x: -0.625, y: 0.625 }
 }
 
+fn new_panics(width: Int, height: Int, cell_size: F64, pass: Int) -> Bool {
+  tasks.isolated(() => { _ = Grid.new(width, height, cell_size, Weights { pass }) }) catch _ {
+    return true
+  }
+
+  false
+}
+
+test "a size or a weight that's out of range panics" {
+  sim.allow_panics(8)
+  expect not new_panics(1, 1, 1.0, pass: 1) and not new_panics(1, 1, 1e-300, pass: 32_767)
+  expect new_panics(0, 1, 1.0, pass: 1) and new_panics((1 << 24) + 1, 1, 1.0, pass: 1)
+  expect new_panics(1, 1, 1.0, pass: 0) and new_panics(1, 1, 1.0, pass: 32_768)
+  for size in [0.0, -1.0, F64.infinity(), F64.nan()] { expect new_panics(1, 1, size, pass: 1) }
+}
+
 test "any cell can be asked about" (cell: Cell) {
   grid = Grid.new(3, 3, 1.0)
   expect grid.state(cell) == :unknown and grid.evidence(cell) is none
@@ -174,6 +192,7 @@ test "a refused sweep doesn't scroll the window" {
   _ = grid.add_rays([hit(0.0, 1.0)])
   expect grid.add_sweep(Point { x: 9.0, y: 9.0 }, [hit(0.0, -1.0)]) fails BadRay { index: 0, .. }
   expect grid.add_sweep(Point { x: F64.nan(), y: 0.0 }, [hit(pi, 1.0)]) fails BadCenter { .. }
+  expect grid.add_sweep(Point { x: F64.nan(), y: 0.0 }, [hit(0.0, -1.0)]) fails BadRay { .. }
   expect grid.center_on(Point { x: 0.0, y: 4e10 }) fails BadCenter { .. }
   expect picture(grid) == ["?.#"]
   expect "{BadCenter { point: Point { x: F64.nan(), y: 1.5 } }}"

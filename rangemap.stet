@@ -118,13 +118,6 @@ pub fn Grid.states(self) -> List<State> {
   view = @window()
   var states = List<State>()
   for y in view.bottom..view.top() {
-    invariant states.size == index_of(view.left, y, view)
-    invariant every cell: Cell {
-      if view.has(cell) and cell.y < y {
-        states.get(index_of(cell.x, cell.y, view)) == @state(cell)
-      }
-    }
-
     for x in view.left..view.right() {
       invariant states.size == index_of(x, y, view)
       invariant every cell: Cell {
@@ -165,7 +158,6 @@ pub fn Grid.frontier(self) -> List<Cell> {
   var cells = List<Cell>()
   for y in view.bottom..view.top() {
     for x in view.left..view.right() {
-      invariant is_row_by_row(cells)
       invariant every cell: Cell {
         cells.has(cell) == (window.is_before(cell, x, y) and @is_frontier(cell))
       }

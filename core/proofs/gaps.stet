@@ -29,7 +29,6 @@ proof fn a_crossed_cell_is_touched(segment: Segment, cell: Cell) {
     spec half = units_per_cell / 2
     spec dx = cell.x * units_per_cell + half - spot.x
     spec dy = cell.y * units_per_cell + half - spot.y
-    prove segment.offset(cell) == dx * segment.rise() - dy * segment.run()
     product_is_bounded(dx, half, segment.rise(), segment.rise().abs())
     product_is_bounded(dy, half, segment.run(), segment.run().abs())
   }
@@ -62,6 +61,7 @@ proof fn goes_around_a_corner(segment: Segment, cell: Cell, next: Cell) {
     or segment.gets_halfway_across(Cell { ..cell, y: next.y })
 }
 
+// `next` is one cell nearer to the end on each axis that isn't there yet.
 proof fn a_neighbor_is_crossed(segment: Segment, cell: Cell, next: Cell) {
   spec end = segment.end.cell()
 
@@ -73,13 +73,10 @@ proof fn a_neighbor_is_crossed(segment: Segment, cell: Cell, next: Cell) {
     or (next.y != cell.y and segment.crosses(Cell { ..cell, y: next.y }))
 
   a_crossed_cell_is_touched(segment, cell)
-  a_crossed_cell_is_touched(segment, end)
+  a_crossed_cell_is_touched(segment, end)  // This keeps the line in its last row or column.
   halfway_is_crossed(segment, next)
-  prove segment.spans(next)
   if cell.x != end.x and cell.y != end.y {
     goes_around_a_corner(segment, cell, next)
-    halfway_is_crossed(segment, Cell { ..cell, x: next.x })
-    halfway_is_crossed(segment, Cell { ..cell, y: next.y })
   } else if next != end {
     goes_straight_on(segment, cell, next, end)
   }

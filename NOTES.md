@@ -12,14 +12,16 @@
 3. A ray changes only the cells on its way, and never one beyond its end. A hit marks the cell that its end is in.
 4. A ray that hit nothing marks no obstacle.
 5. Scrolling keeps every cell that's still in view exactly as it was, and a cell that comes into view is unknown.
-6. Confidence is bounded, so an obstacle that has moved is forgotten after a fixed number of sweeps through its cell, however long it stood there.
+6. Confidence is bounded, so an obstacle that has moved is forgotten after a fixed number of sweeps through its cell, however long it stood there and however the sensor moves.
 7. The changes that a call returns are exactly the cells whose state it changed, and a call that's refused changes nothing.
 8. A ray doesn't change a cell that it only touches at a corner, whichever way it points, within the limits that README.md gives.
+9. A ray's cells join up from its start to its end, by sides or corners.
+10. Every call puts a point in the same cell, which for a point on an edge is the one with the greater x or y.
 
 ## Other rules that a user would notice
 - A ray of no length reaches just the cell that it's in.
 - A hit outside the window clears the ray's way through the window, and marks no obstacle.
 - `add_sweep` scrolls before it folds, and centers the window on every call. So a sensor that wobbles across a cell's edge loses the outermost row or column.
 - If a side of the window is even, the sensor's cell is the one just right of or above the middle.
-- Changes list the cells that left the view first. Each of the two groups, and the frontier, goes row by row from the bottom left.
+- If both the sensor's position and a ray are bad, `add_sweep` fails with `BadRay`.
 - An angle that isn't a number within 2^53 of 0 is refused.

@@ -66,19 +66,38 @@ Each can be from 1 to 32,767. With the defaults, the firmest obstacle is forgott
 A grid takes 4 bytes a cell. A sweep's time goes by the cells in view that its rays cross, plus the window's height, and scrolling touches only the cells that leave. `frontier` and `states` read the whole window. In open space, bench/main.stet took about 0.6 ms for a sweep of 360 rays in 200 by 200 cells, and 12 ms for 1,080 rays in 1,000 by 1,000.
 
 ## What's proved
-A ray's two ends are first worked out in floating point, and rounded to 1/8192 of a cell without leaving their cells. **That step, which `cell_at` shares, is only tested,** and so are the limits under Corners that allow for it. From those ends on, these hold for every grid and every sweep:
+These hold for every grid and every sweep. A ray's end is whatever `ray.end()` gives, and **that sine and cosine are only tested.** A ray's way is the line between its two ends once they're rounded.
 
-- A sweep updates each cell in view once if any ray reaches it, by the rule under Corners, and otherwise leaves it alone. The update is a hit if any ray hit that cell, however many others passed through.
+Points:
+- A point's cell is its x and y divided by the cell size in floating point, and rounded down. That's so for `cell_at`, the sensor, and both ends of a ray. Only a point that isn't within 2^35 cells of (0, 0) on both axes has no cell.
+- Rounding keeps each end of a ray in its cell, and moves it less than 1/6,000 of a cell along each axis.
+- `center_of` gives a point that `cell_at` puts in the same cell, for every cell of the world, and cell sizes from 1e-30 to 1e30.
+
+Sweeps:
+- A sweep updates each cell in view once if any ray reaches it, by the rule under Corners, and otherwise leaves it alone. The update is a hit if any ray hit that cell, however many others passed through. It goes by the weights that the grid was made with.
 - A ray changes no cell beyond the one that it ends in, or behind the one that it starts in.
 - A ray doesn't reach a cell that it only touches at a corner, unless it starts or ends in that cell.
+- A ray's cells join up from its start to its end. Each but the last shares a side or a corner with another that's nearer to the end.
 - An obstacle only appears in a cell where a ray hit something.
-- Scrolling centers the window, and keeps the exact evidence of every cell that's still in view. Cells that come into view start out unknown.
-- Evidence stays within its limits. A cell in view is free after more than `occupied_limit / pass` sweeps in a row cross it without a hit, while the window stands still.
-- The changes that a call returns are exactly the cells whose state it changed, each once, with the right states.
-- A call fails only for a bad ray or sensor position, and then changes nothing.
-- `frontier` has exactly the free cells that share a side with an unknown one.
-- In the package's own code, no index is out of range and no integer overflows.
 
-Also only tested are `states`, `center_of`, the order of the lists, that `frontier` repeats no cell, and which ray and problem a failure names. The tests compare the package with a slow model on generated sweeps.
+Scrolling and forgetting:
+- A new grid is unknown, and centered on (0, 0). Scrolling centers the window, and keeps the exact evidence of every cell that's still in view. Cells that are out of view are unknown, and they still are when they come into it.
+- Evidence stays within its limits, and a cell's state follows its sign.
+- A cell isn't occupied once more than `occupied_limit / pass` sweeps have crossed it since the last that hit it, however the sensor moves. Other sweeps can come between those. The cell is free if it's in view and the latest sweep crossed it.
+
+What calls return:
+- The changes are exactly the cells whose state the call changed, each once, with the right states. Those that left the view come first, and each of the two groups goes row by row from the bottom left.
+- `states` has the state of each cell in view, row by row.
+- `frontier` has exactly the free cells that share a side with an unknown one, each once, row by row.
+- A call fails only for a bad ray or sensor position, and then changes nothing. A `BadRay` names the first bad ray, and a problem that it has.
+- The package never panics on arguments that fit their types, unless memory runs out.
+
+## What's only tested
+- Where `ray.end()` puts a ray's end, and that `center_of` is the very middle of its cell.
+- That the division is exact for a point on an edge, so that it's in the greater cell.
+- The numbers under Corners. The proofs take 1/4096 and 1/8192 from the code, and say nothing of the limits that allow for an inexact angle.
+- The wording of failures.
+
+The tests also compare the package with a slow model on generated sweeps. The times under Cost are only measured.
 
 A size or a weight that's outside its range is checked at run time, and panics.

@@ -119,6 +119,15 @@ test "a grid uses its own cell size and weights" {
   expect grid.center_of(at(-3, 2)) == Point { x: -0.625, y: 0.625 }
 }
 
+test "a grid reports evidence up to the largest weights" {
+  weights = Weights { hit: 20_000, pass: 30_000, occupied_limit: 32_767, free_limit: 32_767 }
+  var grid = Grid.new(3, 1, 1.0, weights)
+  for (free, occupied) in [(-30_000, 20_000), (-32_767, 32_767)] {
+    _ = grid.add_sweep(middle, [hit(0.0, 1.0)])
+    expect grid.evidence(at(0, 0)) == free and grid.evidence(at(1, 0)) == occupied
+  }
+}
+
 fn new_panics(width: Int, height: Int, cell_size: F64, pass: Int) -> Bool {
   tasks.isolated(() => { _ = Grid.new(width, height, cell_size, Weights { pass }) }) catch _ {
     return true

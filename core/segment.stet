@@ -159,10 +159,10 @@ pub fn Segment.trace(self, edit crossed: CellSet) {
   var first = Fraction.of(lower + to_first, denominator)
   var last = Fraction.of(lower + to_last, denominator)
   for y in bottom..top {
-    // Adding up steps never drifts from where the line really meets each row, on the left
+    // Adding up steps never drifts from where the line really meets each row, on the left.
     invariant first.equals(upward.numerator(y) + to_first, denominator)
 
-    // or on the right.
+    // Nor does it drift on the right.
     invariant last.equals(upward.numerator(y) + to_last, denominator)
     invariant every cell: Cell {
       crossed.has(cell)

@@ -1,0 +1,55 @@
+// Checks where a ray ends, which the proofs take on trust. A robot's heading grows with each turn
+// that it makes, so these go up to the largest angle that's accepted.
+
+import math { tau }
+import random
+import rangemap { BadRay, Cell, Grid, Point, Ray }
+
+const origin = Point { x: 0.5, y: 0.5 }
+
+type Scale = Int where 0 <= it <= 36
+type Run = Int where -15 <= it <= 15
+
+fn obstacles_after(angle: F64, length: F64) -> List<Cell> {
+  var grid = Grid.new(31, 31, 1.0)
+  changes = grid.add_rays([Ray { origin, angle, length, is_hit: true }])
+  changes.filter(change => change.after == :occupied).map(change => change.cell)
+}
+
+test "a hit marks the cell that it's aimed at, however many whole turns are added" (
+  seed: u32,
+  scale: Scale,
+  x: Run,
+  y: Run,
+) {
+  var rng = random.new(seed)
+  turns = rng.below((2 << scale) + 1) - (1 << scale)
+  angle = F64(y).atan2(F64(x)) + tau * F64(turns)
+  expect obstacles_after(angle, F64(x).hypot(F64(y))) == [Cell { x, y }]
+}
+
+// The cosines and sines come from the C library.
+test "a ray ends where another library puts it, for small and large angles" {
+  (angle, cos, sin) = each(
+    (1e-9, 1.0, 1e-9),
+    (1.0, 0.5403023058681398, 0.8414709848078965),
+    (-4.0, -0.6536436208636119, 0.7568024953079282),
+    (1000.0, 0.5623790762907029, 0.8268795405320025),
+    (-1e9, 0.8378871813639024, -0.5458434494486996),
+    (1e13, 0.95736371690084, -0.2888852948175251),
+    (F64(1 << 53), -0.5285117844130887, -0.848925964814655),
+  )
+
+  end = Ray { origin: Point { x: 3.0, y: -7.0 }, angle, length: 100.0, is_hit: true }.end()
+  expect (end.x - (3.0 + 100.0 * cos)).abs() < 1e-13
+  expect (end.y - (-7.0 + 100.0 * sin)).abs() < 1e-13
+}
+
+test "an angle of 2^53 is the last that's accepted" {
+  last = F64(1 << 53)
+  expect obstacles_after(last, 10.0) == [Cell { x: -5, y: -8 }]
+  expect obstacles_after(-last, 10.0) == [Cell { x: -5, y: 8 }]
+
+  next = each(last + 2.0, -last - 2.0)
+  expect obstacles_after(next, 10.0) fails BadRay { index: 0, problem: :bad_angle }
+}

@@ -70,7 +70,7 @@ These hold for every grid and every sweep. A ray's end is whatever `ray.end()` g
 
 Points:
 - A point's cell is its x and y divided by the cell size in floating point, and rounded down. That's so for `cell_at`, the sensor, and both ends of a ray. Only a point that isn't within 2^35 cells of (0, 0) on both axes has no cell.
-- Rounding keeps each end of a ray in its cell, and moves it less than 1/6,000 of a cell along each axis.
+- Rounding keeps each end of a ray in its cell, and moves it at most 1/7,000 of a cell along each axis.
 - `center_of` gives a point that `cell_at` puts in the same cell, for every cell of the world, and cell sizes from 1e-30 to 1e30.
 
 Sweeps:
@@ -95,7 +95,7 @@ What calls return:
 ## What's only tested
 - Where `ray.end()` puts a ray's end, and that `center_of` is the very middle of its cell.
 - That the division is exact for a point on an edge, so that it's in the greater cell.
-- The numbers under Corners. The proofs take 1/4096 and 1/8192 from the code, and say nothing of the limits that allow for an inexact angle.
+- That rounding goes to the nearest 1/8192 of a cell, and the limits under Corners that allow for an inexact angle: 1/10,000, 1/1,000, and those for a ray from a cell's middle.
 - The wording of failures.
 
 The tests also compare the package with a slow model on generated sweeps. The times under Cost are only measured.

@@ -32,11 +32,11 @@ pub fn position_of(cells: F64) -> Position? {
   half_units.ceil_div(2).clamp(edge + 1, edge + units_per_cell - 1)
 }
 
-// Whether a position is in the same cell as a distance from 0, and next to it. Rounding really
-// stays within one unit, but the prover allows for an error even in products that are exact.
+// Whether a position is in the same cell as a distance from 0, and within 1/7,000 of a cell of it.
+// Rounding really stays within one unit, but the prover allows for an error even in exact products.
 pub spec fn is_rounded_from(position: Position, cells: F64) -> Bool {
   F64(position.floor_div(units_per_cell)) == cells.floor()
-    and (F64(position) - cells * F64(units_per_cell)).abs() <= 1.2
+    and (F64(position) - cells * F64(units_per_cell)).abs() <= F64(units_per_cell) / 7000.0
 }
 
 pub fn Spot.cell(self) -> Cell {
@@ -54,14 +54,15 @@ pub spec fn Segment.crosses(self, cell: Cell) -> Bool {
   cell == @start.cell() or cell == @end.cell() or (@spans(cell) and @splits(cell.x, cell.y))
 }
 
-// Whether the line that the segment is part of gets a hair inside a cell, or halfway across it. A
-// line that runs beside an edge only does the second.
+// Whether the line that the segment is part of gets 1/4096 of a cell inside a cell, or halfway
+// across it. A line that runs beside an edge only does the second.
 spec fn Segment.splits(self, x: Int, y: Int) -> Bool {
   opaque
   (left, right) = (x * units_per_cell, (x + 1) * units_per_cell)
   (bottom, top) = (y * units_per_cell, (y + 1) * units_per_cell)
   half = units_per_cell / 2
-  @meets(left + hair, right - hair, bottom + hair, top - hair)
+  inset = units_per_cell / 4096  // This isn't `hair`, so that the proofs check that too.
+  @meets(left + inset, right - inset, bottom + inset, top - inset)
     or @meets(left + half, left + half, bottom, top)
     or @meets(left, right, bottom + half, bottom + half)
 }

@@ -71,7 +71,7 @@ These hold for every grid and every sweep. A ray's end is whatever `ray.end()` g
 Points:
 - A point's cell is its x and y divided by the cell size in floating point, and rounded down. That's so for `cell_at`, the sensor, and both ends of a ray. Only a point that isn't within 2^35 cells of (0, 0) on both axes has no cell.
 - Rounding keeps each end of a ray in its cell, and moves it at most 1/7,000 of a cell along each axis.
-- `center_of` gives a point that `cell_at` puts in the same cell, for every cell of the world, and cell sizes from 1e-30 to 1e30.
+- `center_of` gives a cell's middle to within 1/20,000 of a cell along each axis, and `cell_at` puts that point in the same cell. That's so for every cell of the world, and cell sizes from 1e-30 to 1e30.
 
 Sweeps:
 - A sweep updates each cell in view once if any ray reaches it, by the rule under Corners, and otherwise leaves it alone. The update is a hit if any ray hit that cell, however many others passed through. It goes by the weights that the grid was made with.
@@ -93,7 +93,7 @@ What calls return:
 - The package never panics on arguments that fit their types, unless memory runs out.
 
 ## What's only tested
-- Where `ray.end()` puts a ray's end, and that `center_of` is the very middle of its cell.
+- Where `ray.end()` puts a ray's end.
 - That the division is exact for a point on an edge, so that it's in the greater cell.
 - That rounding goes to the nearest 1/8192 of a cell, and the limits under Corners that allow for an inexact angle: 1/10,000, 1/1,000, and those for a ray from a cell's middle.
 - The wording of failures.

@@ -4,16 +4,16 @@
 import ./core/window { is_step_toward }
 import ./rangemap { Cell, Grid, Point, Ray, a_ray_joins_up, crosses, hits, is_good }
 
-// A cell's middle is never placed in another cell.
+// A cell's middle is never placed in another cell, or far enough off to move a ray from a corner.
 pub proof fn a_middle_is_in_its_cell(grid: Grid, cell: Cell) {
+  spec middle = grid.center_of(cell)
+
   require 1e-30 <= grid.cell_size <= 1e30
   require -(1 << 35) <= cell.x < 1 << 35, -(1 << 35) <= cell.y < 1 << 35
 
-  claim grid.cell_at(grid.center_of(cell)) == cell
-
-  spec middle = grid.center_of(cell)
-  prove (middle.x / grid.cell_size - (F64(cell.x) + 0.5)).abs() <= 0.1
-  prove (middle.y / grid.cell_size - (F64(cell.y) + 0.5)).abs() <= 0.1
+  claim (middle.x / grid.cell_size - (F64(cell.x) + 0.5)).abs() <= 1.0 / 20_000.0
+  claim (middle.y / grid.cell_size - (F64(cell.y) + 0.5)).abs() <= 1.0 / 20_000.0
+  claim grid.cell_at(middle) == cell
 }
 
 // An obstacle only ever appears where a ray hit something.

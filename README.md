@@ -41,14 +41,18 @@ The three calls that change the grid return a `Change { cell, before, after }` f
 
 Angles are in radians, from the x axis toward the y axis. Each ray has its own origin, which may be outside the window. **For a ray that hit nothing, pass the sensor's range as its length,** and leave out readings that failed. A sweep with an infinite, negative or NaN length fails with a `BadRay` that says which ray it was, and changes nothing. So does one with a ray that reaches more than 2^35 cells from (0, 0), and a sensor that far away fails with `BadCenter`. A side of the window can be from 1 to 2^24 cells.
 
-A point exactly on an edge is in the cell with the greater x or y. That's judged by dividing by the cell size in floating point, so with cells of 0.1, which a float can't hold exactly, 0.5 is in cell 5 but 0.3 is in cell 2. If your walls lie exactly on cells' edges, as in a tile map, add a little to each hit's length so that it ends inside the wall.
+A point exactly on an edge is in the cell with the greater x or y. That's judged by dividing by the cell size in floating point, so with cells of 0.1, which a float can't hold exactly, 0.5 is in cell 5 but 0.3 is in cell 2.
+
+If your walls lie exactly on cells' edges, as in a tile map, **keep rays off their faces:**
+- Add a little to each hit's length, so that it ends inside the wall. Otherwise it can mark the floor in front.
+- Keep the sensor, and the end of a ray that hit nothing, 1/1,000 of a cell clear of the wall. A ray that starts or ends on a wall's face, or runs along it, can wear the wall away.
 
 ## Corners
 A ray leaves alone the cells that it only touches at a corner, as on a diagonal between tiles' middles. An angle can't be exact, so the rule is that **a ray reaches a cell if it gets 1/4096 of a cell inside it, gets halfway across it, or starts or ends in it.** That's judged after the ray's ends are rounded to 1/8192 of a cell.
 
 - A ray that misses a corner by up to 1/10,000 of a cell goes through it. One that cuts 1/1,000 of a cell deep reaches the cell.
 - A ray that ends on a corner reaches whichever of the four cells `cell_at(ray.end())` gives, and marks it if it's a hit.
-- Going halfway across counts so that a ray along an edge leaves no gap. The price is that rounding can move a ray that's almost parallel to an edge into a cell that it only touched. From a cell's middle, that never happens to a ray that ends in another middle, or to any that's up to 2,000 cells long.
+- Going halfway across counts so that a ray along an edge leaves no gap. The price is that rounding can move a ray that's almost parallel to an edge, and within 1/8192 of a cell of it, to the other side. It then reaches cells that it only touched or just missed, in place of those that it was in. From a cell's middle, that never happens to a ray that ends in another middle, or to any that's up to 2,000 cells long.
 
 ## Evidence
 A cell is unknown until a ray reaches it. After that it's free while its evidence is below 0, and otherwise occupied.

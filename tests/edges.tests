@@ -76,3 +76,45 @@ test "an edge that floats can't hold is where the division puts it" {
   expect grid.cell_at(Point { x: 0.3, y: 0.5 }) == Cell { x: 2, y: 5 }
   expect grid.cell_at(Point { x: 0.5, y: 0.3 }) == Cell { x: 5, y: 2 }
 }
+
+// The tests below check which of two walls is worn away by a ray that never gets inside it.
+// NOTES.md asks whether that's wanted.
+
+// Three sweeps that pass through a wall that was hit once are enough to clear it.
+fn walls_left(walls: [Cell], ray: Ray) -> List<Cell> {
+  var grid = Grid.new(9, 9, 1.0)
+  _ = grid.add_rays(walls.map(wall => {
+    Ray { origin: grid.center_of(wall), angle: 0.0, length: 0.0, is_hit: true }
+  }))
+
+  for _ in 0..3 { _ = grid.add_rays([ray]) }
+  walls.filter(wall => grid.state(wall) == :occupied)
+}
+
+fn miss(x: F64, y: F64, angle: F64, length: F64) -> Ray {
+  Ray { origin: Point { x, y }, angle, length, is_hit: false }
+}
+
+test "a ray that starts or ends on a wall's face clears the wall, if that's the greater cell" {
+  (left, right) = (Cell { x: -3, y: 0 }, Cell { x: 3, y: 0 })
+  expect walls_left([left, right], miss(0.5, 0.5, 0.0, 2.5)) == [left]
+  expect walls_left([left, right], miss(3.0, 0.5, pi, 2.5)) == [left]
+  expect walls_left([left, right], miss(0.5, 0.5, pi, 2.5)) == [left, right]
+  expect walls_left([left, right], miss(-2.0, 0.5, 0.0, 2.5)) == [left, right]
+
+  // Keeping the ray off the faces saves both.
+  expect walls_left([left, right], miss(0.5, 0.5, 0.0, 2.499)) == [left, right]
+  expect walls_left([left, right], miss(2.999, 0.5, pi, 2.5)) == [left, right]
+}
+
+test "a ray along an edge clears one side of it, and the angle's last digits choose which" {
+  (left, right) = (Cell { x: -1, y: -3 }, Cell { x: 0, y: -3 })
+  expect walls_left([left, right], miss(0.0, 0.0, -pi / 2.0, 3.7)) == [left]
+  expect walls_left([left, right], miss(0.0, 0.0, 3.0 * pi / 2.0, 3.7)) == [right]
+}
+
+test "a ray that stays within a rounding of an edge can clear a cell that it never enters" {
+  // It's below y = 0 from x = 0.5001 on, but its rounded ends are as far above as below.
+  (below, above) = (Cell { x: 1, y: -1 }, Cell { x: 1, y: 0 })
+  expect walls_left([below, above], miss(0.5, 1e-9, -1e-5, 6.0)) == [below]
+}

@@ -67,7 +67,11 @@ A cell is unknown until a ray reaches it. After that it's free while its evidenc
 Each can be from 1 to 32,767. With the defaults, the firmest obstacle is forgotten after 9 sweeps pass through it, and the emptiest cell is occupied after 3 hits. Time alone changes nothing.
 
 ## Cost
-A grid takes 4 bytes a cell. A sweep's time goes by the cells in view that its rays cross, plus the window's height, and scrolling touches only the cells that leave. `frontier` and `states` read the whole window. In open space, bench/main.stet took about 0.6 ms for a sweep of 360 rays in 200 by 200 cells, and 12 ms for 1,080 rays in 1,000 by 1,000.
+A grid takes about 3 bytes a cell, and with a sweep under way, up to 100 more for each row. So a long, thin window is cheaper if it's wide than if it's tall.
+
+A ray's time goes by the cells in view that it crosses, plus the window's rows between its ends, even those where it passes beside the window. A sweep adds the window's height, and a step for every 64 cells of the rows that it reaches. Scrolling goes by the height and the cells that leave. `frontier` and `states` read the whole window.
+
+In open space, bench/main.stet took about 0.6 ms for a sweep of 360 rays in 200 by 200 cells, and 12 ms for 1,080 rays in 1,000 by 1,000.
 
 ## What's proved
 These hold for every grid and every sweep. A ray's end is whatever `ray.end()` gives, and **that sine and cosine are only tested.** A ray's way is the line between its two ends once they're rounded.

@@ -338,3 +338,85 @@ test "a ray that's a degree off a diagonal reaches the cells whose corners it cu
   free = [(0, 0), (0, 1), (-1, 1), (-1, 2), (-2, 2), (-2, 3)]
   expect_known(grid, free, occupied: [(-3, 3)])
 }
+
+const cross = [(0, 0), (1, 0), (2, 0), (-1, 0), (-2, 0), (0, 1), (0, 2), (0, -1), (0, -2)]
+
+test "misses that end on edges leave the cells beyond them alone" {
+  var grid = Grid.new(9, 9, 1.0)
+  _ = grid.add_rays([0.0, 90.0, 180.0, 270.0].map(angle => miss(degrees(angle), 2.5)))
+  expect_known(grid, free: cross, occupied: [])
+}
+
+test "misses that end on the edges of small cells leave the cells beyond them alone" {
+  var grid = Grid.new(9, 9, 0.05)
+  sensor = Point { x: 0.525, y: 0.525 }
+  _ = grid.add_sweep(sensor, [0.0, 90.0, 180.0, 270.0].map(angle => {
+    Ray { ..miss(degrees(angle), 0.125), origin: sensor }
+  }))
+
+  expect_known(grid, free: cross.map(((x, y)) => (10 + x, 10 + y)), occupied: [])
+}
+
+test "misses that end on corners leave the cells around them alone" {
+  var grid = Grid.new(9, 9, 1.0)
+  angles = [45.0, 135.0, 225.0, 315.0]
+  _ = grid.add_rays(angles.map(angle => miss(degrees(angle), 1.5 * 2.0.sqrt())))
+  expect_known(grid, free: [(0, 0), (1, 1), (-1, 1), (-1, -1), (1, -1)], occupied: [])
+}
+
+test "a wall isn't worn away by a guard whose sight stops at its face" {
+  var grid = Grid.new(9, 9, 1.0)
+  _ = grid.add_rays([hit(0.0, 3.0)])
+  for _ in 0..10 { _ = grid.add_rays([miss(0.0, 2.5)]) }
+  expect_known(grid, free: [(0, 0), (1, 0), (2, 0)], occupied: [(3, 0)])
+  expect [0, 1, 2, 3].map(x => grid.evidence(at(x, 0)) else 0) == [-40, -40, -40, 17]
+}
+
+const on_wall = Point { x: 3.0, y: 0.5 }
+
+test "a scanner that's mounted on a wall leaves it alone" {
+  var grid = Grid.new(9, 9, 1.0)
+  _ = grid.add_rays(List.filled_by(179, n => {
+    Ray { ..miss(degrees(F64(91 + n)), 2.0), origin: on_wall }
+  }))
+
+  expect grid.state(at(2, 0)) == :free and grid.evidence(at(2, 0)) == -8
+  expect cells_that_are(grid, :unknown).count(((x, _)) => x >= 3) == 2 * 9
+}
+
+// What a new grid makes of one ray.
+fn grid_after(ray: Ray) -> Grid {
+  var grid = Grid.new(9, 9, 1.0)
+  _ = grid.add_rays([ray])
+  grid
+}
+
+test "a ray along an edge leaves the cells past its ends alone" {
+  origin = Point { x: 0.0, y: 0.0 }
+  right = grid_after(Ray { ..miss(0.0, 3.0), origin })
+  expect_known(right, free: [(0, 0), (1, 0), (2, 0)], occupied: [])
+
+  left = grid_after(Ray { ..miss(degrees(180.0), 3.0), origin })
+  expect_known(left, free: [(-1, 0), (-2, 0), (-3, 0)], occupied: [])
+}
+
+test "a ray that ends or starts 1/1,000 of a cell inside a cell clears it" {
+  expect_known(grid_after(miss(0.0, 2.501)), free: [(0, 0), (1, 0), (2, 0), (3, 0)], occupied: [])
+
+  ray = Ray { ..miss(degrees(180.0), 1.5), origin: Point { x: 3.001, y: 0.5 } }
+  expect_known(grid_after(ray), free: [(3, 0), (2, 0), (1, 0)], occupied: [])
+}
+
+test "a hit marks a cell that its end touches, and leaves alone one that its start touches" {
+  expect_known(grid_after(hit(0.0, 2.5)), free: [(0, 0), (1, 0), (2, 0)], occupied: [(3, 0)])
+
+  ray = Ray { ..hit(degrees(180.0), 1.5), origin: on_wall }
+  expect_known(grid_after(ray), free: [(2, 0)], occupied: [(1, 0)])
+}
+
+test "a ray of no length on an edge or a corner changes nothing, unless it's a hit" {
+  origin = each(on_wall, Point { x: 3.5, y: 0.0 }, Point { x: 3.0, y: 0.0 })
+  angle = degrees(45.0 * F64(each(0..8)))
+  expect_known(grid_after(Ray { ..miss(angle, 0.0), origin }), free: [], occupied: [])
+  expect_known(grid_after(Ray { ..hit(angle, 0.0), origin }), free: [], occupied: [(3, 0)])
+}

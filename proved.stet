@@ -49,6 +49,31 @@ pub fn nothing_changes_past_the_ends(edit grid: Grid, sensor: Point, rays: [Ray]
   _ = grid.add_sweep(sensor, rays)
 }
 
+// A wall isn't worn away by rays that only start or end on its outline.
+pub fn a_touch_wears_nothing_away(edit grid: Grid, sensor: Point, rays: [Ray], cell: Cell) {
+  claim if grid.window().has(cell) and grid.evidence(cell) != (old grid).evidence(cell) {
+    any ray in rays {
+      (ray.is_hit and grid.cell_at(ray.end()) == cell) or not at_most_touches(ray, cell, grid)
+    }
+  }
+
+  _ = grid.add_sweep(sensor, rays)
+}
+
+spec fn at_most_touches(ray: Ray, cell: Cell, grid: Grid) -> Bool {
+  (x0, y0) = (ray.origin.x / grid.cell_size, ray.origin.y / grid.cell_size)
+  (x1, y1) = (ray.end().x / grid.cell_size, ray.end().y / grid.cell_size)
+  stays_out(x0, x1, cell.x, y1 - y0) or stays_out(y0, y1, cell.y, x1 - x0)
+}
+
+// Whether a ray gets at most 1/10,000 of a cell into a column or a row, and has a slope of at least
+// 1/1,000 to it. It goes from `from` to `to` across it, and a distance of `along` in line with it.
+spec fn stays_out(from: F64, to: F64, at: Int, along: F64) -> Bool {
+  stays_below = from - F64(at) <= 0.0001 and to - F64(at) <= 0.0001
+  stays_above = from - F64(at) >= 0.9999 and to - F64(at) >= 0.9999
+  (stays_below or stays_above) and along.abs() <= 1000.0 * (to - from).abs()
+}
+
 // On a blank map, the cells that a ray makes known lead from its start to its end, with no gap.
 pub fn a_ray_leaves_no_gap(edit grid: Grid, sensor: Point, ray: Ray, start: Cell, end: Cell) {
   require grid.cell_at(ray.origin) == start, grid.cell_at(ray.end()) == end

@@ -4,8 +4,6 @@
 - **Is the grid flat?** The spec doesn't give its dimensions. It has two here, so a scanner that works in three has to project its rays first.
 - **Is a cell with mixed evidence unknown?** Here it isn't. Unknown means that no ray has reached the cell since it came into view, so noise along a wall never looks like unexplored space. Evidence that cancels out exactly counts as occupied, which is the safer guess.
 - **Is the window's rim an edge of unexplored space?** Here a free cell on the rim is, since nothing is known about what lies outside.
-- **Does a ray that hit nothing clear the cell that it ends in?** Here it does, even if it ends on that cell's edge or corner. So one that ends exactly on a corner may clear a cell beside its way, which is the cell that a hit would have marked. And one whose range stops exactly at a wall's left or bottom face wears that wall away. The alternative is to clear its last cell only if it gets inside.
-- **Does a ray clear the cell that it starts in, if it leaves at once?** Here it does, so a sensor that's mounted exactly on a wall's left or bottom face wears that wall away. The alternative is to clear its first cell only if it gets inside.
 - **Does a ray that runs along an edge clear anything?** Here it clears one side, even if that's a wall, and the angle's last digits choose which. From (0, 0), a ray at -90° stays in column 0, and one at 270° moves to column -1 halfway. The alternative is to clear neither side, which would leave a gap in the ray.
 
 ## Rules that must always hold
@@ -17,11 +15,11 @@
 6. Confidence is bounded, so an obstacle that has moved is forgotten after a fixed number of sweeps through its cell, however long it stood there and however the sensor moves.
 7. The changes that a call returns are exactly the cells whose state it changed, and a call that's refused changes nothing.
 8. A ray doesn't change a cell that it only touches at a corner, whichever way it points, within the limits that README.md gives.
-9. A ray's cells join up from its start to its end, by sides or corners.
+9. The cells that a ray changes join up from its start to its end, by sides or corners.
 10. Every call puts a point in the same cell, which for a point on an edge is the one with the greater x or y.
+11. A ray never clears a cell that it only touches with its start or its end, whichever way it points, within the limit that README.md gives.
 
 ## Other rules that a user would notice
-- A ray of no length reaches just the cell that it's in.
 - A hit outside the window clears the ray's way through the window, and marks no obstacle.
 - `add_sweep` scrolls before it folds, and centers the window on every call. So a sensor that wobbles across a cell's edge loses the outermost row or column.
 - If a side of the window is even, the sensor's cell is the one just right of or above the middle.

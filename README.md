@@ -43,15 +43,24 @@ Angles are in radians, from the x axis toward the y axis. Each ray has its own o
 
 A point exactly on an edge is in the cell with the greater x or y. That's judged by dividing by the cell size in floating point, so with cells of 0.1, which a float can't hold exactly, 0.5 is in cell 5 but 0.3 is in cell 2.
 
-If your walls lie exactly on cells' edges, as in a tile map, **keep rays off their faces:**
-- Add a little to each hit's length, so that it ends inside the wall. Otherwise it can mark the floor in front.
-- Keep the sensor, and the end of a ray that hit nothing, 1/1,000 of a cell clear of the wall. A ray that starts or ends on a wall's face, or runs along it, can wear the wall away.
+If your walls lie exactly on cells' edges, as in a tile map:
+- **Add a little to each hit's length,** so that it ends inside the wall. Otherwise it can mark the floor in front.
+- **Don't send a ray along a wall's face,** since that can wear the wall away. A ray can safely start or end on one.
+
+## A ray's ends
+A ray leaves alone a cell that it only touches with its start or its end, on an edge or a corner, except that a hit always marks the cell that its end is in. The rule is that **a ray reaches a cell that it starts or ends in if it gets 1/4096 of a cell into both that cell's column and its row.** That's judged after the ray's ends are rounded to 1/8192 of a cell.
+
+A ray that's almost parallel to the columns needn't get into the column, so that it can run along an edge, and likewise for rows. Almost parallel means that from `origin` to `end()` it goes at least 1/4096 of a cell, and moves sideways by at most 1/4096 of that.
+
+- **The limit:** a ray that gets at most 1/10,000 of a cell past a cell's face never clears that cell, if its slope to the face is at least 1/1,000, which is about 0.06°. A flatter one may count as running along the face.
+- A ray that starts or ends 1/1,000 of a cell inside a cell reaches it, whichever way it points.
+- Both go for a ray of no length too. On an edge or a corner it clears nothing, and inside a cell it reaches just that cell.
 
 ## Corners
-A ray leaves alone the cells that it only touches at a corner, as on a diagonal between tiles' middles. An angle can't be exact, so the rule is that **a ray reaches a cell if it gets 1/4096 of a cell inside it, gets halfway across it, or starts or ends in it.** That's judged after the ray's ends are rounded to 1/8192 of a cell.
+A ray leaves alone the cells that it only touches at a corner, as on a diagonal between tiles' middles. An angle can't be exact, so the rule is that **a ray reaches a cell between its ends if it gets 1/4096 of a cell inside it, or halfway across it.** That's also judged after its ends are rounded.
 
 - A ray that misses a corner by up to 1/10,000 of a cell goes through it. One that cuts 1/1,000 of a cell deep reaches the cell.
-- A ray that ends on a corner reaches whichever of the four cells `cell_at(ray.end())` gives, and marks it if it's a hit.
+- A hit that ends on a corner marks whichever of the four cells `cell_at(ray.end())` gives.
 - Going halfway across counts so that a ray along an edge leaves no gap. The price is that rounding can move a ray that's almost parallel to an edge, and within 1/8192 of a cell of it, to the other side. It then reaches cells that it only touched or just missed, in place of those that it was in. From a cell's middle, that never happens to a ray that ends in another middle, or to any that's up to 2,000 cells long.
 
 ## Evidence
@@ -82,10 +91,11 @@ Points:
 - `center_of` gives a cell's middle to within 1/20,000 of a cell along each axis, and `cell_at` puts that point in the same cell. That's so for every cell of the world, and cell sizes from 1e-30 to 1e30.
 
 Sweeps:
-- A sweep updates each cell in view once if any ray reaches it, by the rule under Corners, and otherwise leaves it alone. The update is a hit if any ray hit that cell, however many others passed through. It goes by the weights that the grid was made with.
+- A sweep updates each cell in view once if any ray hits it or reaches it, by the rules above, and otherwise leaves it alone. The update is a hit if any ray hit that cell, however many others passed through. It goes by the weights that the grid was made with.
 - A ray changes no cell beyond the one that it ends in, or behind the one that it starts in.
-- A ray doesn't reach a cell that it only touches at a corner, unless it starts or ends in that cell.
-- A ray's cells join up from its start to its end. Each but the last shares a side or a corner with another that's nearer to the end.
+- A ray never clears a cell that it only touches with its start or its end, within the limit above. This one is about the ray's ends before they're rounded.
+- A ray doesn't reach a cell between its ends that it only touches at a corner.
+- A ray's cells join up from its start to its end. The cell that it starts in, and each that it reaches, is the one that it ends in, or shares a side or a corner with that one or with a nearer one that it reaches.
 - An obstacle only appears in a cell where a ray hit something.
 
 Scrolling and forgetting:
@@ -104,6 +114,8 @@ What calls return:
 - Where `ray.end()` puts a ray's end.
 - That the division is exact for a point on an edge, so that it's in the greater cell.
 - That rounding goes to the nearest 1/8192 of a cell, and the limits under Corners that allow for an inexact angle: 1/10,000, 1/1,000, and those for a ray from a cell's middle.
+- That a ray reaches a cell that it starts or ends 1/1,000 inside.
+- That a ray along an edge counts as almost parallel, and so clears beside all of its length.
 - The wording of failures.
 
 The tests also compare the package with a slow model on generated sweeps. The times under Cost are only measured.

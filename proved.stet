@@ -2,7 +2,10 @@
 // its proofs, and users can't import it.
 
 import ./core/window { is_step_toward }
-import ./rangemap { Cell, Grid, Point, Ray, a_ray_joins_up, crosses, hits, is_good }
+import ./rangemap {
+  Cell, Grid, Point, Ray, a_crossing_is_no_touch, a_ray_joins_up, at_most_touches, crosses, hits,
+  is_good,
+}
 
 // A cell's middle is never placed in another cell, or far enough off to move a ray from a corner.
 pub proof fn a_middle_is_in_its_cell(grid: Grid, cell: Cell) {
@@ -53,38 +56,33 @@ pub fn nothing_changes_past_the_ends(edit grid: Grid, sensor: Point, rays: [Ray]
 pub fn a_touch_wears_nothing_away(edit grid: Grid, sensor: Point, rays: [Ray], cell: Cell) {
   claim if grid.window().has(cell) and grid.evidence(cell) != (old grid).evidence(cell) {
     any ray in rays {
-      (ray.is_hit and grid.cell_at(ray.end()) == cell) or not at_most_touches(ray, cell, grid)
+      (ray.is_hit and grid.cell_at(ray.end()) == cell)
+        or not at_most_touches(ray, cell, grid.cell_size)
     }
+  }
+
+  prove every ray in rays {
+    if crosses(ray, cell, grid.cell_size) { not at_most_touches(ray, cell, grid.cell_size) }
+  } by {
+    a_crossing_is_no_touch(ray, cell, grid.cell_size)
   }
 
   _ = grid.add_sweep(sensor, rays)
 }
 
-spec fn at_most_touches(ray: Ray, cell: Cell, grid: Grid) -> Bool {
-  (x0, y0) = (ray.origin.x / grid.cell_size, ray.origin.y / grid.cell_size)
-  (x1, y1) = (ray.end().x / grid.cell_size, ray.end().y / grid.cell_size)
-  stays_out(x0, x1, cell.x, y1 - y0) or stays_out(y0, y1, cell.y, x1 - x0)
-}
-
-// Whether a ray gets at most 1/10,000 of a cell into a column or a row, and has a slope of at least
-// 1/1,000 to it. It goes from `from` to `to` across it, and a distance of `along` in line with it.
-spec fn stays_out(from: F64, to: F64, at: Int, along: F64) -> Bool {
-  stays_below = from - F64(at) <= 0.0001 and to - F64(at) <= 0.0001
-  stays_above = from - F64(at) >= 0.9999 and to - F64(at) >= 0.9999
-  (stays_below or stays_above) and along.abs() <= 1000.0 * (to - from).abs()
-}
-
 // On a blank map, the cells that a ray makes known lead from its start to its end, with no gap.
+// Only the cells that its ends are in can be left out, and a hit's last one can't.
 pub fn a_ray_leaves_no_gap(edit grid: Grid, sensor: Point, ray: Ray, start: Cell, end: Cell) {
   require grid.cell_at(ray.origin) == start, grid.cell_at(ray.end()) == end
   proved require every cell: Cell { grid.state(cell) == :unknown }
 
-  claim if succeeds and grid.window().has(start) { grid.state(start) != :unknown }
+  claim if succeeds and grid.window().has(end) and ray.is_hit { grid.state(end) == :occupied }
   claim if succeeds and grid.window().has(end) {
     every cell: Cell {
-      if grid.state(cell) != :unknown and cell != end {
+      if (grid.state(cell) != :unknown or (cell == start and grid.window().has(start)))
+          and cell != end {
         any next: Cell {
-          is_step_toward(cell, next, end) and grid.state(next) != :unknown
+          is_step_toward(cell, next, end) and (grid.state(next) != :unknown or next == end)
         }
       }
     }
@@ -92,9 +90,9 @@ pub fn a_ray_leaves_no_gap(edit grid: Grid, sensor: Point, ray: Ray, start: Cell
 
   _ = grid.add_sweep(sensor, [ray])
   prove every cell: Cell {
-    if crosses(ray, cell, grid.cell_size) and cell != end {
+    if (crosses(ray, cell, grid.cell_size) or cell == start) and cell != end {
       any next: Cell {
-        is_step_toward(cell, next, end) and crosses(ray, next, grid.cell_size)
+        is_step_toward(cell, next, end) and (crosses(ray, next, grid.cell_size) or next == end)
       }
     }
   } by {

@@ -6,7 +6,10 @@ must not panic
 
 import ./core/evidence { state_of }
 import ./core/ring { Ring }
-import ./core/segment { Segment, Spot, crossed_cells_join_up, is_rounded_from, position_of }
+import ./core/segment {
+  Course, Segment, Spot, a_crossing_gets_inside, crossed_cells_join_up, is_rounded_from,
+  position_of, stays_out,
+}
 import ./core/sweep { Beam }
 import ./core/window
 
@@ -289,8 +292,14 @@ fn beam_of(ray: Ray, cell_size: CellSize) -> Beam fails Problem {
 
   // Sensors report a lost echo as infinity or NaN. Only the caller knows how far that ray saw.
   if not (ray.length >= 0.0 and ray.length.is_finite()) { fail :bad_length }
-  end = spot_at(ray.end(), cell_size) else fail :too_long
-  Beam { segment: Segment { start, end }, is_hit: ray.is_hit }
+  tip = ray.end()
+  end = spot_at(tip, cell_size) else fail :too_long
+  course = course_of(ray.origin, tip, cell_size)
+  Beam { segment: Segment { start, end, course }, is_hit: ray.is_hit }
+}
+
+fn course_of(from: Point, to: Point, cell_size: CellSize) -> Course {
+  Course.of(to.x / cell_size - from.x / cell_size, to.y / cell_size - from.y / cell_size)
 }
 
 // The claims above are written in these terms.
@@ -329,25 +338,52 @@ pub spec fn hits(ray: Ray, cell: Cell, cell_size: CellSize) -> Bool {
 pub spec fn crosses(ray: Ray, cell: Cell, cell_size: CellSize) -> Bool {
   spot_at(ray.origin, cell_size) is some(start)
     and spot_at(ray.end(), cell_size) is some(end)
-    and Segment { start, end }.crosses(cell)
+    and Segment { start, end, course: course_of(ray.origin, ray.end(), cell_size) }.crosses(cell)
 }
 
-// From any cell that a ray crosses, there's a step to another that's nearer to its end.
+// From the cell that a ray starts in, and any that it crosses, there's a step to the one that it
+// ends in, or to a nearer one that it crosses.
 pub proof fn a_ray_joins_up(grid: Grid, ray: Ray, cell: Cell, end: Cell) {
-  require crosses(ray, cell, grid.cell_size), grid.cell_at(ray.end()) == end, cell != end
+  require crosses(ray, cell, grid.cell_size) or grid.cell_at(ray.origin) == cell
+  require grid.cell_at(ray.end()) == end, cell != end
   claim any next: Cell {
-    window.is_step_toward(cell, next, end) and crosses(ray, next, grid.cell_size)
+    window.is_step_toward(cell, next, end) and (crosses(ray, next, grid.cell_size) or next == end)
   }
 
   if spot_at(ray.origin, grid.cell_size) is some(first)
       and spot_at(ray.end(), grid.cell_size) is some(last) {
-    crossed_cells_join_up(Segment { start: first, end: last }, cell)
+    spec course = course_of(ray.origin, ray.end(), grid.cell_size)
+    crossed_cells_join_up(Segment { start: first, end: last, course }, cell)
+  }
+}
+
+pub spec fn at_most_touches(ray: Ray, cell: Cell, cell_size: CellSize) -> Bool {
+  (x0, y0) = (ray.origin.x / cell_size, ray.origin.y / cell_size)
+  (x1, y1) = (ray.end().x / cell_size, ray.end().y / cell_size)
+  stays_out(x0, x1, cell.x, y1 - y0) or stays_out(y0, y1, cell.y, x1 - x0)
+}
+
+pub proof fn a_crossing_is_no_touch(ray: Ray, cell: Cell, cell_size: CellSize) {
+  claim if crosses(ray, cell, cell_size) { not at_most_touches(ray, cell, cell_size) }
+
+  if crosses(ray, cell, cell_size)
+      and spot_at(ray.origin, cell_size) is some(start)
+      and spot_at(ray.end(), cell_size) is some(end) {
+    a_crossing_gets_inside(
+      Segment { start, end, course: course_of(ray.origin, ray.end(), cell_size) },
+      cell,
+      ray.origin.x / cell_size,
+      ray.origin.y / cell_size,
+      ray.end().x / cell_size,
+      ray.end().y / cell_size,
+    )
   }
 }
 
 spec fn is_placed(ray: Ray, beam: Beam, cell_size: CellSize) -> Bool {
   spot_at(ray.origin, cell_size) == beam.segment.start
     and spot_at(ray.end(), cell_size) == beam.segment.end
+    and course_of(ray.origin, ray.end(), cell_size) == beam.segment.course
     and ray.is_hit == beam.is_hit
 }
 

@@ -304,7 +304,7 @@ test "a wall beside a diagonal isn't worn away" {
   expect free.all(((x, y)) => grid.evidence(at(x, y)) == -40)
 }
 
-test "a ray that starts or ends on a corner reaches the cells that its ends are in" {
+test "a ray that starts or ends on a corner clears only the cells on its way" {
   var grid = Grid.new(9, 9, 1.0)
   angle = degrees(each(45.0, 135.0, 225.0, 315.0))
   (dx, dy) = (if angle.cos() > 0.0 { 1 } else { -1 }, if angle.sin() > 0.0 { 1 } else { -1 })
@@ -313,11 +313,11 @@ test "a ray that starts or ends on a corner reaches the cells that its ends are 
   _ = grid.add_rays([ray])
 
   end = grid.cell_at(ray.end()) else panic("the ray leaves the world")
-  way = [(0, 0), ((dx - 1) / 2, (dy - 1) / 2), ((3 * dx - 1) / 2, (3 * dy - 1) / 2)]
+  way = [((dx - 1) / 2, (dy - 1) / 2), ((3 * dx - 1) / 2, (3 * dy - 1) / 2)]
   if ray.is_hit {
     expect_known(grid, way.filter(cell => cell != (end.x, end.y)), occupied: [(end.x, end.y)])
   } else {
-    expect_known(grid, way + [(end.x, end.y)], occupied: [])
+    expect_known(grid, way, occupied: [])
   }
 }
 
@@ -329,7 +329,7 @@ test "a ray along an edge leaves no gap" {
   ])
   steps = Set.of(cells_that_are(grid, :free).map(((x, y)) => if quarter % 2 == 0 { x } else { y }))
   expect steps
-    == if quarter.floor_mod(4) < 2 { Set.of([0, 1, 2, 3]) } else { Set.of([0, -1, -2, -3, -4]) }
+    == if quarter.floor_mod(4) < 2 { Set.of([0, 1, 2, 3]) } else { Set.of([-1, -2, -3, -4]) }
 }
 
 test "a ray that's a degree off a diagonal reaches the cells whose corners it cuts" {

@@ -1,15 +1,15 @@
 // Finds the cells that a straight line crosses. It works in whole numbers, so rounding can't make
 // it skip a cell or overrun the line's end.
 
-part proofs/gaps, proofs/segment
+part proofs/ends, proofs/gaps, proofs/segment
 
 import ./cell_set { CellSet }
-import ./window { Cell, is_step_toward, world_radius }
+import ./window { Cell, Coordinate, is_step_toward, world_radius }
 
 const units_per_cell = 1 << 13
 
-// A segment has to get this many units inside a cell's corner to cross that cell. Rounding its ends
-// moves it by up to one unit, and the other allows for errors in floating point.
+// A segment has to get this many units inside a cell to cross it. Rounding its ends moves it by up
+// to one unit, and the other allows for errors in floating point.
 const hair = 2
 
 // A position along one axis. It's never on the edge between two cells, so a segment can't run along
@@ -19,7 +19,20 @@ pub type Position = Int
     and -world_radius * units_per_cell < it < world_radius * units_per_cell
 
 pub data Spot { x: Position, y: Position }
-pub data Segment { start: Spot, end: Spot }
+pub data Segment { start: Spot, end: Spot, course: Course }
+
+// The axis that a segment is almost parallel to, if there's one.
+pub type Course = along_x | along_y | neither
+
+// Takes how far a segment goes on each axis, in cells. That has to be before its ends are rounded,
+// since a short one that leaves an edge can then look like one that follows it.
+pub fn Course.of(run: F64, rise: F64) -> Course {
+  if is_along(run, rise) { :along_x } else if is_along(rise, run) { :along_y } else { :neither }
+}
+
+fn is_along(forward: F64, sideways: F64) -> Bool {
+  forward.abs() >= 1.0 / 4096.0 and forward.abs() >= 4096.0 * sideways.abs()
+}
 
 // Takes a distance from 0 in cells, and returns the nearest position in the same cell, so a middle
 // that's slightly off becomes exact. Returns none if it's outside the world, or isn't a number.
@@ -34,9 +47,14 @@ pub fn position_of(cells: F64) -> Position? {
 
 // Whether a position is in the same cell as a distance from 0, and within 1/7,000 of a cell of it.
 // Rounding really stays within one unit, but the prover allows for an error even in exact products.
+// A distance that's within 1/10,000 of a cell of an edge stays less than a hair from it.
 pub spec fn is_rounded_from(position: Position, cells: F64) -> Bool {
   F64(position.floor_div(units_per_cell)) == cells.floor()
     and (F64(position) - cells * F64(units_per_cell)).abs() <= F64(units_per_cell) / 7000.0
+    and (if cells - cells.floor() <= 0.0001 { position.floor_mod(units_per_cell) < hair })
+    and (if cells - cells.floor() >= 0.9999 {
+      position.floor_mod(units_per_cell) > units_per_cell - hair
+    })
 }
 
 pub fn Spot.cell(self) -> Cell {
@@ -49,9 +67,28 @@ pub spec fn Segment.spans(self, cell: Cell) -> Bool {
     and min(@start.cell().y, @end.cell().y) <= cell.y <= max(@start.cell().y, @end.cell().y)
 }
 
-// Whether the segment has an end in a cell, or passes through it and doesn't just graze a corner.
+// Whether the segment passes through a cell, and doesn't just graze a corner or touch it with an
+// end.
 pub spec fn Segment.crosses(self, cell: Cell) -> Bool {
-  cell == @start.cell() or cell == @end.cell() or (@spans(cell) and @splits(cell.x, cell.y))
+  if @has_end_in(cell) { @enters(cell) } else { @spans(cell) and @splits(cell.x, cell.y) }
+}
+
+spec fn Segment.has_end_in(self, cell: Cell) -> Bool {
+  cell == @start.cell() or cell == @end.cell()
+}
+
+// Whether the segment does more than touch a cell that it has an end in. It has to get a hair into
+// the cell's column and its row, except that one that runs along an edge can stay on that edge.
+fn Segment.enters(self, cell: Cell) -> Bool {
+  proved require @has_end_in(cell)
+
+  (@course == :along_y or gets_into(cell.x, @start.x, @end.x))
+    and (@course == :along_x or gets_into(cell.y, @start.y, @end.y))
+}
+
+// Whether some position between two others is a hair inside a column or a row.
+fn gets_into(at: Coordinate, from: Position, to: Position) -> Bool {
+  max(from, to) >= at * units_per_cell + hair and min(from, to) <= (at + 1) * units_per_cell - hair
 }
 
 // Whether the line that the segment is part of gets 1/4096 of a cell inside a cell, or halfway
@@ -88,7 +125,7 @@ pub proof fn a_touch_is_no_crossing(segment: Segment, cell: Cell) {
 
   require min(min(a, b), min(c, d)) >= 0 or max(max(a, b), max(c, d)) <= 0
 
-  claim segment.crosses(cell) == (cell == segment.start.cell() or cell == segment.end.cell())
+  claim if segment.crosses(cell) { segment.has_end_in(cell) }
 
   if segment.spans(cell) and segment.start != segment.end {
     prove if segment.start.y == segment.end.y { bottom < segment.start.y < top }
@@ -97,18 +134,19 @@ pub proof fn a_touch_is_no_crossing(segment: Segment, cell: Cell) {
   }
 }
 
-// From any cell that a segment crosses, including its first, there's a step to another that's
-// nearer to its last. So its cells join up from end to end.
+// From the cell that a segment starts in, and any that it crosses, there's a step to the one that
+// it ends in, or to a nearer one that it crosses. So its cells join up from end to end.
 pub proof fn crossed_cells_join_up(segment: Segment, cell: Cell) {
-  require segment.crosses(cell), cell != segment.end.cell()
+  require segment.crosses(cell) or cell == segment.start.cell(), cell != segment.end.cell()
   claim any next: Cell {
-    is_step_toward(cell, next, segment.end.cell()) and segment.crosses(next)
+    is_step_toward(cell, next, segment.end.cell())
+      and (segment.crosses(next) or next == segment.end.cell())
   }
 
   spec end = segment.end.cell()
   spec x = cell.x + (end.x - cell.x).sign()
   spec y = cell.y + (end.y - cell.y).sign()
-  a_neighbor_is_crossed(segment, cell, Cell { x, y })
+  a_neighbor_is_on_its_path(segment, cell, Cell { x, y })
 }
 
 // Adds each cell of the set's window that the segment crosses. The work depends on the window's
@@ -120,7 +158,7 @@ pub fn Segment.trace(self, edit crossed: CellSet) {
   }
 
   (low, high) = if @start.y <= @end.y { (@start, @end) } else { (@end, @start) }
-  spec upward = Segment { start: low, end: high }
+  spec upward = Segment { ..self, start: low, end: high }
   prove every cell: Cell { @crosses(cell) == upward.crosses(cell) }
 
   // Only the cells between the two ends can be crossed.
@@ -130,20 +168,25 @@ pub fn Segment.trace(self, edit crossed: CellSet) {
   top = min(high.cell().y + 1, crossed.window.top())
   if left >= right or bottom >= top { return }
 
+  // The ends' cells have their own rule, so the runs below leave them out.
+  (west, east) = if low.x <= high.x { (low.cell(), high.cell()) } else { (high.cell(), low.cell()) }
+  if crossed.window.has(west) and @enters(west) { crossed.add(west) }
+  if crossed.window.has(east) and @enters(east) { crossed.add(east) }
+  spec with_ends = crossed
+
+  after_west = max(west.x + 1, left)
+  before_east = min(east.x, right)
   rise = high.y - low.y
   if rise == 0 {
-    prove every cell: Cell { upward.crosses(cell) == upward.spans(cell) } by {
-      level_segment_crosses_its_span(upward, cell)
+    prove every cell: Cell {
+      if upward.spans(cell) { upward.splits(cell.x, cell.y) }
+    } by {
+      level_segment_splits_its_span(upward, cell)
     }
 
-    crossed.add_run(bottom, left, right)
+    crossed.add_run(bottom, after_west, before_east)
     return
   }
-
-  // The ends' cells are crossed even if the segment only grazes them.
-  if crossed.window.has(low.cell()) { crossed.add(low.cell()) }
-  if crossed.window.has(high.cell()) { crossed.add(high.cell()) }
-  spec with_ends = crossed
 
   // In each row, the line covers the columns between where it meets the lower and the upper edge,
   // except for one that it gets less than a margin into. That's where it only grazes a corner.
@@ -177,7 +220,9 @@ pub fn Segment.trace(self, edit crossed: CellSet) {
       splits_between_crossings(upward, x, y, first, last, margin)
     }
 
-    crossed.add_run(y, max(first.floor, left), min(last.floor + 1, right))
+    from = if y == west.y { after_west } else { left }
+    to = if y == east.y { before_east } else { right }
+    crossed.add_run(y, max(first.floor, from), min(last.floor + 1, to))
     first = first.plus(step, denominator)
     last = last.plus(step, denominator)
   }

@@ -16,7 +16,8 @@ fn cells_in(window: Window) -> List<Cell> {
 
 fn traced(start: Spot, end: Spot, window: Window) -> List<Cell> {
   var crossed = CellSet.new(window)
-  Segment { start, end }.trace(edit crossed)
+  course = Course.of(F64(end.x - start.x) / 8192.0, F64(end.y - start.y) / 8192.0)
+  Segment { start, end, course }.trace(edit crossed)
   cells_in(window).filter(cell => crossed.has(cell))
 }
 
@@ -29,7 +30,8 @@ fn path(x0: F64, y0: F64, x1: F64, y1: F64) -> List<(Int, Int)> {
 test path {
   0.5, 0.5, 0.5, 0.5    => [(0, 0)]
   0.5, 0.5, 2.5, 0.5    => [(0, 0), (1, 0), (2, 0)]
-  0.0, 0.0, 0.0, -1.5   => [(0, -2), (0, -1), (0, 0)]  // Along an edge.
+  0.0, 0.0, 0.0, -1.5   => [(0, -2), (0, -1)]  // Along an edge.
+  2.0, 0.5, -1e-9, 0.5  => [(0, 0), (1, 0)]    // From one edge to another.
   0.5, 0.5, 2.5, 1.5    => [(0, 0), (1, 0), (1, 1), (2, 1)]
   0.5, 0.5, 2.5, 2.5    => [(0, 0), (1, 1), (2, 2)]  // Through corners.
   2.5, -0.5, 0.5, 1.5   => [(2, -1), (1, 0), (0, 1)]
@@ -57,14 +59,23 @@ test "there's no position outside the world" {
   expect position_of(each(radius, -radius - 1e-5, F64.infinity(), F64.nan())) is none
 }
 
-// The plain version asks whether the segment has an end in the cell, gets 1/4096 of a cell inside
-// it, or gets to the middle of its width or of its height.
+// The plain version asks whether the segment gets 1/4096 of a cell inside a cell, or to the middle
+// of its width or of its height. A cell that it has an end in goes by `plainly_enters`.
 fn plainly_crosses(start: Spot, end: Spot, cell: Cell) -> Bool {
-  start.cell() == cell
-    or end.cell() == cell
-    or plainly_meets(start, end, cell, 2, 2)
+  if start.cell() == cell or end.cell() == cell { return plainly_enters(start, end, cell) }
+  plainly_meets(start, end, cell, 2, 2)
     or plainly_meets(start, end, cell, 4096, 0)
     or plainly_meets(start, end, cell, 0, 4096)
+}
+
+// On each axis, the segment can't stay in the cell's outer 1/4096, unless it runs along that side.
+fn plainly_enters(start: Spot, end: Spot, cell: Cell) -> Bool {
+  axes = [(start.x, end.x, cell.x, end.y - start.y), (start.y, end.y, cell.y, end.x - start.x)]
+  axes.all(((from, to, at, along)) => {
+    depths = [from - at * 8192, to - at * 8192]
+    stays_out = depths.all(depth => depth < 2) or depths.all(depth => depth > 8190)
+    not stays_out or along.abs() >= max(2, 4096 * (to - from).abs())
+  })
 }
 
 // Clips the segment to a cell whose sides are moved inward, as a range of times from 0 to 1.

@@ -95,7 +95,8 @@ pub fn fold(edit ring: Ring, beams: [Beam], weights: Weights) -> List<Change> {
 fn Marks.of(beams: [Beam], window: Window) -> Marks {
   claim result.reached.window == window
   claim every cell: Cell {
-    result.reached.has(cell) == (window.has(cell) and is_crossed(cell, beams))
+    result.reached.has(cell)
+      == (window.has(cell) and (is_crossed(cell, beams) or is_hit(cell, beams)))
   }
 
   claim every cell: Cell {
@@ -110,7 +111,10 @@ fn Marks.of(beams: [Beam], window: Window) -> Marks {
   for beam in beams {
     beam.segment.trace(edit reached)
     end = beam.segment.end.cell()
-    if beam.is_hit and window.has(end) { hit.add(end) }
+    if beam.is_hit and window.has(end) {
+      reached.add(end)  // A hit marks this cell even if it only touches it.
+      hit.add(end)
+    }
   }
 
   Marks { reached, hit }

@@ -35,6 +35,12 @@ fn expect_aimed_ray(edit grid: Grid, start: Cell, run: Int, rise: Int, times: F6
   expect (F64(end.x - start.x) - times * F64(run)).abs() <= 0.5001
   expect (F64(end.y - start.y) - times * F64(rise)).abs() <= 0.5001
 
+  // This is how far the ray gets into both the column and the row that it ends in.
+  end_depth = 0.5 + min(
+    times * F64(run.abs()) - F64((end.x - start.x).abs()),
+    times * F64(rise.abs()) - F64((end.y - start.y).abs()),
+  )
+
   view = grid.window()
   for y in view.bottom..view.top() {
     for x in view.left..view.right() {
@@ -46,7 +52,13 @@ fn expect_aimed_ray(edit grid: Grid, start: Cell, run: Int, rise: Int, times: F6
       side = 2 * (run.abs() + rise.abs())
       depth = side / 2 - 2 * (i128(x - start.x) * rise - i128(y - start.y) * run).abs()
       if cell == end {
-        expect grid.state(cell) == if is_hit { :occupied } else { :free }
+        if is_hit {
+          expect grid.state(cell) == :occupied
+        } else if end_depth <= 0.0001 {
+          expect grid.state(cell) == :unknown
+        } else if end_depth >= 1.0 / 4096.0 {
+          expect grid.state(cell) == :free
+        }
       } else if depth <= 0 or not is_between {
         expect grid.state(cell) == :unknown
       } else if depth * 1000 >= side {

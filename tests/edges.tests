@@ -77,8 +77,7 @@ test "an edge that floats can't hold is where the division puts it" {
   expect grid.cell_at(Point { x: 0.5, y: 0.3 }) == Cell { x: 5, y: 2 }
 }
 
-// The tests below check which of two walls is worn away by a ray that never gets inside it.
-// NOTES.md asks whether that's wanted.
+// The tests below check whether a wall is worn away by a ray that never gets inside it.
 
 // Three sweeps that pass through a wall that was hit once are enough to clear it.
 fn walls_left(walls: [Cell], ray: Ray) -> List<Cell> {
@@ -95,14 +94,14 @@ fn miss(x: F64, y: F64, angle: F64, length: F64) -> Ray {
   Ray { origin: Point { x, y }, angle, length, is_hit: false }
 }
 
-test "a ray that starts or ends on a wall's face clears the wall, if that's the greater cell" {
+test "a ray that starts or ends on a wall's face leaves it alone, whichever cell that point is in" {
   (left, right) = (Cell { x: -3, y: 0 }, Cell { x: 3, y: 0 })
-  expect walls_left([left, right], miss(0.5, 0.5, 0.0, 2.5)) == [left]
-  expect walls_left([left, right], miss(3.0, 0.5, pi, 2.5)) == [left]
+  expect walls_left([left, right], miss(0.5, 0.5, 0.0, 2.5)) == [left, right]
+  expect walls_left([left, right], miss(3.0, 0.5, pi, 2.5)) == [left, right]
   expect walls_left([left, right], miss(0.5, 0.5, pi, 2.5)) == [left, right]
   expect walls_left([left, right], miss(-2.0, 0.5, 0.0, 2.5)) == [left, right]
 
-  // Keeping the ray off the faces saves both.
+  // So does a ray that keeps off the faces.
   expect walls_left([left, right], miss(0.5, 0.5, 0.0, 2.499)) == [left, right]
   expect walls_left([left, right], miss(2.999, 0.5, pi, 2.5)) == [left, right]
 }
@@ -111,6 +110,19 @@ test "a ray along an edge clears one side of it, and the angle's last digits cho
   (left, right) = (Cell { x: -1, y: -3 }, Cell { x: 0, y: -3 })
   expect walls_left([left, right], miss(0.0, 0.0, -pi / 2.0, 3.7)) == [left]
   expect walls_left([left, right], miss(0.0, 0.0, 3.0 * pi / 2.0, 3.7)) == [right]
+}
+
+test "a ray that starts on a face runs along it if its slope is within 1/4096, and not otherwise" {
+  wall = Cell { x: 3, y: 0 }
+  length = each(0.001, 0.3, 4.0)
+  expect walls_left([wall], miss(3.0, 0.5, pi / 2.0 + 1.0 / 4100.0, length)).is_empty()
+  expect walls_left([wall], miss(3.0, 0.5, pi / 2.0 + 1.0 / 4090.0, length)) == [wall]
+}
+
+test "a ray has to be 1/4096 of a cell long to run along an edge" {
+  wall = Cell { x: 3, y: 0 }
+  expect walls_left([wall], miss(3.0, 0.5, pi / 2.0, 1.0 / 4090.0)).is_empty()
+  expect walls_left([wall], miss(3.0, 0.5, pi / 2.0, 1.0 / 4100.0)) == [wall]
 }
 
 test "a ray that stays within a rounding of an edge can clear a cell that it never enters" {

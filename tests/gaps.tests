@@ -14,7 +14,6 @@ fn coordinate(reach: Reach, edit rng: random.Rng) -> F64 {
 }
 
 fn expect_steps_toward(goal: Cell, cells: Set<Cell>) {
-  expect cells.has(goal)
   for cell in cells {
     if cell == goal { continue }
     (x, y) = (cell.x + (goal.x - cell.x).sign(), cell.y + (goal.y - cell.y).sign())
@@ -36,9 +35,18 @@ test "each cell that a ray reaches is joined to both of its ends" (
     ray = Ray { origin, angle: rise.atan2(run), length: run.hypot(rise), is_hit: rng.below(2) == 0 }
 
     var grid = Grid.new(2 * wide + 3, 2 * tall + 3, 1.0)
-    cells = Set.of(grid.add_rays([ray]).map(change => change.cell))
-    for point in [origin, ray.end()] {
-      expect_steps_toward(grid.cell_at(point) else panic("the ray leaves the world"), cells)
+    cells = grid.add_rays([ray]).map(change => change.cell)
+    start = grid.cell_at(origin) else panic("the ray starts outside the world")
+    end = grid.cell_at(ray.end()) else panic("the ray leaves the world")
+    if ray.is_hit { expect grid.state(end) == :occupied }
+
+    // The ray may only touch the cells that its ends are in, but the rest have to lead to them.
+    for goal in [start, end] { expect_steps_toward(goal, Set.of(cells + [start, end])) }
+
+    // They also have to join up without the help of those two.
+    way = cells.sorted_by(cell => (cell.x - start.x).abs() + (cell.y - start.y).abs())
+    for i in 1..way.size {
+      expect max((way[i].x - way[i - 1].x).abs(), (way[i].y - way[i - 1].y).abs()) == 1
     }
   }
 }

@@ -6,6 +6,7 @@ import random
 import rangemap { Cell, Change, Grid, Point, Ray, State, Weights }
 
 const cell_size = 0.25
+const hair = 1.0 / 4096.0
 
 type Model { width: Int, height: Int, center: Cell, weights: Weights, evidence: Map<Cell, Int> }
 
@@ -76,15 +77,27 @@ fn end_of(ray: Ray) -> Point {
   }
 }
 
-// A ray reaches the cells that its ends are in, and those that it gets 1/4096 of a cell inside or
-// halfway across.
+// A ray reaches the cells that it gets 1/4096 of a cell inside or halfway across, unless it only
+// touches them with an end.
 fn enters(ray: Ray, cell: Cell) -> Bool {
-  hair = 1.0 / 4096.0
-  cell_of(ray.origin) == cell
-    or cell_of(end_of(ray)) == cell
-    or meets(ray, cell, hair, hair)
-    or meets(ray, cell, 0.5, 0.0)
-    or meets(ray, cell, 0.0, 0.5)
+  if cell_of(ray.origin) == cell or cell_of(end_of(ray)) == cell {
+    return not only_touches(ray, cell)
+  }
+
+  meets(ray, cell, hair, hair) or meets(ray, cell, 0.5, 0.0) or meets(ray, cell, 0.0, 0.5)
+}
+
+// Whether the ray gets less than 1/4096 of a cell past one of a cell's faces, and doesn't run along
+// that face.
+fn only_touches(ray: Ray, cell: Cell) -> Bool {
+  (cos, sin) = (ray.angle.cos(), ray.angle.sin())
+  axes = [(ray.origin.x, cos, sin, cell.x), (ray.origin.y, sin, cos, cell.y)]
+  axes.any(((origin, across, along, at)) => {
+    from = origin / cell_size - F64(at)
+    to = from + ray.length * across / cell_size
+    runs_along = ray.length >= hair * cell_size and across.abs() <= hair * along.abs()
+    (max(from, to) < hair or min(from, to) > 1.0 - hair) and not runs_along
+  })
 }
 
 // Narrows the stretch of the ray that's within the cell's column, and then within its row. Their

@@ -20,11 +20,14 @@ spec fn Segment.gets_halfway_across(self, cell: Cell) -> Bool {
   @offset(cell).abs() <= units_per_cell / 2 * max(@run().abs(), @rise().abs())
 }
 
-proof fn a_crossed_cell_is_touched(segment: Segment, cell: Cell) {
-  require segment.crosses(cell)
+// The cells that the segment crosses, and those that its ends are in even if they only touch them.
+spec fn Segment.path_has(self, cell: Cell) -> Bool { @crosses(cell) or @has_end_in(cell) }
+
+proof fn its_path_is_touched(segment: Segment, cell: Cell) {
+  require segment.path_has(cell)
   claim segment.touches(cell)
 
-  if cell == segment.start.cell() or cell == segment.end.cell() {
+  if segment.has_end_in(cell) {
     spec spot = if cell == segment.start.cell() { segment.start } else { segment.end }
     spec half = units_per_cell / 2
     spec dx = cell.x * units_per_cell + half - spot.x
@@ -34,8 +37,8 @@ proof fn a_crossed_cell_is_touched(segment: Segment, cell: Cell) {
   }
 }
 
-proof fn halfway_is_crossed(segment: Segment, cell: Cell) {
-  claim if segment.spans(cell) and segment.gets_halfway_across(cell) { segment.crosses(cell) }
+proof fn halfway_is_on_its_path(segment: Segment, cell: Cell) {
+  claim if segment.spans(cell) and segment.gets_halfway_across(cell) { segment.path_has(cell) }
 }
 
 // A line that touches two cells of a row or a column goes right across those between them.
@@ -62,19 +65,19 @@ proof fn goes_around_a_corner(segment: Segment, cell: Cell, next: Cell) {
 }
 
 // `next` is one cell nearer to the end on each axis that isn't there yet.
-proof fn a_neighbor_is_crossed(segment: Segment, cell: Cell, next: Cell) {
+proof fn a_neighbor_is_on_its_path(segment: Segment, cell: Cell, next: Cell) {
   spec end = segment.end.cell()
 
-  require segment.crosses(cell), cell != end
+  require segment.path_has(cell), cell != end
   require next.x == cell.x + (end.x - cell.x).sign(), next.y == cell.y + (end.y - cell.y).sign()
 
-  claim segment.crosses(next)
-    or (next.x != cell.x and segment.crosses(Cell { ..cell, x: next.x }))
-    or (next.y != cell.y and segment.crosses(Cell { ..cell, y: next.y }))
+  claim segment.path_has(next)
+    or (next.x != cell.x and segment.path_has(Cell { ..cell, x: next.x }))
+    or (next.y != cell.y and segment.path_has(Cell { ..cell, y: next.y }))
 
-  a_crossed_cell_is_touched(segment, cell)
-  a_crossed_cell_is_touched(segment, end)  // This keeps the line in its last row or column.
-  halfway_is_crossed(segment, next)
+  its_path_is_touched(segment, cell)
+  its_path_is_touched(segment, end)  // This keeps the line in its last row or column.
+  halfway_is_on_its_path(segment, next)
   if cell.x != end.x and cell.y != end.y {
     goes_around_a_corner(segment, cell, next)
   } else if next != end {

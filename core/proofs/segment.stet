@@ -11,9 +11,9 @@ spec fn Segment.numerator(self, y: Int) -> Int {
   @start.x * (@end.y - @start.y) + (y * units_per_cell - @start.y) * (@end.x - @start.x)
 }
 
-proof fn level_segment_crosses_its_span(segment: Segment, cell: Cell) {
+proof fn level_segment_splits_its_span(segment: Segment, cell: Cell) {
   require segment.start.y == segment.end.y
-  claim segment.crosses(cell) == segment.spans(cell)
+  claim if segment.spans(cell) { segment.splits(cell.x, cell.y) }
 
   if segment.spans(cell) {
     spec middle = cell.x * units_per_cell + units_per_cell / 2

@@ -93,7 +93,7 @@ Points:
 Sweeps:
 - A sweep updates each cell in view once if any ray hits it or reaches it, by the rules above, and otherwise leaves it alone. The update is a hit if any ray hit that cell, however many others passed through. It goes by the weights that the grid was made with.
 - A ray changes no cell beyond the one that it ends in, or behind the one that it starts in.
-- A ray never clears a cell that it only touches with its start or its end, within the limit above. This one is about the ray's ends before they're rounded.
+- A ray never clears a cell that it only touches with its start or its end, within the limit above, and always reaches one that it starts or ends 1/1,000 inside. Both are about its ends before they're rounded.
 - A ray doesn't reach a cell between its ends that it only touches at a corner.
 - A ray's cells join up from its start to its end. The cell that it starts in, and each that it reaches, is the one that it ends in, or shares a side or a corner with that one or with a nearer one that it reaches.
 - An obstacle only appears in a cell where a ray hit something.
@@ -114,7 +114,7 @@ What calls return:
 - Where `ray.end()` puts a ray's end.
 - That the division is exact for a point on an edge, so that it's in the greater cell.
 - That rounding goes to the nearest 1/8192 of a cell, and the limits under Corners that allow for an inexact angle: 1/10,000, 1/1,000, and those for a ray from a cell's middle.
-- That a ray reaches a cell that it starts or ends 1/1,000 inside.
+- Where the rule for a ray's ends draws its line, between the depths of 1/10,000 and 1/1,000, and below the slope of 1/1,000.
 - That a ray along an edge counts as almost parallel, and so clears beside all of its length.
 - The wording of failures.
 

@@ -3,8 +3,8 @@
 
 import ./core/window { is_step_toward }
 import ./rangemap {
-  Cell, Grid, Point, Ray, a_crossing_is_no_touch, a_ray_joins_up, at_most_touches, crosses, hits,
-  is_good,
+  Cell, Grid, Point, Ray, a_crossing_is_no_touch, a_ray_joins_up, an_end_inside_is_a_crossing,
+  is_inside, at_most_touches, crosses, hits, is_good,
 }
 
 // A cell's middle is never placed in another cell, or far enough off to move a ray from a corner.
@@ -68,6 +68,20 @@ pub fn a_touch_wears_nothing_away(edit grid: Grid, sensor: Point, rays: [Ray], c
   }
 
   _ = grid.add_sweep(sensor, rays)
+}
+
+// On a blank map, a ray clears a cell that it starts or ends 1/1,000 inside, unless it hits it.
+pub fn an_end_inside_a_cell_clears_it(edit grid: Grid, sensor: Point, ray: Ray, cell: Cell) {
+  proved require grid.state(cell) == :unknown and not hits(ray, cell, grid.cell_size)
+  proved require is_inside(ray.origin, cell, grid.cell_size)
+    or is_inside(ray.end(), cell, grid.cell_size)
+
+  claim if succeeds and grid.window().has(cell) { grid.state(cell) == :free }
+
+  _ = grid.add_sweep(sensor, [ray])
+  if grid.window().has(cell) {
+    proof an_end_inside_is_a_crossing(ray, cell, grid.window(), grid.cell_size)
+  }
 }
 
 // On a blank map, the cells that a ray makes known lead from its start to its end, with no gap.

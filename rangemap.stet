@@ -8,7 +8,7 @@ import ./core/evidence { state_of }
 import ./core/ring { Ring }
 import ./core/segment {
   Course, Segment, Spot, a_crossing_gets_inside, crossed_cells_join_up, is_rounded_from,
-  position_of, stays_out,
+  is_well_inside, position_of, rounding_stays_inside, stays_out,
 }
 import ./core/sweep { Beam }
 import ./core/window
@@ -377,6 +377,23 @@ pub proof fn a_crossing_is_no_touch(ray: Ray, cell: Cell, cell_size: CellSize) {
       ray.end().x / cell_size,
       ray.end().y / cell_size,
     )
+  }
+}
+
+pub spec fn is_inside(point: Point, cell: Cell, cell_size: CellSize) -> Bool {
+  is_well_inside(point.x / cell_size, cell.x) and is_well_inside(point.y / cell_size, cell.y)
+}
+
+pub proof fn an_end_inside_is_a_crossing(ray: Ray, cell: Cell, view: Window, cell_size: CellSize) {
+  require is_good(ray, cell_size), view.has(cell)
+  claim if is_inside(ray.origin, cell, cell_size) or is_inside(ray.end(), cell, cell_size) {
+    crosses(ray, cell, cell_size)
+  }
+
+  spec point = if is_inside(ray.origin, cell, cell_size) { ray.origin } else { ray.end() }
+  if is_inside(point, cell, cell_size) and spot_at(point, cell_size) is some(spot) {
+    rounding_stays_inside(spot.x, point.x / cell_size, cell.x)
+    rounding_stays_inside(spot.y, point.y / cell_size, cell.y)
   }
 }
 

@@ -1,4 +1,5 @@
-// Why a ray that only touches a cell with an end doesn't cross it, although its ends are rounded.
+// Why rounding a ray's ends can't turn a touch of a cell into a crossing, or lose an end that's
+// well inside one.
 
 part of segment
 
@@ -154,4 +155,19 @@ proof fn slope_has_room(run: Int, rise: Int, dx: F64, dy: F64) {
   prove F64(rise).abs() >= 4095.0 * sideways
   prove dx.abs() * 8192.0 <= 4.01 * sideways
   prove dy.abs() * 8192.0 >= 4090.0 * sideways
+}
+
+// Whether a distance from 0 is at least 1/1,000 of a cell inside a column or a row.
+pub spec fn is_well_inside(cells: F64, at: Int) -> Bool { 0.001 <= cells - F64(at) <= 0.999 }
+
+pub proof fn rounding_stays_inside(position: Position, cells: F64, at: Int) {
+  require at.abs() <= 4 * world_radius
+  require is_rounded_from(position, cells), is_well_inside(cells, at)
+  claim at * units_per_cell + hair <= position <= (at + 1) * units_per_cell - hair
+
+  prove -F64(world_radius) <= cells <= F64(world_radius)
+
+  spec depth = position - at * units_per_cell
+  prove 2.0 <= F64(position) - F64(at) * F64(units_per_cell) <= 8190.0
+  prove 1.5 <= F64(depth) <= 8190.5
 }

@@ -35,6 +35,7 @@ pub proof fn a_crossing_gets_inside(
     }
   }
 
+  // A row is a column once x and y are swapped.
   if stays_out(y0, y1, cell.y, x1 - x0) {
     rounding_stays_out(segment.start.y, segment.end.y, y0, y1, cell.y, x1 - x0)
     if not segment.has_end_in(cell) {
@@ -86,13 +87,9 @@ proof fn follows_its_column(segment: Segment, cell: Cell) {
   require not gets_into(cell.x, segment.start.x, segment.end.x)
   claim segment.rise().abs() >= 4096 * max(segment.run().abs(), 1)
 
+  // One of its ends is in the cell's column, and the lemma wants that to be the start.
   spec reversed = Segment { ..segment, start: segment.end, end: segment.start }
-  if segment.start.cell().x == cell.x {
-    leaves_its_column_slowly(segment, cell)
-  } else {
-    prove reversed.splits(cell.x, cell.y)
-    leaves_its_column_slowly(reversed, cell)
-  }
+  leaves_its_column_slowly(if segment.start.cell().x == cell.x { segment } else { reversed }, cell)
 }
 
 proof fn leaves_its_column_slowly(segment: Segment, cell: Cell) {
@@ -100,23 +97,16 @@ proof fn leaves_its_column_slowly(segment: Segment, cell: Cell) {
   require segment.start.cell().x == cell.x, not gets_into(cell.x, segment.start.x, segment.end.x)
   claim segment.rise().abs() >= 4096 * max(segment.run().abs(), 1)
 
+  // The start is one unit into the column, and this far from the cell.
   spec near = if segment.rise() > 0 {
     cell.y * units_per_cell - segment.start.y
   } else {
     segment.start.y - (cell.y + 1) * units_per_cell
   }
 
-  prove near > 0
   prove near * segment.run().abs() >= 0
   spec inset = segment.start.x - cell.x * units_per_cell
-  if inset == 1 {
-    prove segment.run() <= 0
-    prove (segment.start.x - cell.x * units_per_cell) * segment.rise() == segment.rise()
-  } else {
-    prove inset == units_per_cell - 1 and segment.run() >= 0
-    prove (segment.start.x - cell.x * units_per_cell) * segment.rise()
-      == (units_per_cell - 1) * segment.rise()
-  }
+  if inset != 1 { prove inset == units_per_cell - 1 and segment.run() >= 0 }
 }
 
 proof fn a_course_is_almost_parallel(run: F64, rise: F64) {
@@ -131,6 +121,7 @@ proof fn was_almost_parallel(start: Spot, end: Spot, x0: F64, y0: F64, x1: F64, 
   require (end.y - start.y).abs() >= 4096 * max((end.x - start.x).abs(), 1)
   claim (y1 - y0).abs() > 1000.0 * (x1 - x0).abs()
 
+  // Rounding changes the distance on each axis by up to 3 units, so 1/4096 may have been 1/1,000.
   rounding_keeps_distance(start.x, end.x, x0, x1)
   rounding_keeps_distance(start.y, end.y, y0, y1)
   slope_has_room(end.x - start.x, end.y - start.y, x1 - x0, y1 - y0)
@@ -152,9 +143,7 @@ proof fn slope_has_room(run: Int, rise: Int, dx: F64, dy: F64) {
   claim dy.abs() > 1000.0 * dx.abs()
 
   spec sideways = F64(max(run.abs(), 1))
-  prove F64(rise).abs() >= 4095.0 * sideways
   prove dx.abs() * 8192.0 <= 4.01 * sideways
-  prove dy.abs() * 8192.0 >= 4090.0 * sideways
 }
 
 // Whether a distance from 0 is at least 1/1,000 of a cell inside a column or a row.

@@ -1,10 +1,7 @@
 # Notes
 
 ## Open questions about the spec
-- **Is the grid flat?** The spec doesn't give its dimensions. It has two here, so a scanner that works in three has to project its rays first.
-- **Is a cell with mixed evidence unknown?** Here it isn't. Unknown means that no ray has reached the cell since it came into view, so noise along a wall never looks like unexplored space. Evidence that cancels out exactly counts as occupied, which is the safer guess.
-- **Is the window's rim an edge of unexplored space?** Here a free cell on the rim is, since nothing is known about what lies outside.
-- **Does a ray that runs along an edge clear anything?** Here it clears one side, even if that's a wall, and the angle's last digits choose which. From (0, 0), a ray at -90° stays in column 0, and one at 270° moves to column -1 halfway. The alternative is to clear neither side, which would leave a gap in the ray.
+There are none.
 
 ## Rules that must always hold
 1. A sweep updates each cell at most once, however many of its rays reach that cell.

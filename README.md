@@ -39,9 +39,13 @@ demo/main.stet drives a robot down a hall, and draws its map as a crate is found
 
 The three calls that change the grid return a `Change { cell, before, after }` for each cell whose state changed, including known cells that scrolled out of view and became unknown. That's enough to keep a copy of the map up to date.
 
+The grid is flat, so a scanner that works in three dimensions has to project its rays first. Nothing is known outside the window, so a free cell on its rim is a frontier.
+
 Angles are in radians, from the x axis toward the y axis. Each ray has its own origin, which may be outside the window. **For a ray that hit nothing, pass the sensor's range as its length,** and leave out readings that failed. A sweep with an infinite, negative or NaN length fails with a `BadRay` that says which ray it was, and changes nothing. So does one with a ray that reaches more than 2^35 cells from (0, 0), and a sensor that far away fails with `BadCenter`. A side of the window can be from 1 to 2^24 cells.
 
 A point exactly on an edge is in the cell with the greater x or y. That's judged by dividing by the cell size in floating point, so with cells of 0.1, which a float can't hold exactly, 0.5 is in cell 5 but 0.3 is in cell 2.
+
+A ray that runs along an edge clears one side of it, without a gap, and the angle's last digits may choose the side. From (0, 0), a ray at -90° stays in column 0, and one at 270° moves to column -1 halfway.
 
 If your walls lie exactly on cells' edges, as in a tile map:
 - **Add a little to each hit's length,** so that it ends inside the wall. Otherwise it can mark the floor in front.
@@ -64,7 +68,7 @@ A ray leaves alone the cells that it only touches at a corner, as on a diagonal 
 - Going halfway across counts so that a ray along an edge leaves no gap. The price is that rounding can move a ray that's almost parallel to an edge, and within 1/8192 of a cell of it, to the other side. It then reaches cells that it only touched or just missed, in place of those that it was in. From a cell's middle, that never happens to a ray that ends in another middle, or to any that's up to 2,000 cells long.
 
 ## Evidence
-A cell is unknown until a ray reaches it. After that it's free while its evidence is below 0, and otherwise occupied.
+A cell is unknown until a ray reaches it. After that it's free while its evidence is below 0, and otherwise occupied. So mixed evidence never makes it unknown again, and noise along a wall doesn't look like unexplored space.
 
 | Field of `Weights` | Default | Meaning |
 |-|-:|-|

@@ -15,6 +15,10 @@ There are none.
 9. The cells that a ray changes join up from its start to its end, by sides or corners.
 10. Every call puts a point in the same cell, which for a point on an edge is the one with the greater x or y.
 11. A ray never clears a cell that it only touches with its start or its end, whichever way it points, within the limit that README.md gives.
+12. A route never takes the body onto an occupied or unknown cell that it didn't cover at the start, or nearer to an obstacle that it covers.
+13. If allowed steps lead to the goal, or to an opening, a route is found, and none is cheaper.
+14. The same states and the same question always give the same route.
+15. Asking for a route, or checking one, changes nothing in the map.
 
 ## Other rules that a user would notice
 - A hit outside the window clears the ray's way through the window, and marks no obstacle.
@@ -22,3 +26,6 @@ There are none.
 - If a side of the window is even, the sensor's cell is the one just right of or above the middle.
 - If both the sensor's position and a ray are bad, `add_sweep` fails with `BadRay`.
 - An angle that isn't a number within 2^53 of 0 is refused.
+- A question about a route that has several things wrong is refused for its radius first, then for its start or its empty list, and then for its goal.
+- Once a radius has been divided by the cell size, it's compared with a cell's distance exactly, with no more rounding. A radius of -0.0 counts as 0.
+- In a list that's checked, only the first cell has to be in view. A later one that's out of view, however far, is a bad step and not a refusal.

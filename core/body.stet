@@ -1,0 +1,51 @@
+// The cells that a round body covers when it stands at a cell's middle.
+
+pub const max_radius = 1000  // In cells.
+
+// Distances are counted in half cells, so that their squares are whole numbers.
+pub type SquaredDistance = Int where 0 <= it <= 4 * max_radius * max_radius
+
+pub type Body {
+  pub readonly farthest: SquaredDistance,  // It covers the cells whose nearest point is this near.
+  pub readonly reach: Int,                 // How many rows it covers on each side of its own.
+  half_widths: List<Int>,
+}
+
+// Takes a radius in cells. Returns none if it isn't a number from 0 to `max_radius`.
+pub fn Body.of(radius: F64) -> Body? {
+  if not (0.0 <= radius <= F64(max_radius)) { return none }
+  farthest = farthest_within(radius)
+  reach = cells_within(farthest)
+  half_widths = List.filled_by(reach + 1, row => cells_within(farthest - squared_gap(row)))
+  Body { farthest, reach, half_widths }
+}
+
+// Whether it covers the cell that's this many columns and rows from its own.
+pub fn Body.covers(self, dx: Int, dy: Int) -> Bool {
+  -@reach <= dy <= @reach and -@half_width(dy) <= dx <= @half_width(dy)
+}
+
+// How many cells it covers on each side of its own column, in the row that's `dy` from its own.
+// It's round, so the same goes with rows and columns swapped.
+pub fn Body.half_width(self, dy: Int) -> Int {
+  require -@reach <= dy <= @reach
+
+  @half_widths[dy.abs()]
+}
+
+// Returns the greatest squared distance that's less than the radius's, or 0 for the body's own
+// cell. Squaring a float would round, and could leave out a cell that's only just within the
+// radius. One of half a cell or more is a whole number of 2^-53 cells, so this is exact.
+fn farthest_within(radius: F64) -> SquaredDistance {
+  units = i128((radius * F64(1 << 53)).to_int(0, max_radius << 53) else panic("a bad radius"))
+  Int(max(units * units - 1, 0) >> 104)
+}
+
+// From a cell's middle to the nearest edge of the row or column that's `offset` away.
+fn squared_gap(offset: Int) -> Int {
+  gap = max(2 * offset.abs() - 1, 0)
+  gap * gap
+}
+
+// The greatest offset whose squared gap is no more than this.
+fn cells_within(squared: SquaredDistance) -> Int { (squared.isqrt() + 1) / 2 }

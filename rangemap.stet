@@ -4,12 +4,14 @@ pub module
 
 must not panic
 
+import ./core/body { Body }
 import ./core/evidence { state_of }
 import ./core/ring { Ring }
 import ./core/segment {
   Course, Segment, Spot, a_crossing_gets_inside, crossed_cells_join_up, is_rounded_from,
   is_well_inside, position_of, rounding_stays_inside, stays_out,
 }
+import ./core/steps { Walker }
 import ./core/sweep { Beam }
 import ./core/window
 
@@ -60,6 +62,19 @@ pub data BadCenter { point: Point }
 BadCenter is Shown {
   fn text(self) -> Text {
     "({@point.x}, {@point.y}) isn't a point within 2^35 cells of (0, 0)"
+  }
+}
+
+// What's wrong with a question about a route.
+pub type BadQuestion = bad_radius | bad_start | no_cells
+
+BadQuestion is Shown {
+  fn text(self) -> Text {
+    match self {
+      :bad_radius => "the radius isn't a number from 0 to 1,000 cells"
+      :bad_start => "the start isn't in view"
+      :no_cells => "the list of cells is empty"
+    }
   }
 }
 
@@ -249,6 +264,20 @@ pub fn Grid.add_rays(edit self, rays: [Ray]) -> List<Change> fails BadRay {
 
   beams = beams_of(rays, @cell_size)
   sweep.fold(edit @ring, beams, @weights)
+}
+
+// Checks a route for a round body that starts in the first cell. Returns the position of the first
+// cell that isn't an allowed step from the one before, or none if the route is good.
+pub fn Grid.first_bad_step(self, cells: [Cell], radius: F64) -> Size? fails BadQuestion {
+  body = body_of(radius, @cell_size)
+  start = cells.first() else fail :no_cells
+  if not @window().has(start) { fail :bad_start }
+  Walker.new(@ring, body, start).first_bad_step(cells)
+}
+
+fn body_of(radius: F64, cell_size: CellSize) -> Body fails BadQuestion {
+  if radius < 0.0 { fail :bad_radius }  // Dividing could round it to 0.
+  Body.of(radius / cell_size) else fail :bad_radius
 }
 
 fn spot_at(point: Point, cell_size: CellSize) -> Spot? {

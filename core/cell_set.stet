@@ -22,6 +22,13 @@ pub fn CellSet.has(self, cell: Cell) -> Bool {
   @window.has(cell) and @rows[cell.y - @window.bottom].has(cell.x - @window.left)
 }
 
+// Whether it has a cell of row y in the columns `from..=to`, which can be outside the window.
+pub fn CellSet.has_any_in_run(self, y: Int, from: Int, to: Int) -> Bool {
+  if not (@window.bottom <= y < @window.top()) { return false }
+  @rows[y - @window.bottom].first_from(from - @window.left) is some(offset)
+    and @window.left + offset <= to
+}
+
 // Adds the cells of row y in the columns `from..to`, which have to be in the window if there are
 // any.
 pub fn CellSet.add_run(edit self, y: Int, from: Int, to: Int) {

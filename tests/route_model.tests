@@ -1,0 +1,99 @@
+// Compares the questions about routes with a slow model that's written from the rules' words. It
+// measures the distance to every cell near the body, for each step.
+
+import random
+import rangemap { Cell, Grid, Point, Ray, State }
+import ./pictures { at, dot, middle }
+
+// The radius is in cells.
+type Model { grid: Grid, start: Cell, radius: F64 }
+
+fn squared_distance(from: Cell, cell: Cell) -> F64 {
+  Point { x, y } = middle(from.x, from.y)
+  dx = x.clamp(F64(cell.x), F64(cell.x + 1)) - x
+  dy = y.clamp(F64(cell.y), F64(cell.y + 1)) - y
+  dx * dx + dy * dy
+}
+
+fn square_around(cell: Cell, reach: Int) -> List<Cell> {
+  side = 2 * reach + 1
+  List.filled_by(side * side, n => at(cell.x - reach + n % side, cell.y - reach + n / side))
+}
+
+fn Model.covers(self, from: Cell, cell: Cell) -> Bool {
+  cell == from or squared_distance(from, cell) < @radius * @radius
+}
+
+// The states of the cells that stop a side step.
+fn Model.stops(self, from: Cell, to: Cell) -> List<State> {
+  var stops = List<State>()
+  for cell in square_around(to, 1 + @radius.to_int_clamped(0, 1000)) {
+    if not @covers(to, cell) { continue }
+    state = @grid.state(cell)
+    is_passable = match state {
+      :free => true
+      :unknown => @covers(@start, cell)
+      :occupied => squared_distance(to, cell) > squared_distance(from, cell)
+    }
+
+    if not is_passable { stops.push(state) }
+  }
+
+  stops
+}
+
+// Returns none if the step isn't allowed.
+fn Model.step_cost(self, from: Cell, to: Cell) -> Int? {
+  match ((to.x - from.x).abs(), (to.y - from.y).abs()) {
+    (1, 0) | (0, 1) => if @stops(from, to).is_empty() { 5 } else { none }
+    (1, 1) => {
+      corners = [at(to.x, from.y), at(from.x, to.y)]
+      is_clear = corners.all(by => @stops(from, by).is_empty() and @stops(by, to).is_empty())
+      if is_clear { 7 } else { none }
+    }
+    else => none
+  }
+}
+
+fn any_cell_in_view(grid: Grid, edit rng: random.Rng) -> Cell {
+  view = grid.window()
+  at(view.left + rng.below(view.width), view.bottom + rng.below(view.height))
+}
+
+// A scrolled grid that's mostly free. Small bodies get more clutter, so that all can often move.
+fn any_model(seed: u32) -> Model {
+  var rng = random.new(seed)
+  radius = F64(rng.below(30)) / 8.0
+  var grid = Grid.new(1 + rng.below(14), 1 + rng.below(14), 1.0), rays = List<Ray>()
+  _ = grid.center_on(middle(rng.below(41) - 20, rng.below(41) - 20))
+  start = any_cell_in_view(grid, edit rng)
+  rarity = 3 + rng.below(8 + (16.0 * radius * radius).to_int_clamped(0, 1000))
+  view = grid.window()
+  for y in view.bottom..view.top() {
+    for x in view.left..view.right() {
+      is_near = squared_distance(start, at(x, y)) <= radius * radius
+      draw = rng.below(if is_near { 1 + rarity / 2 } else { rarity })
+      if draw != 0 { rays.push(dot(grid, at(x, y), is_hit: draw == 1)) }
+    }
+  }
+
+  _ = grid.add_rays(rays)
+  Model { grid, start, radius }
+}
+
+test "each step from a wandering route is judged as the model judges it" (seed: u32) {
+  model = any_model(seed)
+  var cells: List<Cell> = [model.start], here = model.start, rng = random.new(seed)
+  for _ in 0..12 {
+    var allowed = List<Cell>()
+    for next in square_around(here, 2) {
+      is_allowed = model.step_cost(here, next) is not none
+      expected = if is_allowed { none } else { some(cells.size) }
+      expect model.grid.first_bad_step(cells + [next], model.radius) == expected
+      if is_allowed { allowed.push(next) }
+    }
+
+    here = rng.choice(allowed) else return
+    cells.push(here)
+  }
+}

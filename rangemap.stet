@@ -7,6 +7,7 @@ must not panic
 import ./core/body { Body }
 import ./core/evidence { state_of }
 import ./core/ring { Ring }
+import ./core/search
 import ./core/segment {
   Course, Segment, Spot, a_crossing_gets_inside, crossed_cells_join_up, is_rounded_from,
   is_well_inside, position_of, rounding_stays_inside, stays_out,
@@ -23,6 +24,7 @@ pub type State = evidence.State
 pub type Weight = evidence.Weight
 pub type Weights = evidence.Weights
 pub type Change = sweep.Change
+pub type Route = search.Route
 
 // A place in the world, in the same unit as rays' lengths and the cell size.
 pub data Point { x: F64, y: F64 }
@@ -66,13 +68,14 @@ BadCenter is Shown {
 }
 
 // What's wrong with a question about a route.
-pub type BadQuestion = bad_radius | bad_start | no_cells
+pub type BadQuestion = bad_radius | bad_start | bad_goal | no_cells
 
 BadQuestion is Shown {
   fn text(self) -> Text {
     match self {
       :bad_radius => "the radius isn't a number from 0 to 1,000 cells"
       :bad_start => "the start isn't in view"
+      :bad_goal => "the goal isn't a point within 2^35 cells of (0, 0)"
       :no_cells => "the list of cells is empty"
     }
   }
@@ -266,13 +269,26 @@ pub fn Grid.add_rays(edit self, rays: [Ray]) -> List<Change> fails BadRay {
   sweep.fold(edit @ring, beams, @weights)
 }
 
+// Returns the cheapest route that a round body can take from the start's cell to the goal's, or
+// none if there's no route. The radius is in the same unit as the cell size.
+pub fn Grid.route(self, start: Point, goal: Point, radius: F64) -> Route? fails BadQuestion {
+  body = body_of(radius, @cell_size)
+  walker = @walker(body, @cell_at(start))
+  search.cheapest_route(walker, @cell_at(goal) else fail :bad_goal)
+}
+
 // Checks a route for a round body that starts in the first cell. Returns the position of the first
 // cell that isn't an allowed step from the one before, or none if the route is good.
 pub fn Grid.first_bad_step(self, cells: [Cell], radius: F64) -> Size? fails BadQuestion {
   body = body_of(radius, @cell_size)
   start = cells.first() else fail :no_cells
-  if not @window().has(start) { fail :bad_start }
-  Walker.new(@ring, body, start).first_bad_step(cells)
+  @walker(body, start).first_bad_step(cells)
+}
+
+fn Grid.walker(self, take body: Body, start: Cell?) -> Walker fails BadQuestion {
+  cell = start else fail :bad_start
+  if not @window().has(cell) { fail :bad_start }
+  Walker.new(@ring, body, cell)
 }
 
 fn body_of(radius: F64, cell_size: CellSize) -> Body fails BadQuestion {

@@ -2,7 +2,7 @@
 // measures the distance to every cell near the body, for each step.
 
 import random
-import rangemap { Cell, Grid, Point, Ray, State }
+import rangemap { Cell, Grid, Point, Ray, Route, State }
 import ./pictures { at, dot, middle }
 
 // The radius is in cells.
@@ -55,6 +55,32 @@ fn Model.step_cost(self, from: Cell, to: Cell) -> Int? {
   }
 }
 
+// The least cost of each cell that allowed steps lead to. It doesn't keep to the window.
+fn Model.costs(self) -> Map<Cell, Int> {
+  var costs = Map.of_pairs([(@start, 0)]), waiting = Deque<Cell>.of([@start])
+  while waiting.pop_front() is some(cell) {
+    for next in square_around(cell, 1) {
+      step = @step_cost(cell, next) else continue
+      cost = step + (costs.get(cell) else panic("a waiting cell has no cost"))
+      if costs.get(next) is some(known) and known <= cost { continue }
+      costs[next] = cost
+      waiting.push_back(next)
+    }
+  }
+
+  costs
+}
+
+// Whether a route goes from the start to `end` by allowed steps, which add up to its cost.
+fn Model.accepts(self, route: Route, end: Cell) -> Bool {
+  var cost = 0
+  for n in 1..route.cells.size {
+    cost += @step_cost(route.cells[n - 1], route.cells[n]) else return false
+  }
+
+  route.cells.first() == @start and route.cells.last() == end and route.cost == cost
+}
+
 fn any_cell_in_view(grid: Grid, edit rng: random.Rng) -> Cell {
   view = grid.window()
   at(view.left + rng.below(view.width), view.bottom + rng.below(view.height))
@@ -95,5 +121,21 @@ test "each step from a wandering route is judged as the model judges it" (seed: 
 
     here = rng.choice(allowed) else return
     cells.push(here)
+  }
+}
+
+test "a route is found whenever the model has one, and is as cheap" (seed: u32) {
+  model = any_model(seed)
+  costs = model.costs()
+  var rng = random.new(seed)
+  reached = List.filled_by(4, _ => rng.choice(costs.keys()) else panic("the start has no cost"))
+  for goal in reached + square_around(any_cell_in_view(model.grid, edit rng), 1) {
+    start = middle(model.start.x, model.start.y)
+    found = model.grid.route(start, middle(goal.x, goal.y), model.radius)
+    expect found?.cost == costs.get(goal)
+    if found is some(route) {
+      expect model.accepts(route, goal)
+      expect model.grid.first_bad_step(route.cells, model.radius) is none
+    }
   }
 }

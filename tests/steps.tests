@@ -78,6 +78,7 @@ test "a refusal says what was wrong" {
   expect BadQuestion.all.map(problem => "{problem}") == [
     "the radius isn't a number from 0 to 1,000 cells",
     "the start isn't in view",
+    "the goal isn't a point within 2^35 cells of (0, 0)",
     "the list of cells is empty",
   ]
 }

@@ -274,7 +274,15 @@ pub fn Grid.add_rays(edit self, rays: [Ray]) -> List<Change> fails BadRay {
 pub fn Grid.route(self, start: Point, goal: Point, radius: F64) -> Route? fails BadQuestion {
   body = body_of(radius, @cell_size)
   walker = @walker(body, @cell_at(start))
-  search.cheapest_route(walker, @cell_at(goal) else fail :bad_goal)
+  search.cheapest_route(walker, :goal(@cell_at(goal) else fail :bad_goal))
+}
+
+// Returns the cheapest route to an opening, which is a cell from which some side step is stopped
+// by unknown cells alone. Ties go to the lowest y, and then the lowest x. Returns none if this body
+// has nothing left to explore from here.
+pub fn Grid.route_to_unexplored(self, start: Point, radius: F64) -> Route? fails BadQuestion {
+  body = body_of(radius, @cell_size)
+  search.cheapest_route(@walker(body, @cell_at(start)), :opening)
 }
 
 // Checks a route for a round body that starts in the first cell. Returns the position of the first

@@ -7,18 +7,21 @@ import ./window { Cell }
 // `cells` has both ends. A side step costs 5, and a diagonal one 7.
 pub data Route { cells: List<Cell>, cost: Int }
 
+pub type Target = goal(Cell) | opening
+
 // A cell that's waiting for its steps to be tried.
 data Entry { cost: Cost, cell: Cell }
 
 type Search { costs: CostMap, queue: Heap<Entry> }
 
-// Returns none if no allowed steps lead to the goal.
-pub fn cheapest_route(walker: Walker, goal: Cell) -> Route? {
+// Returns none if no allowed steps lead to the target. Among equally cheap openings, it takes the
+// lowest y, and then the lowest x.
+pub fn cheapest_route(walker: Walker, target: Target) -> Route? {
   var search = Search { costs: CostMap.new(walker.ring.window), queue: Heap() }
   search.reach(walker.start, 0)
   while search.queue.pop(comes_first) is some(entry) {
     if search.costs.get(entry.cell) != entry.cost { continue }  // It has had a cheaper entry.
-    if entry.cell == goal {
+    if is_target(entry.cell, target, walker) {
       return Route { cells: way_to(entry.cell, search.costs, walker), cost: entry.cost }
     }
 
@@ -26,6 +29,13 @@ pub fn cheapest_route(walker: Walker, goal: Cell) -> Route? {
   }
 
   none
+}
+
+fn is_target(cell: Cell, target: Target, walker: Walker) -> Bool {
+  match target {
+    :goal(goal) => cell == goal
+    :opening => walker.is_opening(cell)
+  }
 }
 
 fn Search.reach(edit self, cell: Cell, cost: Cost) {

@@ -49,6 +49,16 @@ pub fn Walker.can_step(self, from: Cell, to: Cell) -> Bool {
     and @can_step_by_way_of(from, Cell { ..from, y: to.y }, to)
 }
 
+// Whether some side step from a cell is stopped by unknown cells alone. Allowed steps have to lead
+// to the cell.
+pub fn Walker.is_opening(self, cell: Cell) -> Bool {
+  Cell { x, y } = cell
+  @stop(cell, Cell { x: x - 1, y }) == :unknown
+    or @stop(cell, Cell { x: x + 1, y }) == :unknown
+    or @stop(cell, Cell { x, y: y - 1 }) == :unknown
+    or @stop(cell, Cell { x, y: y + 1 }) == :unknown
+}
+
 fn Walker.can_step_by_way_of(self, from: Cell, corner: Cell, to: Cell) -> Bool {
   @stop(from, corner) is none and @stop(corner, to) is none
 }

@@ -55,6 +55,13 @@ fn Model.step_cost(self, from: Cell, to: Cell) -> Int? {
   }
 }
 
+fn Model.is_opening(self, cell: Cell) -> Bool {
+  [(1, 0), (-1, 0), (0, 1), (0, -1)].any(((dx, dy)) => {
+    stops = @stops(cell, at(cell.x + dx, cell.y + dy))
+    not stops.is_empty() and stops.all(state => state == :unknown)
+  })
+}
+
 // The least cost of each cell that allowed steps lead to. It doesn't keep to the window.
 fn Model.costs(self) -> Map<Cell, Int> {
   var costs = Map.of_pairs([(@start, 0)]), waiting = Deque<Cell>.of([@start])
@@ -87,6 +94,7 @@ fn any_cell_in_view(grid: Grid, edit rng: random.Rng) -> Cell {
 }
 
 // A scrolled grid that's mostly free. Small bodies get more clutter, so that all can often move.
+// Half of the grids have a wall around them, so that there can be nothing to explore.
 fn any_model(seed: u32) -> Model {
   var rng = random.new(seed)
   radius = F64(rng.below(30)) / 8.0
@@ -94,12 +102,16 @@ fn any_model(seed: u32) -> Model {
   _ = grid.center_on(middle(rng.below(41) - 20, rng.below(41) - 20))
   start = any_cell_in_view(grid, edit rng)
   rarity = 3 + rng.below(8 + (16.0 * radius * radius).to_int_clamped(0, 1000))
+  is_walled = rng.below(2) == 0
   view = grid.window()
   for y in view.bottom..view.top() {
     for x in view.left..view.right() {
       is_near = squared_distance(start, at(x, y)) <= radius * radius
       draw = rng.below(if is_near { 1 + rarity / 2 } else { rarity })
-      if draw != 0 { rays.push(dot(grid, at(x, y), is_hit: draw == 1)) }
+      is_rim = x == view.left or x == view.right() - 1 or y == view.bottom or y == view.top() - 1
+      if draw != 0 {
+        rays.push(dot(grid, at(x, y), is_hit: draw == 1 or (is_walled and is_rim)))
+      }
     }
   }
 
@@ -122,6 +134,15 @@ test "each step from a wandering route is judged as the model judges it" (seed: 
     here = rng.choice(allowed) else return
     cells.push(here)
   }
+}
+
+test "the route to unexplored space ends at the model's first cheapest opening" (seed: u32) {
+  model = any_model(seed)
+  openings = model.costs().entry_list().filter(entry => model.is_opening(entry.key))
+  best = openings.min_by(entry => (entry.value, entry.key.y, entry.key.x))
+  found = model.grid.route_to_unexplored(middle(model.start.x, model.start.y), model.radius)
+  expect found?.cost == best?.value
+  if found is some(route) and best is some(entry) { expect model.accepts(route, entry.key) }
 }
 
 test "a route is found whenever the model has one, and is as cheap" (seed: u32) {

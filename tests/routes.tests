@@ -96,10 +96,14 @@ test "a bad radius, start or goal is refused, and asking changes nothing" {
   (start, goal, nowhere) = (middle(0, 0), middle(4, 0), Point { x: 0.0 / 0.0, y: 0.5 })
   for radius in [-1.0, 0.0 / 0.0, 1001.0, F64.infinity()] {
     expect grid.route(start, goal, radius) fails :bad_radius
+    expect grid.route_to_unexplored(start, radius) fails :bad_radius
   }
 
   expect grid.route(start, goal, 1000.0) is none
   expect grid.route(middle(11, 0), goal, 0.0) fails :bad_start
+  expect grid.route_to_unexplored(middle(11, 0), 0.0) fails :bad_start
+  expect grid.first_bad_step([at(11, 0)], 0.0) fails :bad_start
+  expect grid.first_bad_step([], 0.0) fails :no_cells
   expect grid.route(start, nowhere, 0.0) fails :bad_goal
   expect grid.route(start, middle(0, 1 << 35), 0.0) fails :bad_goal
   expect grid.route(nowhere, nowhere, 0.0) fails :bad_start

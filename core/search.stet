@@ -21,7 +21,7 @@ pub fn cheapest_route(walker: Walker, target: Target) -> Route? {
   search.reach(walker.start, 0)
   while search.queue.pop(comes_first) is some(entry) {
     if search.costs.get(entry.cell) != entry.cost { continue }  // It has had a cheaper entry.
-    if is_target(entry.cell, target, walker) {
+    if is_target(entry.cell, target, search.costs, walker) {
       return Route { cells: way_to(entry.cell, search.costs, walker), cost: entry.cost }
     }
 
@@ -31,11 +31,23 @@ pub fn cheapest_route(walker: Walker, target: Target) -> Route? {
   none
 }
 
-fn is_target(cell: Cell, target: Target, walker: Walker) -> Bool {
+fn is_target(cell: Cell, target: Target, costs: CostMap, walker: Walker) -> Bool {
   match target {
     :goal(goal) => cell == goal
-    :opening => walker.is_opening(cell)
+    :opening => is_opening(cell, costs, walker)
   }
+}
+
+// No unknown cell can stop a step to a cell that has been reached, so few steps need judging.
+fn is_opening(cell: Cell, costs: CostMap, walker: Walker) -> Bool {
+  for next in neighbors(cell) {
+    is_side_step = next.x == cell.x or next.y == cell.y
+    if is_side_step and costs.get(next) is none and walker.stop(cell, next) == :unknown {
+      return true
+    }
+  }
+
+  false
 }
 
 fn Search.reach(edit self, cell: Cell, cost: Cost) {

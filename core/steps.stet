@@ -49,16 +49,6 @@ pub fn Walker.can_step(self, from: Cell, to: Cell) -> Bool {
     and @can_step_by_way_of(from, Cell { ..from, y: to.y }, to)
 }
 
-// Whether some side step from a cell is stopped by unknown cells alone. Allowed steps have to lead
-// to the cell.
-pub fn Walker.is_opening(self, cell: Cell) -> Bool {
-  Cell { x, y } = cell
-  @stop(cell, Cell { x: x - 1, y }) == :unknown
-    or @stop(cell, Cell { x: x + 1, y }) == :unknown
-    or @stop(cell, Cell { x, y: y - 1 }) == :unknown
-    or @stop(cell, Cell { x, y: y + 1 }) == :unknown
-}
-
 fn Walker.can_step_by_way_of(self, from: Cell, corner: Cell, to: Cell) -> Bool {
   @stop(from, corner) is none and @stop(corner, to) is none
 }
@@ -66,7 +56,7 @@ fn Walker.can_step_by_way_of(self, from: Cell, corner: Cell, to: Cell) -> Bool {
 // Returns what stops a side step, or none if it's allowed. Allowed steps have to lead to `from`,
 // so the only cells under the body there that can stop it are obstacles that it started on. That
 // leaves just its leading edge to read.
-fn Walker.stop(self, from: Cell, to: Cell) -> Stop? {
+pub fn Walker.stop(self, from: Cell, to: Cell) -> Stop? {
   (dx, dy) = (to.x - from.x, to.y - from.y)
   if @has_obstacle_ahead(to, dx, dy) { return :obstacle }
 

@@ -1,5 +1,5 @@
 # rangemap
-A Stet package that folds noisy range readings into a flat grid of free, occupied and unknown cells. The grid is a window of a fixed size that follows the sensor. Confidence in each cell is bounded, so an obstacle that moves is soon forgotten.
+A Stet package that folds noisy range readings into a flat grid of free, occupied and unknown cells. The grid is a window of a fixed size that follows the sensor. Confidence in each cell is bounded, so an obstacle that moves is soon forgotten. It also finds routes through the grid for a round body, to a goal or to unexplored space.
 
 Add it to a project with `stet add PATH/TO/THIS/FOLDER local/rangemap`, and then:
 
@@ -34,6 +34,9 @@ demo/main.stet drives a robot down a hall, and draws its map as a crate is found
 | `state(cell)`, `states()` | Gives `:free`, `:occupied` or `:unknown`, for one cell or for the window, row by row. |
 | `evidence(cell)` | Gives the whole number behind a cell's state, or none if it's unknown. |
 | `frontier()`, `is_frontier(cell)` | Finds the edges of unexplored space: free cells that share a side with an unknown one. |
+| `route(start, goal, radius)` | Gives the cheapest `Route { cells, cost }` between two points' cells, or none. |
+| `route_to_unexplored(start, radius)` | Gives the cheapest route to an opening, or none if nothing is left to explore. |
+| `first_bad_step(cells, radius)` | Gives the position of the first cell that isn't an allowed step, or none if the route is still good. |
 | `window()` | Says which cells are in view. |
 | `cell_at(point)`, `center_of(cell)` | Converts between points and cells. Scrolling never renumbers a cell. |
 
@@ -79,12 +82,62 @@ A cell is unknown until a ray reaches it. After that it's free while its evidenc
 
 Each can be from 1 to 32,767. With the defaults, the firmest obstacle is forgotten after 9 sweeps pass through it, and the emptiest cell is occupied after 3 hits. Time alone changes nothing.
 
+## Routes
+**The body** is round, and stands at a cell's middle. It covers that cell, and each cell whose nearest point is less than the radius from there, so up to half a cell it covers only its own. The radius is in the same unit as rays' lengths, and is divided by the cell size as a point is.
+
+**A step** goes to one of the eight neighboring cells. A side step costs 5, and a diagonal one 7, so a route's length is about `cost / 5` cells. A side step is allowed if each cell that the body covers after it is free, with two exceptions:
+- Unknown cells that the body covers at the route's start count as free for the whole of that question, even if they're out of view. A sensor often can't see under its own robot.
+- An occupied cell doesn't stop a side step that takes the body's middle farther from it. So a robot can back away from noise under its rim.
+
+A diagonal step is allowed only if both ways of making it in two side steps are.
+
+A route's `cells` are in order, with both ends. Within one cell, that's one cell at cost 0. Having no route, as to a goal that's out of view, isn't a failure. The same states and the same question always give the same route.
+
+**An opening** is a cell from which some side step is stopped by unknown cells alone. It may be the start. Among equally cheap ones, `route_to_unexplored` takes the lowest y, and then the lowest x. Unlike a frontier, an opening allows for the body's size.
+
+`first_bad_step` counts from 0, and takes the list's first cell as the start. So pass it the part of the route that's left, from the cell that the robot is in.
+
+A question fails with a `BadQuestion`: `:bad_radius` if that's negative, isn't a number or is over 1,000 cells, `:bad_start` if the start isn't in view, `:bad_goal` if the goal has no cell, or `:no_cells` for an empty list. Asking never changes the grid.
+
+### Exploring until nothing is left
+`Robot` is your own type here. demo/explore.stet runs this loop in a house.
+
+```stet
+// Returns true when nothing is left to explore, or false if the scanner can't see what is.
+fn explore(edit grid: Grid, edit robot: Robot) -> Bool {
+  loop {
+    changes = grid.add_rays(robot.scan())
+    route = grid.route_to_unexplored(robot.position, robot.radius) else return true
+    if route.cost == 0 and changes.is_empty() { return false }
+
+    for at in 1..route.cells.size {
+      robot.drive_to(grid.center_of(route.cells[at]))
+      if grid.add_rays(robot.scan()).is_empty() { continue }
+      if grid.first_bad_step(route.cells[at..], robot.radius) is not none { break }
+    }
+  }
+}
+```
+
+- **Use a window that holds the whole place, and don't scroll it.** A cell that leaves the view becomes unknown again, so with `add_sweep` the robot could go back and forth for ever.
+- **Stop at a route of cost 0 when a sweep shows nothing new,** as the loop does. The robot is at an opening that it can't see into, such as the window's rim, and asking again gives the same answer.
+
 ## Cost
 A grid takes about 3 bytes a cell, and with a sweep under way, up to 100 more for each row. So a long, thin window is cheaper if it's wide than if it's tall.
 
 A ray's time goes by the cells in view that it crosses, plus the window's rows between its ends, even those where it passes beside the window. A sweep adds the window's height, and a step for every 64 cells of the rows that it reaches. Scrolling goes by the height and the cells that leave. `frontier` and `states` read the whole window.
 
 In open space, bench/main.stet took about 0.6 ms for a sweep of 360 rays in 200 by 200 cells, and 12 ms for 1,080 rays in 1,000 by 1,000.
+
+A search tries each cell that's cheaper to get to than its answer, or all that the body can get to if there's no route. Each costs about as much as reading the body's width in cells five times, plus a turn in a priority queue. It takes 8 bytes for each cell of the rows that it reaches. Checking a route goes by its length times the body's width. Every question also reads the cells under the body at the start, and takes time and up to 50 bytes for each row of the window.
+
+bench/routes.stet searches the whole of a free room, which takes about as long for a goal as for an opening:
+
+| Window | Radius in cells | A search | Checking a route from the middle to a corner |
+|-|-:|-:|-:|
+| 200 by 200 | 4 | 14 ms | 0.03 ms |
+| 1,000 by 1,000 | 10 | 0.65 s | 0.5 ms |
+| 1,000 by 1,000 | 100 | 3 s | 3 ms |
 
 ## What's proved
 These hold for every grid and every sweep. A ray's end is whatever `ray.end()` gives, and **that sine and cosine are only tested.** A ray's way is the line between its two ends once they're rounded.

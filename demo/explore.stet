@@ -1,0 +1,94 @@
+// A robot explores a house until nothing is left that it can get to. One door is too narrow for it.
+
+import math { tau }
+import rangemap { Cell, Grid, Point, Ray }
+
+const cell_size = 0.25
+
+const plan: List<Text> = [
+  "####################################",
+  "#...........#............#.........#",
+  "#...........#............#.........#",
+  "#........................#.........#",
+  "#........................#.........#",
+  "#........................#.........#",
+  "#...........#......................#",
+  "#...........#............#.........#",
+  "#######...######...###########.#####",
+  "#...........#............#.........#",
+  "#...........#............#.........#",
+  "#...........#............#.........#",
+  "#...........#............#.........#",
+  "####################################",
+]
+
+// Stands in for a real robot. `range` is how far its scanner sees, in meters.
+type Robot { position: Point, radius: F64, range: F64, steps: Int = 0 }
+
+fn Robot.drive_to(edit self, point: Point) {
+  @position = point
+  @steps += 1
+}
+
+fn Robot.scan(self) -> List<Ray> {
+  List.filled_by(120, n => {
+    angle = tau * (F64(n) + 0.5) / 120.0
+    var ray = Ray { origin: @position, angle, length: 0.0, is_hit: false }
+    while ray.length < @range and not ray.is_hit {
+      ray.length += 0.02
+      ray.is_hit = is_solid(ray.end())
+    }
+
+    ray
+  })
+}
+
+// The plan's middle is at (0, 0).
+fn is_solid(point: Point) -> Bool {
+  x = (point.x / cell_size).floor().to_int() else panic("x is too far")
+  y = (point.y / cell_size).floor().to_int() else panic("y is too far")
+  row = plan.get(plan.size / 2 - 1 - y) else return true
+  row.get(row.size / 2 + x) != '.'
+}
+
+// Returns true when nothing is left to explore, or false if the scanner can't see what is.
+fn explore(edit grid: Grid, edit robot: Robot) -> Bool {
+  loop {
+    changes = grid.add_rays(robot.scan())
+    route = grid.route_to_unexplored(robot.position, robot.radius) else return true
+    if route.cost == 0 and changes.is_empty() { return false }
+
+    for at in 1..route.cells.size {
+      robot.drive_to(grid.center_of(route.cells[at]))
+      if grid.add_rays(robot.scan()).is_empty() { continue }
+      if grid.first_bad_step(route.cells[at..], robot.radius) is not none { break }
+    }
+  }
+}
+
+fn blank_grid() -> Grid { Grid.new(width: plan[0].size, height: plan.size, cell_size) }
+
+fn draw(grid: Grid) {
+  view = grid.window()
+  for y in reverse view.bottom..view.top() {
+    var line = ""
+    for x in view.left..view.right() {
+      line.add(match grid.state(Cell { x, y }) {
+        :unknown => " "
+        :occupied => "#"
+        :free => "."
+      })
+    }
+
+    Console.print(line.trim_end())
+  }
+}
+
+fn main() {
+  var grid = blank_grid()
+  var robot = Robot { position: grid.center_of(Cell { x: -13, y: 3 }), radius: 0.3, range: 1.5 }
+  is_done = explore(edit grid, edit robot)
+  outcome = if is_done { "Nothing is left to explore" } else { "The scanner can't see the way on" }
+  Console.print("{outcome}, after {robot.steps} steps:")
+  draw(grid)
+}

@@ -1,7 +1,8 @@
-// Runs the built package on the widest window, and on a large sweep of rays that cross the world.
+// Runs the built package on the widest window, on a large sweep of rays that cross the world, and
+// on long routes and the largest body.
 
 import math { pi, tau }
-import rangemap { Cell, Grid, Point, Ray }
+import rangemap { Cell, Grid, Point, Ray, Side }
 
 const far = 3.4e10  // Nearly the world's radius.
 
@@ -12,6 +13,14 @@ fn widest_window() {
   if grid.add_rays([ray]).size != width { panic("the ray didn't clear the whole row") }
   if grid.center_on(Point { x: 5.0, y: 0.0 }).size != 5 { panic("the wrong cells left the view") }
   if grid.frontier().size != width - 5 { panic("the frontier isn't the rest of the row") }
+
+  view = grid.window()
+  start = grid.center_of(Cell { x: view.left, y: 0 })
+  goal = grid.center_of(Cell { x: view.right() - 6, y: 0 })
+  route = grid.route(start, goal, 0.0) else panic("there's no route along the row")
+  if route.cost != 5 * (width - 6) { panic("the route isn't the rest of the row") }
+  if grid.first_bad_step(route.cells, 0.0) is not none { panic("the route isn't good") }
+  if grid.route(start, goal, 1000.0) is not none { panic("the largest body fits in one row") }
 }
 
 fn long_rays() {
@@ -28,7 +37,33 @@ fn long_rays() {
   if grid.frontier().size != 4 * (side - 1) { panic("the frontier isn't the window's rim") }
 }
 
+fn free_grid(side: Side) -> Grid {
+  var grid = Grid.new(side, side, 1.0)
+  view = grid.window()
+  _ = grid.add_rays(List.filled_by(side, n => {
+    origin = grid.center_of(Cell { x: view.left, y: view.bottom + n })
+    Ray { origin, angle: 0.0, length: F64(side), is_hit: false }
+  }))
+
+  grid
+}
+
+// The body goes from the window's middle to a corner, and then to the nearest side.
+fn routes_across(side: Side, radius: Size) {
+  grid = free_grid(side)
+  room = side / 2 - radius
+  (start, goal) = (Point { x: 0.5, y: 0.5 }, grid.center_of(Cell { x: 1 - room, y: 1 - room }))
+  route = grid.route(start, goal, F64(radius)) else panic("there's no route to the corner")
+  if route.cost != 7 * (room - 1) { panic("the route isn't the diagonal") }
+  if grid.first_bad_step(route.cells, F64(radius)) is not none { panic("the route isn't good") }
+
+  opening = grid.route_to_unexplored(start, F64(radius)) else panic("the rim is no opening")
+  if opening.cells.last() != Cell { x: room - 1, y: 0 } { panic("that isn't the first opening") }
+}
+
 fn main() {
   widest_window()
   long_rays()
+  routes_across(1000, radius: 10)
+  routes_across(2100, radius: 1000)
 }

@@ -7,6 +7,7 @@ must not panic
 import ./core/body { Body }
 import ./core/evidence { state_of }
 import ./core/ring { Ring }
+import ./core/rules { Rules }
 import ./core/search
 import ./core/segment {
   Course, Segment, Spot, a_crossing_gets_inside, crossed_cells_join_up, is_rounded_from,
@@ -272,6 +273,18 @@ pub fn Grid.add_rays(edit self, rays: [Ray]) -> List<Change> fails BadRay {
 // Returns the cheapest route that a round body can take from the start's cell to the goal's, or
 // none if there's no route. The radius is in the same unit as the cell size.
 pub fn Grid.route(self, start: Point, goal: Point, radius: F64) -> Route? fails BadQuestion {
+  spec problem = @problem_with(@cell_at(start), radius)
+
+  claim succeeds == (problem is none and @cell_at(goal) is not none)
+  claim if fails bad { bad == (problem else :bad_goal) }
+  claim if succeeds {
+    @rules(@cell_at(start), radius) is some(rules)
+      and @cell_at(goal) is some(end)
+      and search.is_best(result, :goal(end), rules)
+  }
+
+  claim terminates
+
   body = body_of(radius, @cell_size)
   walker = @walker(body, @cell_at(start))
   search.cheapest_route(walker, :goal(@cell_at(goal) else fail :bad_goal))
@@ -281,6 +294,16 @@ pub fn Grid.route(self, start: Point, goal: Point, radius: F64) -> Route? fails 
 // by unknown cells alone. Ties go to the lowest y, and then the lowest x. Returns none if this body
 // has nothing left to explore from here.
 pub fn Grid.route_to_unexplored(self, start: Point, radius: F64) -> Route? fails BadQuestion {
+  spec problem = @problem_with(@cell_at(start), radius)
+
+  claim succeeds == (problem is none)
+  claim if fails bad { bad == problem }
+  claim if succeeds {
+    @rules(@cell_at(start), radius) is some(rules) and search.is_best(result, :opening, rules)
+  }
+
+  claim terminates
+
   body = body_of(radius, @cell_size)
   search.cheapest_route(@walker(body, @cell_at(start)), :opening)
 }
@@ -288,6 +311,17 @@ pub fn Grid.route_to_unexplored(self, start: Point, radius: F64) -> Route? fails
 // Checks a route for a round body that starts in the first cell. Returns the position of the first
 // cell that isn't an allowed step from the one before, or none if the route is good.
 pub fn Grid.first_bad_step(self, cells: [Cell], radius: F64) -> Size? fails BadQuestion {
+  spec problem = @problem_with(cells.first(), radius)
+
+  claim succeeds == (problem is none)
+  claim if fails bad {
+    bad == if cells.is_empty() and problem != :bad_radius { :no_cells } else { problem }
+  }
+
+  claim if succeeds {
+    @rules(cells.first(), radius) is some(rules) and rules.is_first_bad_step(result, cells)
+  }
+
   body = body_of(radius, @cell_size)
   start = cells.first() else fail :no_cells
   @walker(body, start).first_bad_step(cells)
@@ -476,6 +510,16 @@ spec fn Grid.is_centered_on(self, point: Point) -> Bool { @cell_at(point) == @mi
 spec fn Grid.middle(self) -> Cell {
   view = @window()
   Cell { x: view.left + view.width / 2, y: view.bottom + view.height / 2 }
+}
+
+// What's wrong with a question's radius, or else with its start.
+spec fn Grid.problem_with(self, start: Cell?, radius: F64) -> BadQuestion? {
+  if not (radius >= 0.0 and radius / @cell_size <= 1000.0) { return :bad_radius }
+  if start is some(cell) and @window().has(cell) { none } else { :bad_start }
+}
+
+internal spec fn Grid.rules(self, start: Cell?, radius: F64) -> Rules? {
+  Rules { ring: @ring, body: try Body.of(radius / @cell_size), start: try start }
 }
 
 // Where a cell comes in a list of the whole view.

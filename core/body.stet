@@ -10,9 +10,17 @@ pub type Body {
   pub readonly reach: Int,                 // How many rows it covers on each side of its own.
   half_widths: List<Int>,
 }
+  claim 0 <= @reach <= max_radius and is_last_within(@reach, @farthest)
+  claim @half_widths.size == @reach + 1
+  claim every row, half_width in @half_widths {
+    0 <= half_width <= @reach and is_last_within(half_width, @farthest - gap_squared(row))
+  }
 
 // Takes a radius in cells. Returns none if it isn't a number from 0 to `max_radius`.
 pub fn Body.of(radius: F64) -> Body? {
+  claim (result is not none) == (0.0 <= radius <= 1000.0)
+  claim if result is some(body) { body.farthest == farthest_within(radius) }
+
   if not (0.0 <= radius <= F64(max_radius)) { return none }
   farthest = farthest_within(radius)
   reach = cells_within(farthest)
@@ -22,6 +30,9 @@ pub fn Body.of(radius: F64) -> Body? {
 
 // Whether it covers the cell that's this many columns and rows from its own.
 pub fn Body.covers(self, dx: Int, dy: Int) -> Bool {
+  claim result == (squared_distance(dx, dy) <= @farthest)
+
+  proof is_round(self, dx, dy)
   -@reach <= dy <= @reach and -@half_width(dy) <= dx <= @half_width(dy)
 }
 
@@ -29,6 +40,7 @@ pub fn Body.covers(self, dx: Int, dy: Int) -> Bool {
 // It's round, so the same goes with rows and columns swapped.
 pub fn Body.half_width(self, dy: Int) -> Int {
   require -@reach <= dy <= @reach
+  claim 0 <= result <= @reach <= max_radius
 
   @half_widths[dy.abs()]
 }
@@ -37,15 +49,67 @@ pub fn Body.half_width(self, dy: Int) -> Int {
 // cell. Squaring a float would round, and could leave out a cell that's only just within the
 // radius. One of half a cell or more is a whole number of 2^-53 cells, so this is exact.
 fn farthest_within(radius: F64) -> SquaredDistance {
+  proved require 0.0 <= radius <= F64(max_radius)
+
   units = i128((radius * F64(1 << 53)).to_int(0, max_radius << 53) else panic("a bad radius"))
   Int(max(units * units - 1, 0) >> 104)
 }
 
 // From a cell's middle to the nearest edge of the row or column that's `offset` away.
 fn squared_gap(offset: Int) -> Int {
-  gap = max(2 * offset.abs() - 1, 0)
+  proved require 0 <= offset <= max_radius
+  claim result == gap_squared(offset)
+
+  gap = max(2 * offset - 1, 0)
   gap * gap
 }
 
 // The greatest offset whose squared gap is no more than this.
-fn cells_within(squared: SquaredDistance) -> Int { (squared.isqrt() + 1) / 2 }
+fn cells_within(squared: SquaredDistance) -> Int {
+  claim 0 <= result <= max_radius and is_last_within(result, squared)
+
+  (squared.isqrt() + 1) / 2
+}
+
+// From a cell's middle to the nearest point of the cell that's this many columns and rows away.
+pub spec fn squared_distance(dx: Int, dy: Int) -> Int {
+  opaque
+  gap_squared(dx.abs()) + gap_squared(dy.abs())
+}
+
+spec fn gap_squared(offset: Int) -> Int {
+  opaque
+
+  claim result >= 0
+
+  if offset <= 0 { 0 } else { (2 * offset - 1) * (2 * offset - 1) }
+}
+
+spec fn is_last_within(offset: Int, squared: Int) -> Bool {
+  gap_squared(offset) <= squared < gap_squared(offset + 1)
+}
+
+proof fn gaps_grow(a: Int, b: Int) {
+  about gap_squared(a), gap_squared(b)
+  claim if 0 <= a < b { gap_squared(a) < gap_squared(b) }
+}
+
+pub proof fn distance_grows(x0: Int, y0: Int, x1: Int, y1: Int) {
+  claim if x0.abs() <= x1.abs()
+      and y0.abs() <= y1.abs()
+      and (x0.abs() < x1.abs() or y0.abs() < y1.abs()) {
+    squared_distance(x0, y0) < squared_distance(x1, y1)
+  }
+}
+
+// The half widths say which cells are covered, by rows and by columns.
+pub proof fn is_round(body: Body, dx: Int, dy: Int) {
+  spec is_covered = squared_distance(dx, dy) <= body.farthest
+
+  claim is_covered == (dy.abs() <= body.reach and dx.abs() <= body.half_width(dy))
+  claim is_covered == (dx.abs() <= body.reach and dy.abs() <= body.half_width(dx))
+  claim body.half_width(0) == body.reach
+
+  prove squared_distance(dx, dy) == gap_squared(dx.abs()) + gap_squared(dy.abs())
+  prove gap_squared(0) == 0
+}

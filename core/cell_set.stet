@@ -24,9 +24,13 @@ pub fn CellSet.has(self, cell: Cell) -> Bool {
 
 // Whether it has a cell of row y in the columns `from..=to`, which can be outside the window.
 pub fn CellSet.has_any_in_run(self, y: Int, from: Int, to: Int) -> Bool {
+  proved require from.abs() <= 1 << 40
+  claim result == any cell: Cell { cell.y == y and from <= cell.x <= to and @has(cell) }
+
   if not (@window.bottom <= y < @window.top()) { return false }
-  @rows[y - @window.bottom].first_from(from - @window.left) is some(offset)
-    and @window.left + offset <= to
+  offset = @rows[y - @window.bottom].first_from(from - @window.left) else return false
+  prove @has(Cell { x: @window.left + offset, y })
+  @window.left + offset <= to
 }
 
 // Adds the cells of row y in the columns `from..to`, which have to be in the window if there are

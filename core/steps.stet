@@ -1,9 +1,13 @@
 // Which steps a round body may take, on its way from one start.
 
-import ./body { Body }
+import ./body { Body, is_round }
 import ./cell_set { CellSet }
 import ./evidence { State, state_of }
 import ./ring { Ring }
+import ./rules {
+  Rules, a_side_step_keeps_standing, a_step_keeps_standing, is_behind, is_side_step, lane_of,
+  only_the_edge_is_new, what_a_step_leaves_behind,
+}
 import ./window { Cell }
 
 // What a side step is stopped by. If there are cells of both kinds, it's an obstacle.
@@ -15,14 +19,41 @@ pub type Walker {
   pub readonly start: Cell,
   obstacles: CellSet,  // The occupied cells that the body covers at the start.
 }
+  claim @ring.window.has(@start)
+  claim every cell: Cell {
+    @obstacles.has(cell) == Rules { ring: @ring, body: @body, start: @start }.starts_on(cell)
+  }
+
+pub spec fn Walker.rules(self) -> Rules { Rules { ring: @ring, body: @body, start: @start } }
 
 pub fn Walker.new(ring: Ring, take body: Body, start: Cell) -> Walker {
   require ring.window.has(start)
+  claim identical(result.rules(), Rules { ring, body, start })
+
+  spec rules = Rules { ring, body, start }
+  prove every cell: Cell {
+    rules.covers(start, cell)
+      == ((cell.y - start.y).abs() <= body.reach
+        and (cell.x - start.x).abs() <= body.half_width(cell.y - start.y))
+  } by {
+    is_round(body, cell.x - start.x, cell.y - start.y)
+  }
 
   var obstacles = CellSet.new(ring.window)
   for dy in -body.reach..body.reach + 1 {
+    invariant obstacles.window == ring.window
+    invariant every cell: Cell {
+      obstacles.has(cell) == (cell.y < start.y + dy and rules.starts_on(cell))
+    }
+
     half_width = body.half_width(dy)
     for dx in -half_width..half_width + 1 {
+      invariant obstacles.window == ring.window
+      invariant every other: Cell {
+        obstacles.has(other)
+          == (window.is_before(other, start.x + dx, start.y + dy) and rules.starts_on(other))
+      }
+
       cell = Cell { x: start.x + dx, y: start.y + dy }
       if state_of(ring.get(cell)) == :occupied { obstacles.add(cell) }
     }
@@ -33,15 +64,25 @@ pub fn Walker.new(ring: Ring, take body: Body, start: Cell) -> Walker {
 
 // Returns the position of the first cell that isn't an allowed step from the one before.
 pub fn Walker.first_bad_step(self, cells: [Cell]) -> Size? {
+  proved require cells.first() == @start
+  claim @rules().is_first_bad_step(result, cells)
+
   for at in 1..cells.size {
+    invariant @rules().can_stand(cells[at - 1])
+    invariant every done in 1..at { @rules().allows(cells[done - 1], cells[done]) }
+
     if not @can_step(cells[at - 1], cells[at]) { return at }
+    proof a_step_keeps_standing(@rules(), cells[at - 1], cells[at])
   }
 
   none
 }
 
-// Allowed steps have to lead to `from`, but `to` can be any cell.
+// `to` can be any cell.
 pub fn Walker.can_step(self, from: Cell, to: Cell) -> Bool {
+  proved require @rules().can_stand(from)
+  claim result == @rules().allows(from, to)
+
   is_near = from.x - 1 <= to.x <= from.x + 1 and from.y - 1 <= to.y <= from.y + 1
   if not is_near or to == from { return false }
   if to.x == from.x or to.y == from.y { return @stop(from, to) is none }
@@ -50,25 +91,40 @@ pub fn Walker.can_step(self, from: Cell, to: Cell) -> Bool {
 }
 
 fn Walker.can_step_by_way_of(self, from: Cell, corner: Cell, to: Cell) -> Bool {
-  @stop(from, corner) is none and @stop(corner, to) is none
+  proved require @rules().can_stand(from), is_side_step(from, corner), is_side_step(corner, to)
+  claim result == @rules().allows_by_way_of(from, corner, to)
+
+  if @stop(from, corner) is not none { return false }
+  proof a_side_step_keeps_standing(@rules(), from, corner)
+  @stop(corner, to) is none
 }
 
 // Returns what stops a side step, or none if it's allowed. Allowed steps have to lead to `from`,
 // so the only cells under the body there that can stop it are obstacles that it started on. That
 // leaves just its leading edge to read.
 pub fn Walker.stop(self, from: Cell, to: Cell) -> Stop? {
-  (dx, dy) = (to.x - from.x, to.y - from.y)
-  if @has_obstacle_ahead(to, dx, dy) { return :obstacle }
+  spec rules = @rules()
+
+  proved require rules.can_stand(from), is_side_step(from, to)
+  claim (result == :obstacle) == rules.meets_obstacle(from, to)
+  claim (result is none) == rules.allows_side_step(from, to)
+
+  proof only_the_edge_is_new(rules, from, to)
+  if @has_obstacle_ahead(from, to) { return :obstacle }
 
   var is_unknown = false
   for across in -@body.reach..@body.reach + 1 {
-    ahead = @body.half_width(across)
-    cell = if dy == 0 {
-      Cell { x: to.x + dx * ahead, y: to.y + across }
-    } else {
-      Cell { x: to.x + across, y: to.y + dy * ahead }
+    invariant if is_unknown { rules.meets_unknown(to) }
+    invariant every other: Cell {
+      if rules.is_on_edge(other, from, to) and lane_of(other, from, to) < across {
+        rules.state(other) != :occupied and (is_unknown or not rules.is_unexplored(other, to))
+      }
     }
 
+    cell = @edge_cell(from, to, across)
+    prove rules.is_obstacle(cell, from, to) == (rules.state(cell) == :occupied)
+    prove rules.is_unexplored(cell, to)
+      == (rules.state(cell) == :unknown and not rules.covers(@start, cell))
     match @state(cell) {
       :free => {}
       :occupied => return :obstacle
@@ -79,17 +135,65 @@ pub fn Walker.stop(self, from: Cell, to: Cell) -> Stop? {
   if is_unknown { :unknown } else { none }
 }
 
+// The foremost cell under the body after a side step, in the row or column that's `across` from
+// its middle's.
+fn Walker.edge_cell(self, from: Cell, to: Cell, across: Int) -> Cell {
+  proved require @ring.window.has(from), is_side_step(from, to), across.abs() <= @body.reach
+  claim @rules().is_on_edge(result, from, to) and lane_of(result, from, to) == across
+  claim (result.x - to.x).abs() <= 1000 and (result.y - to.y).abs() <= 1000
+  claim every cell: Cell {
+    if @rules().is_on_edge(cell, from, to) and lane_of(cell, from, to) == across { cell == result }
+  }
+
+  ahead = @body.half_width(across)
+  if to.y == from.y {
+    Cell { x: to.x + (to.x - from.x) * ahead, y: to.y + across }
+  } else {
+    Cell { x: to.x + across, y: to.y + (to.y - from.y) * ahead }
+  }
+}
+
 // Whether an obstacle that the body started on is under its front half, once it has stepped to
 // `to`. That half has the row or column of its middle, and the step backs away from all the rest.
-fn Walker.has_obstacle_ahead(self, to: Cell, dx: Int, dy: Int) -> Bool {
+fn Walker.has_obstacle_ahead(self, from: Cell, to: Cell) -> Bool {
+  spec rules = @rules()
+
+  proved require @ring.window.has(from), is_side_step(from, to)
+  claim result == any cell: Cell { rules.starts_on(cell) and rules.is_obstacle(cell, from, to) }
+
+  prove every cell: Cell {
+    rules.is_obstacle(cell, from, to)
+      == (rules.state(cell) == :occupied
+        and not is_behind(cell, from, to)
+        and (cell.y - to.y).abs() <= @body.reach
+        and (cell.x - to.x).abs() <= @body.half_width(cell.y - to.y))
+  } by {
+    is_round(@body, cell.x - to.x, cell.y - to.y)
+    what_a_step_leaves_behind(from, to, cell)
+  }
+
+  prove every cell: Cell {
+    if rules.starts_on(cell) {
+      (cell.x - @start.x).abs() <= @body.reach and (cell.y - @start.y).abs() <= @body.reach
+    }
+  } by {
+    is_round(@body, cell.x - @start.x, cell.y - @start.y)
+  }
+
   reach = @body.reach
   if (to.x - @start.x).abs() > 2 * reach or (to.y - @start.y).abs() > 2 * reach { return false }
 
-  bottom = if dy > 0 { 0 } else { -reach }
-  top = if dy < 0 { 0 } else { reach }
+  bottom = if to.y > from.y { 0 } else { -reach }
+  top = if to.y < from.y { 0 } else { reach }
   for row in bottom..top + 1 {
-    left = if dx > 0 { 0 } else { -@body.half_width(row) }
-    right = if dx < 0 { 0 } else { @body.half_width(row) }
+    invariant every cell: Cell {
+      if cell.y < to.y + row {
+        not (rules.starts_on(cell) and rules.is_obstacle(cell, from, to))
+      }
+    }
+
+    left = if to.x > from.x { 0 } else { -@body.half_width(row) }
+    right = if to.x < from.x { 0 } else { @body.half_width(row) }
     if @obstacles.has_any_in_run(to.y + row, to.x + left, to.x + right) { return true }
   }
 
@@ -97,6 +201,9 @@ fn Walker.has_obstacle_ahead(self, to: Cell, dx: Int, dy: Int) -> Bool {
 }
 
 fn Walker.covers(self, middle: Cell, cell: Cell) -> Bool {
+  proved require (cell.x - middle.x).abs() <= 1 << 40, (cell.y - middle.y).abs() <= 1 << 40
+  claim result == @rules().covers(middle, cell)
+
   @body.covers(cell.x - middle.x, cell.y - middle.y)
 }
 

@@ -1,10 +1,12 @@
 // Harms that must never happen, stated with only the calls that a user has. This file is here for
 // its proofs, and users can't import it.
 
+import ./core/body { Body }
+import ./core/rules { a_step_backs_away, a_walk_keeps_standing, cost_of, distance, keeps_away }
 import ./core/window { is_step_toward }
 import ./rangemap {
-  Cell, Grid, Point, Ray, a_crossing_is_no_touch, a_ray_joins_up, an_end_inside_is_a_crossing,
-  is_inside, at_most_touches, crosses, hits, is_good,
+  Cell, Grid, Point, Ray, Route, a_crossing_is_no_touch, a_ray_joins_up,
+  an_end_inside_is_a_crossing, is_inside, at_most_touches, crosses, hits, is_good,
 }
 
 // A cell's middle is never placed in another cell, or far enough off to move a ray from a corner.
@@ -180,4 +182,89 @@ pub fn a_moving_sensor_forgets_it_too(edit grid: Grid, sweeps: [Sweep], cell: Ce
 
     _ = grid.add_sweep(sweep.sensor, sweep.rays) catch _ { continue }
   }
+}
+
+spec fn covers(grid: Grid, radius: F64, middle: Cell, cell: Cell) -> Bool {
+  Body.of(radius / grid.cell_size) is some(body) and distance(middle, cell) <= body.farthest
+}
+
+// The body's middle stays in view. The body never gets onto an occupied or unknown cell that it
+// didn't cover at the start, or nearer to an obstacle that it covers before or after a step.
+spec fn is_harmless(cells: [Cell], grid: Grid, radius: F64) -> Bool {
+  every at in 0..cells.size {
+    grid.window().has(cells[at])
+      and every cell: Cell { is_harmless_at(at, cell, cells, grid, radius) }
+  }
+}
+
+spec fn is_harmless_at(at: Int, cell: Cell, cells: [Cell], grid: Grid, radius: F64) -> Bool {
+  if not (0 < at < cells.size) { return true }
+  (from, to) = (cells[at - 1], cells[at])
+  (if covers(grid, radius, to, cell) and grid.state(cell) != :free {
+    covers(grid, radius, cells[0], cell)
+  })
+    and if grid.state(cell) == :occupied
+        and (covers(grid, radius, from, cell) or covers(grid, radius, to, cell)) {
+          keeps_away(cell, from, to)
+        }
+}
+
+// That goes for any list that passes the check, and so for each route that's found.
+pub proof fn a_good_route_is_harmless(grid: Grid, cells: [Cell], radius: F64) {
+  claim if grid.first_bad_step(cells, radius) returns none { is_harmless(cells, grid, radius) }
+
+  if grid.first_bad_step(cells, radius) returns none
+      and grid.rules(cells.first(), radius) is some(rules) {
+    prove every at in 0..cells.size {
+      grid.window().has(cells[at])
+        and every cell: Cell { is_harmless_at(at, cell, cells, grid, radius) }
+    } by {
+      a_walk_keeps_standing(rules, cells, at)
+      prove every cell: Cell { is_harmless_at(at, cell, cells, grid, radius) } by {
+        if at > 0 and grid.state(cell) == :occupied {
+          a_step_backs_away(rules, cells[at - 1], cells[at], cell)
+        }
+      }
+    }
+  }
+}
+
+pub proof fn a_route_to_a_goal_is_harmless(grid: Grid, start: Point, goal: Point, radius: F64) {
+  claim if grid.route(start, goal, radius) returns some(route) {
+    route.cells.first() == grid.cell_at(start)
+      and route.cells.last() == grid.cell_at(goal)
+      and grid.first_bad_step(route.cells, radius) returns none
+      and is_harmless(route.cells, grid, radius)
+  }
+
+  if grid.route(start, goal, radius) returns some(route) {
+    a_good_route_is_harmless(grid, route.cells, radius)
+  }
+}
+
+pub proof fn a_route_to_an_opening_is_harmless(grid: Grid, start: Point, radius: F64) {
+  claim if grid.route_to_unexplored(start, radius) returns some(route) {
+    route.cells.first() == grid.cell_at(start)
+      and grid.first_bad_step(route.cells, radius) returns none
+      and is_harmless(route.cells, grid, radius)
+  }
+
+  if grid.route_to_unexplored(start, radius) returns some(route) {
+    a_good_route_is_harmless(grid, route.cells, radius)
+  }
+}
+
+// Whatever way a user finds by hand, if it passes the check, a route is found that's no dearer.
+pub fn no_way_is_overlooked(
+  grid: Grid,
+  start: Point,
+  goal: Point,
+  radius: F64,
+  cells: [Cell],
+) -> Route? {
+  proved require cells.first() == grid.cell_at(start), cells.last() == grid.cell_at(goal)
+  proved require grid.first_bad_step(cells, radius) returns none
+  claim succeeds and result is some(route) and route.cost <= cost_of(cells)
+
+  grid.route(start, goal, radius)
 }

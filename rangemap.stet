@@ -322,6 +322,8 @@ pub fn Grid.first_bad_step(self, cells: [Cell], radius: F64) -> Size? fails BadQ
     @rules(cells.first(), radius) is some(rules) and rules.is_first_bad_step(result, cells)
   }
 
+  claim terminates
+
   body = body_of(radius, @cell_size)
   start = cells.first() else fail :no_cells
   @walker(body, start).first_bad_step(cells)

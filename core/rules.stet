@@ -1,6 +1,8 @@
 // The rules for steps and routes, as the claims state them. They speak of every cell that the body
 // covers, and share nothing with the code that judges a step.
 
+part proofs/harm
+
 import ./body { Body, squared_distance }
 import ./evidence { State, state_of }
 import ./ring { Ring }

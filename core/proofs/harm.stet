@@ -1,0 +1,45 @@
+// Why allowed steps keep the body out of harm's way.
+
+part of rules
+
+// Whether a step takes the body no nearer to a cell, along either axis.
+pub spec fn keeps_away(cell: Cell, from: Cell, to: Cell) -> Bool {
+  (to.x - cell.x).abs() >= (from.x - cell.x).abs()
+    and (to.y - cell.y).abs() >= (from.y - cell.y).abs()
+}
+
+proof fn a_side_step_backs_away(rules: Rules, from: Cell, to: Cell, cell: Cell) {
+  require rules.allows_side_step(from, to), rules.state(cell) == :occupied
+  claim if rules.covers(from, cell) or rules.covers(to, cell) {
+    rules.covers(from, cell) and is_behind(cell, from, to)
+  }
+
+  prove not rules.is_obstacle(cell, from, to)
+
+  what_a_step_leaves_behind(from, to, cell)
+}
+
+pub proof fn a_step_backs_away(rules: Rules, from: Cell, to: Cell, cell: Cell) {
+  require rules.allows(from, to), rules.state(cell) == :occupied
+  claim if rules.covers(from, cell) or rules.covers(to, cell) { keeps_away(cell, from, to) }
+
+  if is_side_step(from, to) {
+    a_side_step_backs_away(rules, from, to, cell)
+  } else {
+    a_side_step_backs_away(rules, from, Cell { x: to.x, y: from.y }, cell)
+    a_side_step_backs_away(rules, from, Cell { x: from.x, y: to.y }, cell)
+    a_side_step_backs_away(rules, Cell { x: to.x, y: from.y }, to, cell)
+  }
+}
+
+pub proof fn a_walk_keeps_standing(rules: Rules, cells: [Cell], at: Int) {
+  require 0 <= at < cells.size, rules.is_walk(cells, cells[cells.size - 1])
+  require rules.ring.window.has(rules.start)
+  claim rules.can_stand(cells[at])
+  decreases at
+
+  if at > 0 {
+    a_walk_keeps_standing(rules, cells, at - 1)
+    a_step_keeps_standing(rules, cells[at - 1], cells[at])
+  }
+}

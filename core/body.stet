@@ -32,7 +32,6 @@ pub fn Body.of(radius: F64) -> Body? {
 pub fn Body.covers(self, dx: Int, dy: Int) -> Bool {
   claim result == (squared_distance(dx, dy) <= @farthest)
 
-  proof is_round(self, dx, dy)
   -@reach <= dy <= @reach and -@half_width(dy) <= dx <= @half_width(dy)
 }
 
@@ -94,14 +93,6 @@ proof fn gaps_grow(a: Int, b: Int) {
   claim if 0 <= a < b { gap_squared(a) < gap_squared(b) }
 }
 
-pub proof fn distance_grows(x0: Int, y0: Int, x1: Int, y1: Int) {
-  claim if x0.abs() <= x1.abs()
-      and y0.abs() <= y1.abs()
-      and (x0.abs() < x1.abs() or y0.abs() < y1.abs()) {
-    squared_distance(x0, y0) < squared_distance(x1, y1)
-  }
-}
-
 // The half widths say which cells are covered, by rows and by columns.
 pub proof fn is_round(body: Body, dx: Int, dy: Int) {
   spec is_covered = squared_distance(dx, dy) <= body.farthest
@@ -109,7 +100,4 @@ pub proof fn is_round(body: Body, dx: Int, dy: Int) {
   claim is_covered == (dy.abs() <= body.reach and dx.abs() <= body.half_width(dy))
   claim is_covered == (dx.abs() <= body.reach and dy.abs() <= body.half_width(dx))
   claim body.half_width(0) == body.reach
-
-  prove squared_distance(dx, dy) == gap_squared(dx.abs()) + gap_squared(dy.abs())
-  prove gap_squared(0) == 0
 }

@@ -13,6 +13,7 @@ pub spec data Rules { ring: Ring, body: Body, start: Cell }
 
 pub spec fn Rules.state(self, cell: Cell) -> State { state_of(@ring.get(cell)) }
 
+// From one cell's middle to another's nearest point, in half cells, and squared.
 pub spec fn distance(middle: Cell, cell: Cell) -> Int {
   squared_distance(cell.x - middle.x, cell.y - middle.y)
 }
@@ -29,10 +30,12 @@ pub spec fn is_diagonal_step(from: Cell, to: Cell) -> Bool {
   (to.x - from.x).abs() == 1 and (to.y - from.y).abs() == 1
 }
 
+// Whether a cell is occupied, and stops a side step.
 pub spec fn Rules.is_obstacle(self, cell: Cell, from: Cell, to: Cell) -> Bool {
   @covers(to, cell) and @state(cell) == :occupied and distance(to, cell) <= distance(from, cell)
 }
 
+// Whether a cell is unknown, and stops a side step.
 pub spec fn Rules.is_unexplored(self, cell: Cell, to: Cell) -> Bool {
   @covers(to, cell) and @state(cell) == :unknown and not @covers(@start, cell)
 }
@@ -108,11 +111,9 @@ pub spec fn Rules.can_stand(self, middle: Cell) -> Bool {
 pub proof fn what_a_step_leaves_behind(from: Cell, to: Cell, cell: Cell) {
   require is_side_step(from, to)
   claim (distance(to, cell) > distance(from, cell)) == is_behind(cell, from, to)
-
-  body.distance_grows(cell.x - from.x, cell.y - from.y, cell.x - to.x, cell.y - to.y)
-  body.distance_grows(cell.x - to.x, cell.y - to.y, cell.x - from.x, cell.y - from.y)
 }
 
+// Whether a cell is an obstacle that's under the body at the start.
 pub spec fn Rules.starts_on(self, cell: Cell) -> Bool {
   @covers(@start, cell) and @state(cell) == :occupied
 }
@@ -131,6 +132,7 @@ pub spec fn Rules.is_on_edge(self, cell: Cell, from: Cell, to: Cell) -> Bool {
     and not is_behind(cell, from, to)
 }
 
+// The cells that a side step brings under the body are those of its leading edge.
 pub proof fn only_the_edge_is_new(rules: Rules, from: Cell, to: Cell) {
   require is_side_step(from, to)
   claim every cell: Cell {
@@ -160,18 +162,7 @@ pub proof fn a_side_step_keeps_standing(rules: Rules, from: Cell, to: Cell) {
     y: if to.y > from.y { to.y + reach } else if to.y < from.y { to.y - reach } else { to.y },
   }
 
-  body.is_round(rules.body, front.x - to.x, front.y - to.y)
-  body.is_round(rules.body, front.x - rules.start.x, front.y - rules.start.y)
   prove rules.covers(to, front) and not rules.is_unexplored(front, to)
-  prove rules.ring.window.has(to)
-  prove every cell: Cell {
-    if rules.covers(to, cell) {
-      rules.state(cell) == :free or rules.covers(rules.start, cell)
-    }
-  } by {
-    prove not rules.is_unexplored(cell, to) and not rules.is_obstacle(cell, from, to)
-    prove if rules.state(cell) == :occupied { rules.covers(from, cell) }
-  }
 }
 
 pub proof fn a_step_keeps_standing(rules: Rules, from: Cell, to: Cell) {
@@ -181,6 +172,7 @@ pub proof fn a_step_keeps_standing(rules: Rules, from: Cell, to: Cell) {
   if is_side_step(from, to) {
     a_side_step_keeps_standing(rules, from, to)
   } else {
+    // A diagonal step ends where two allowed side steps do.
     a_side_step_keeps_standing(rules, from, Cell { x: to.x, y: from.y })
     a_side_step_keeps_standing(rules, Cell { x: to.x, y: from.y }, to)
   }

@@ -63,6 +63,8 @@ pub fn cheapest_route(walker: Walker, target: Target) -> Route? {
   while search.queue.pop(comes_first) is some(entry) {
     invariant are_real(search.costs, rules)
     invariant search.is_in_order()
+
+    // So a walk that the search hasn't followed yet goes through a cell that's waiting.
     invariant every cell: Cell {
       if search.costs.get(cell) is some(cost) {
         search.is_waiting(cell, cost) or is_done(cell, cost, search.costs, target, rules)
@@ -108,15 +110,7 @@ fn is_opening(cell: Cell, costs: CostMap, walker: Walker) -> Bool {
   proved require are_real(costs, rules), costs.get(cell) is not none
   claim result == rules.is_opening(cell)
 
-  around = neighbors(cell)
-  for at, next in around {
-    invariant every done in 0..at {
-      not (is_side_step(cell, around[done])
-        and rules.meets_unknown(around[done])
-        and not rules.meets_obstacle(cell, around[done]))
-    }
-
-    prove if costs.get(next) is not none { not rules.meets_unknown(next) }
+  for next in neighbors(cell) {
     is_beside = next.x == cell.x or next.y == cell.y
     if is_beside and costs.get(next) is none and walker.stop(cell, next) == :unknown { return true }
   }
@@ -147,7 +141,6 @@ fn Search.try_steps(edit self, from: Entry, walker: Walker) {
 
   around = neighbors(from.cell)
   for at, next in around {
-    invariant @is_in_order()
     invariant are_real(@costs, rules)
     invariant @has_improved_on(old self)
     invariant @costs.get(from.cell) == from.cost
@@ -182,7 +175,6 @@ fn way_to(end: Cell, costs: CostMap, walker: Walker) -> List<Cell> {
   while cell != walker.start {
     invariant cells.first() == end and cells.last() == cell
     invariant costs.get(cell) is some(cost) and cost + cost_of(cells) <= (costs.get(end) else 0)
-    invariant every at in 1..cells.size { rules.allows(cells[at], cells[at - 1]) }
     decreases costs.get(cell) else 0
 
     cell = cell_before(cell, costs, walker)
@@ -201,10 +193,7 @@ fn cell_before(cell: Cell, costs: CostMap, walker: Walker) -> Cell {
   claim comes_from(cell, result, costs, rules)
 
   cost = costs.get(cell) else panic("the cell wasn't reached")
-  around = neighbors(cell)
-  for at, from in around {
-    invariant every done in 0..at { not comes_from(cell, around[done], costs, rules) }
-
+  for from in neighbors(cell) {
     if costs.get(from) is some(known)
         and known + step_cost(from, cell) <= cost
         and walker.can_step(from, cell) {

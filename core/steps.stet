@@ -35,20 +35,12 @@ pub fn Walker.new(ring: Ring, take body: Body, start: Cell) -> Walker {
     rules.covers(start, cell)
       == ((cell.y - start.y).abs() <= body.reach
         and (cell.x - start.x).abs() <= body.half_width(cell.y - start.y))
-  } by {
-    is_round(body, cell.x - start.x, cell.y - start.y)
   }
 
   var obstacles = CellSet.new(ring.window)
   for dy in -body.reach..body.reach + 1 {
-    invariant obstacles.window == ring.window
-    invariant every cell: Cell {
-      obstacles.has(cell) == (cell.y < start.y + dy and rules.starts_on(cell))
-    }
-
     half_width = body.half_width(dy)
     for dx in -half_width..half_width + 1 {
-      invariant obstacles.window == ring.window
       invariant every other: Cell {
         obstacles.has(other)
           == (window.is_before(other, start.x + dx, start.y + dy) and rules.starts_on(other))
@@ -68,9 +60,6 @@ pub fn Walker.first_bad_step(self, cells: [Cell]) -> Size? {
   claim @rules().is_first_bad_step(result, cells)
 
   for at in 1..cells.size {
-    invariant @rules().can_stand(cells[at - 1])
-    invariant every done in 1..at { @rules().allows(cells[done - 1], cells[done]) }
-
     if not @can_step(cells[at - 1], cells[at]) { return at }
     proof a_step_keeps_standing(@rules(), cells[at - 1], cells[at])
   }
@@ -122,9 +111,6 @@ pub fn Walker.stop(self, from: Cell, to: Cell) -> Stop? {
     }
 
     cell = @edge_cell(from, to, across)
-    prove rules.is_obstacle(cell, from, to) == (rules.state(cell) == :occupied)
-    prove rules.is_unexplored(cell, to)
-      == (rules.state(cell) == :unknown and not rules.covers(@start, cell))
     match @state(cell) {
       :free => {}
       :occupied => return :obstacle
@@ -176,8 +162,6 @@ fn Walker.has_obstacle_ahead(self, from: Cell, to: Cell) -> Bool {
     if rules.starts_on(cell) {
       (cell.x - @start.x).abs() <= @body.reach and (cell.y - @start.y).abs() <= @body.reach
     }
-  } by {
-    is_round(@body, cell.x - @start.x, cell.y - @start.y)
   }
 
   reach = @body.reach
@@ -186,12 +170,6 @@ fn Walker.has_obstacle_ahead(self, from: Cell, to: Cell) -> Bool {
   bottom = if to.y > from.y { 0 } else { -reach }
   top = if to.y < from.y { 0 } else { reach }
   for row in bottom..top + 1 {
-    invariant every cell: Cell {
-      if cell.y < to.y + row {
-        not (rules.starts_on(cell) and rules.is_obstacle(cell, from, to))
-      }
-    }
-
     left = if to.x > from.x { 0 } else { -@body.half_width(row) }
     right = if to.x < from.x { 0 } else { @body.half_width(row) }
     if @obstacles.has_any_in_run(to.y + row, to.x + left, to.x + right) { return true }

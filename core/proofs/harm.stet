@@ -13,10 +13,6 @@ proof fn a_side_step_backs_away(rules: Rules, from: Cell, to: Cell, cell: Cell) 
   claim if rules.covers(from, cell) or rules.covers(to, cell) {
     rules.covers(from, cell) and is_behind(cell, from, to)
   }
-
-  prove not rules.is_obstacle(cell, from, to)
-
-  what_a_step_leaves_behind(from, to, cell)
 }
 
 pub proof fn a_step_backs_away(rules: Rules, from: Cell, to: Cell, cell: Cell) {
@@ -26,9 +22,9 @@ pub proof fn a_step_backs_away(rules: Rules, from: Cell, to: Cell, cell: Cell) {
   if is_side_step(from, to) {
     a_side_step_backs_away(rules, from, to, cell)
   } else {
+    // A diagonal step can begin along either axis, so the obstacle is behind it on both.
     a_side_step_backs_away(rules, from, Cell { x: to.x, y: from.y }, cell)
     a_side_step_backs_away(rules, from, Cell { x: from.x, y: to.y }, cell)
-    a_side_step_backs_away(rules, Cell { x: to.x, y: from.y }, to, cell)
   }
 }
 

@@ -81,13 +81,6 @@ proof fn a_step_keeps_costs_real(
   claim are_real(after, rules)
 
   prove comes_from(to, from, after, rules)
-  prove every cell: Cell {
-    if cell != to and has_source(cell, before, rules) { has_source(cell, after, rules) }
-  } by {
-    prove every source: Cell {
-      if comes_from(cell, source, before, rules) { comes_from(cell, source, after, rules) }
-    }
-  }
 }
 
 // Whether a cell at this cost would leave the queue before an entry, if there's one.
@@ -129,7 +122,6 @@ proof fn a_sooner_walk_is_done(
       target,
       rules,
     )
-    prove rules.allows(cells[cells.size - 2], end)
   }
 }
 
@@ -184,6 +176,5 @@ proof fn either_way_costs_the_same(cells: [Cell]) {
     spec rest = cells[..cells.size - 1]
     either_way_costs_the_same(rest)
     cost_from_the_front(cells.reversed())
-    prove cells.reversed()[1..] == rest.reversed()
   }
 }

@@ -129,15 +129,15 @@ A ray's time goes by the cells in view that it crosses, plus the window's rows b
 
 In open space, bench/main.stet took about 0.6 ms for a sweep of 360 rays in 200 by 200 cells, and 12 ms for 1,080 rays in 1,000 by 1,000.
 
-A search tries each cell that's cheaper to get to than its answer, or all that the body can get to if there's no route. Each costs about as much as reading the body's width in cells five times, plus a turn in a priority queue. It takes 8 bytes for each cell of the rows that it reaches. Checking a route goes by its length times the body's width. Every question also reads the cells under the body at the start, and takes time and up to 50 bytes for each row of the window.
+A search tries each cell that's cheaper to get to than its answer, or all that the body can get to if there's no route. Each costs about as much as reading the body's width in cells five times, plus a turn in a priority queue. It takes about 16 bytes for each cell of the rows that it reaches, until it returns. Checking a route goes by its length times the body's width. Every question also reads the cells under the body at the start, and takes time and about 50 bytes for each row of the window.
 
 bench/routes.stet searches the whole of a free room, which takes about as long for a goal as for an opening:
 
 | Window | Radius in cells | A search | Checking a route from the middle to a corner |
 |-|-:|-:|-:|
-| 200 by 200 | 4 | 14 ms | 0.03 ms |
-| 1,000 by 1,000 | 10 | 0.65 s | 0.5 ms |
-| 1,000 by 1,000 | 100 | 3 s | 3 ms |
+| 200 by 200 | 4 | 15 ms | 0.03 ms |
+| 1,000 by 1,000 | 10 | 0.7 s | 0.5 ms |
+| 1,000 by 1,000 | 100 | 4 s | 3 ms |
 
 ## What's proved
 These hold for every grid and every sweep. A ray's end is whatever `ray.end()` gives, and **that sine and cosine are only tested.** A ray's way is the line between its two ends once they're rounded.
@@ -160,11 +160,18 @@ Scrolling and forgetting:
 - Evidence stays within its limits, and a cell's state follows its sign.
 - A cell isn't occupied once more than `occupied_limit / pass` sweeps have crossed it since the last that hit it, however the sensor moves. Other sweeps can come between those. The cell is free if it's in view and the latest sweep crossed it.
 
+Routes, for a body that covers every cell within some distance of its middle. **That this distance is the radius is only tested.**
+- A route goes by allowed steps from the start's cell to the goal's, or to an opening, and its cost is the sum of those steps.
+- If allowed steps lead to the goal, or to an opening, a route is found, and none is cheaper. Among equally cheap openings, it ends at the lowest y, and then the lowest x. Every search comes to an end.
+- `first_bad_step` gives the first cell that isn't an allowed step, and none only if there's no such cell. Each route that's found passes it.
+- A route, or any list that passes that check, never takes the body onto an occupied or unknown cell that it didn't cover at the start. No step takes it nearer, along either axis, to an obstacle that it covers before or after that step. Its middle stays in view.
+- A question is refused for just the reasons under Routes, and its `BadQuestion` names one that applies. It can't change the grid, since the compiler only lets it read that.
+
 What calls return:
 - The changes are exactly the cells whose state the call changed, each once, with the right states. Those that left the view come first, and each of the two groups goes row by row from the bottom left.
 - `states` has the state of each cell in view, row by row.
 - `frontier` has exactly the free cells that share a side with an unknown one, each once, row by row.
-- A call fails only for a bad ray or sensor position, and then changes nothing. A `BadRay` names the first bad ray, and a problem that it has.
+- A call that changes the grid fails only for a bad ray or sensor position, and then changes nothing. A `BadRay` names the first bad ray, and a problem that it has.
 - The package never panics on arguments that fit their types, unless memory runs out.
 
 ## What's only tested
@@ -173,8 +180,11 @@ What calls return:
 - That rounding goes to the nearest 1/8192 of a cell, and the limits under Corners that allow for an inexact angle: 1/10,000, 1/1,000, and those for a ray from a cell's middle.
 - Where the rule for a ray's ends draws its line, between the depths of 1/10,000 and 1/1,000, and below the slope of 1/1,000.
 - That a ray along an edge counts as almost parallel, and so clears beside all of its length.
+- That the cells a body covers are those that are less than its radius away.
+- That two grids with the same states give the same one of several equally cheap routes.
+- That the exploring loop stops, which is tried in one house.
 - The wording of failures.
 
-The tests also compare the package with a slow model on generated sweeps. The times under Cost are only measured.
+The tests also compare the package with slow models, on generated sweeps and on routes through generated maps. The times under Cost are only measured.
 
 A size or a weight that's outside its range is checked at run time, and panics.

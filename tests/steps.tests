@@ -1,6 +1,6 @@
 // Checking a route, which is where the rules for steps can be seen one at a time.
 
-import rangemap { BadQuestion, Cell, Grid }
+import rangemap { BadQuestion, Grid }
 import ./pictures { along, at, dot, middle, pictured }
 
 test "a diagonal step needs both ways around its corner" {

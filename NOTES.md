@@ -1,7 +1,7 @@
 # Notes
 
 ## Open questions about the spec
-There are none.
+- **What does a light pass take away if the weight of a pass isn't a multiple of 8?** Evidence is a whole number, so here the eighth is rounded up: 1 for weights of 1 to 8, 2 for 9 to 16, and so on. Rounding down would take nothing for a weight under 8. An obstacle near a wall would then never be forgotten, and a light pass would leave an unknown cell at 0, which is occupied.
 
 ## Rules that must always hold
 1. A sweep updates each cell at most once, however many of its rays reach that cell.
@@ -9,7 +9,7 @@ There are none.
 3. A ray changes only the cells on its way, and never one beyond its end. A hit marks the cell that its end is in.
 4. A ray that hit nothing marks no obstacle.
 5. Scrolling keeps every cell that's still in view exactly as it was, and a cell that comes into view is unknown.
-6. Confidence is bounded, so an obstacle that has moved is forgotten after a fixed number of sweeps through its cell, however long it stood there and however the sensor moves.
+6. Confidence is bounded, so an obstacle that has moved is forgotten after a fixed number of sweeps through its cell, however long it stood there and however the sensor moves, even if every pass is light.
 7. The changes that a call returns are exactly the cells whose state it changed, and a call that's refused changes nothing.
 8. A ray doesn't change a cell that it only touches at a corner, whichever way it points, within the limits that README.md gives.
 9. The cells that a ray changes join up from its start to its end, by sides or corners.
@@ -19,6 +19,9 @@ There are none.
 13. If allowed steps lead to the goal, or to an opening, a route is found, and none is cheaper.
 14. The same states and the same question always give the same route.
 15. Asking for a route, or checking one, changes nothing in the map.
+16. A ray passes lightly through just those of its cells whose column and row are both within the margin of the cell that it hit, even if that's out of view. A ray that hit nothing passes through all of its cells in full.
+17. A light pass takes away an eighth as much evidence as a full one, rounded up. If one ray of a sweep passes through a cell lightly and another in full, it's a full pass.
+18. With a margin of 0, no pass is light. With any margin, a sweep treats a cell that's outside the margin of all of its hits as it would with a margin of 0.
 
 ## Other rules that a user would notice
 - A hit outside the window clears the ray's way through the window, and marks no obstacle.

@@ -1,7 +1,7 @@
 // A set of a window's cells, with one bit for each.
 
 import bitset { BitSet }
-import ./window { Cell, Window }
+import ./window { Cell, Window, is_outside }
 
 pub type CellSet { pub readonly window: Window, rows: List<BitSet> }
   claim @rows.size == @window.height
@@ -44,6 +44,23 @@ pub fn CellSet.add_run(edit self, y: Int, from: Int, to: Int) {
 
   edit row = @rows[y - @window.bottom]
   for x in from..to { row.add(x - @window.left) }
+}
+
+// Adds the cells of a run that aren't in the hole.
+pub fn CellSet.add_run_outside(edit self, hole: Window?, y: Int, from: Int, to: Int) {
+  require @window.bottom <= y < @window.top(), @window.left <= from, to <= @window.right()
+  claim @window == old @window
+  claim every cell: Cell {
+    @has(cell)
+      == ((old self).has(cell) or (cell.y == y and from <= cell.x < to and is_outside(cell, hole)))
+  }
+
+  if hole is some(area) and area.bottom <= y < area.top() {
+    @add_run(y, from, min(to, area.left))
+    @add_run(y, max(from, area.right()), to)
+  } else {
+    @add_run(y, from, to)
+  }
 }
 
 pub fn CellSet.add(edit self, cell: Cell) {

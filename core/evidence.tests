@@ -24,6 +24,24 @@ test "the firmest obstacle is forgotten after 9 passes" {
   expect state_of(after(9, :pass, firmest)) == :free
 }
 
+fn after_a_light_pass(pass: Weight) -> Evidence {
+  updated(none, :light_pass, Weights { pass, free_limit: 32_767 })
+}
+
+test after_a_light_pass {
+  8      => -1
+  24     => -3
+  1      => -1  // An eighth is rounded up.
+  7      => -1
+  9      => -2
+  32_767 => -4096
+}
+
+test "the firmest obstacle is forgotten after 71 light passes" {
+  expect state_of(after(70, :light_pass, 70)) == :occupied
+  expect state_of(after(71, :light_pass, 70)) == :free
+}
+
 test "the emptiest cell is occupied after 3 hits" {
   emptiest = after(1000, :pass, none)
   expect emptiest == -40

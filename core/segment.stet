@@ -4,7 +4,7 @@
 part proofs/ends, proofs/gaps, proofs/segment
 
 import ./cell_set { CellSet }
-import ./window { Cell, Coordinate, is_step_toward, world_radius }
+import ./window { Cell, Coordinate, Window, is_outside, is_step_toward, world_radius }
 
 const units_per_cell = 1 << 13
 
@@ -149,12 +149,14 @@ pub proof fn crossed_cells_join_up(segment: Segment, cell: Cell) {
   a_neighbor_is_on_its_path(segment, cell, Cell { x, y })
 }
 
-// Adds each cell of the set's window that the segment crosses. The work depends on the window's
-// size, however long the segment is.
-pub fn Segment.trace(self, edit crossed: CellSet) {
+// Adds each cell of the set's window that the segment crosses, if it's in the area and not in the
+// hole. The work depends on how much of the area is in the window, however long the segment is.
+pub fn Segment.trace(self, edit crossed: CellSet, area: Window, hole: Window? = none) {
   claim crossed.window == old crossed.window
   claim every cell: Cell {
-    crossed.has(cell) == ((old crossed).has(cell) or (crossed.window.has(cell) and @crosses(cell)))
+    crossed.has(cell)
+      == ((old crossed).has(cell)
+        or (is_wanted(cell, crossed.window, area, hole) and @crosses(cell)))
   }
 
   (low, high) = if @start.y <= @end.y { (@start, @end) } else { (@end, @start) }
@@ -162,16 +164,16 @@ pub fn Segment.trace(self, edit crossed: CellSet) {
   prove every cell: Cell { @crosses(cell) == upward.crosses(cell) }
 
   // Only the cells between the two ends can be crossed.
-  left = max(min(low.cell().x, high.cell().x), crossed.window.left)
-  right = min(max(low.cell().x, high.cell().x) + 1, crossed.window.right())
-  bottom = max(low.cell().y, crossed.window.bottom)
-  top = min(high.cell().y + 1, crossed.window.top())
+  left = max(min(low.cell().x, high.cell().x), max(crossed.window.left, area.left))
+  right = min(max(low.cell().x, high.cell().x) + 1, min(crossed.window.right(), area.right()))
+  bottom = max(low.cell().y, max(crossed.window.bottom, area.bottom))
+  top = min(high.cell().y + 1, min(crossed.window.top(), area.top()))
   if left >= right or bottom >= top { return }
 
   // The ends' cells have their own rule, so the runs below leave them out.
   (west, east) = if low.x <= high.x { (low.cell(), high.cell()) } else { (high.cell(), low.cell()) }
-  if crossed.window.has(west) and @enters(west) { crossed.add(west) }
-  if crossed.window.has(east) and @enters(east) { crossed.add(east) }
+  if is_wanted(west, crossed.window, area, hole) and @enters(west) { crossed.add(west) }
+  if is_wanted(east, crossed.window, area, hole) and @enters(east) { crossed.add(east) }
   spec with_ends = crossed
 
   after_west = max(west.x + 1, left)
@@ -184,7 +186,7 @@ pub fn Segment.trace(self, edit crossed: CellSet) {
       level_segment_splits_its_span(upward, cell)
     }
 
-    crossed.add_run(bottom, after_west, before_east)
+    crossed.add_run_outside(hole, bottom, after_west, before_east)
     return
   }
 
@@ -211,7 +213,7 @@ pub fn Segment.trace(self, edit crossed: CellSet) {
     invariant every cell: Cell {
       crossed.has(cell)
         == (with_ends.has(cell)
-          or (cell.y < y and crossed.window.has(cell) and upward.crosses(cell)))
+          or (cell.y < y and is_wanted(cell, crossed.window, area, hole) and upward.crosses(cell)))
     }
 
     proof floor_stays_in_range(first, upward.numerator(y) + to_first, denominator)
@@ -222,10 +224,14 @@ pub fn Segment.trace(self, edit crossed: CellSet) {
 
     from = if y == west.y { after_west } else { left }
     to = if y == east.y { before_east } else { right }
-    crossed.add_run(y, max(first.floor, from), min(last.floor + 1, to))
+    crossed.add_run_outside(hole, y, max(first.floor, from), min(last.floor + 1, to))
     first = first.plus(step, denominator)
     last = last.plus(step, denominator)
   }
+}
+
+fn is_wanted(cell: Cell, window: Window, area: Window, hole: Window?) -> Bool {
+  window.has(cell) and area.has(cell) and is_outside(cell, hole)
 }
 
 // The flattest line gets no further than this from column 0, within the rows of its segment.

@@ -14,10 +14,14 @@ fn cells_in(window: Window) -> List<Cell> {
   cells
 }
 
+fn segment_between(start: Spot, end: Spot) -> Segment {
+  course = Course.of(F64(end.x - start.x) / 8192.0, F64(end.y - start.y) / 8192.0)
+  Segment { start, end, course }
+}
+
 fn traced(start: Spot, end: Spot, window: Window) -> List<Cell> {
   var crossed = CellSet.new(window)
-  course = Course.of(F64(end.x - start.x) / 8192.0, F64(end.y - start.y) / 8192.0)
-  Segment { start, end, course }.trace(edit crossed)
+  segment_between(start, end).trace(edit crossed, window)
   cells_in(window).filter(cell => crossed.has(cell))
 }
 
@@ -147,5 +151,28 @@ test "segments between the world's limits cross the plain version's cells" {
   start = Spot { x: positions[each(0..5)], y: positions[each(0..5)] }
   for x in positions {
     for y in positions { expect_plain_cells(start, Spot { x, y }, window) }
+  }
+}
+
+fn spot_near_view(edit rng: random.Rng) -> Spot {
+  spot(F64(rng.below(21) - 10) / 2.0, F64(rng.below(17) - 8) / 2.0)
+}
+
+fn area_near_view(edit rng: random.Rng) -> Window {
+  (left, bottom) = (rng.below(7) - 5, rng.below(6) - 4)
+  Window { left, bottom, width: 1 + rng.below(9), height: 1 + rng.below(7) }
+}
+
+test "a trace keeps to its area, and stays out of its hole" (seed: u32) {
+  var rng = random.new(seed)
+  for _ in 0..10 {
+    (start, end) = (spot_near_view(edit rng), spot_near_view(edit rng))
+    (area, hole) = (area_near_view(edit rng), area_near_view(edit rng))
+    var crossed = CellSet.new(view)
+    segment_between(start, end).trace(edit crossed, area, hole)
+    for cell in cells_in(view) {
+      expect crossed.has(cell)
+        == (area.has(cell) and not hole.has(cell) and plainly_crosses(start, end, cell))
+    }
   }
 }

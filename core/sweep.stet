@@ -109,7 +109,7 @@ fn Marks.of(beams: [Beam], window: Window) -> Marks {
 
   var reached = CellSet.new(window), hit = CellSet.new(window)
   for beam in beams {
-    beam.segment.trace(edit reached)
+    beam.segment.trace(edit reached, window)
     end = beam.segment.end.cell()
     if beam.is_hit and window.has(end) {
       reached.add(end)  // A hit marks this cell even if it only touches it.

@@ -25,6 +25,8 @@ pub fn Window.has(self, cell: Cell) -> Bool {
   @left <= cell.x < @right() and @bottom <= cell.y < @top()
 }
 
+pub fn is_outside(cell: Cell, hole: Window?) -> Bool { not (hole is some(area) and area.has(cell)) }
+
 // Whether `next` shares a side or a corner with `cell`, and is between it and `goal` on both axes.
 pub spec fn is_step_toward(cell: Cell, next: Cell, goal: Cell) -> Bool {
   max((next.x - cell.x).abs(), (next.y - cell.y).abs()) == 1

@@ -24,6 +24,7 @@ pub type Side = window.Side
 pub type State = evidence.State
 pub type Weight = evidence.Weight
 pub type Weights = evidence.Weights
+pub type Margin = sweep.Margin
 pub type Change = sweep.Change
 pub type Route = search.Route
 
@@ -84,7 +85,12 @@ BadQuestion is Shown {
 
 pub type CellSize = F64 where it > 0.0 and it.is_finite()
 
-pub type Grid { pub readonly cell_size: CellSize, pub readonly weights: Weights, ring: Ring }
+pub type Grid {
+  pub readonly cell_size: CellSize,
+  pub readonly weights: Weights,
+  pub readonly margin: Margin,
+  ring: Ring,
+}
   claim every cell: Cell {
     if @ring.get(cell) is some(amount) { -@weights.free_limit <= amount <= @weights.occupied_limit }
   }
@@ -94,22 +100,25 @@ pub type Grid { pub readonly cell_size: CellSize, pub readonly weights: Weights,
       and @ring.window.height == old @ring.window.height
       and identical(@cell_size, old @cell_size)
       and @weights == old @weights
+      and @margin == old @margin
   }
 
-// Returns a grid of `width` by `height` unknown cells, which is centered on (0, 0).
+// Returns a grid of `width` by `height` unknown cells, which is centered on (0, 0). A ray passes
+// lightly through the cells within `margin` columns and rows of the one that it hit.
 pub fn Grid.new(
   width: Side,
   height: Side,
   cell_size: CellSize,
   weights: Weights = Weights {},
+  margin: Margin = 0,
 ) -> Grid {
   claim result.window().width == width and result.window().height == height
   claim result.middle() == Cell { x: 0, y: 0 }
-  claim result.cell_size == cell_size and result.weights == weights
+  claim result.cell_size == cell_size and result.weights == weights and result.margin == margin
   claim every cell: Cell { result.state(cell) == :unknown }
 
   ring = Ring.new(Window { left: -(width / 2), bottom: -(height / 2), width, height })
-  Grid { cell_size, weights, ring }
+  Grid { cell_size, weights, margin, ring }
 }
 
 // The cells that are in view.
@@ -228,7 +237,7 @@ pub fn Grid.add_sweep(edit self, sensor: Point, rays: [Ray]) -> List<Change>
 
   beams = beams_of(rays, @cell_size)
   var changes = @center_on(sensor)
-  changes.append(sweep.fold(edit @ring, beams, @weights))
+  changes.append(sweep.fold(edit @ring, beams, @weights, @margin))
   changes
 }
 
@@ -267,7 +276,7 @@ pub fn Grid.add_rays(edit self, rays: [Ray]) -> List<Change> fails BadRay {
   claim if succeeds { sweep.are_row_by_row(result) }
 
   beams = beams_of(rays, @cell_size)
-  sweep.fold(edit @ring, beams, @weights)
+  sweep.fold(edit @ring, beams, @weights, @margin)
 }
 
 // Returns the cheapest route that a round body can take from the start's cell to the goal's, or
@@ -358,6 +367,15 @@ fn beams_of(rays: [Ray], cell_size: CellSize) -> List<Beam> fails BadRay {
     }
   }
 
+  claim if succeeds {
+    every cell: Cell {
+      every margin: Margin {
+        sweep.is_crossed_in_full(cell, result, margin)
+          == any ray in rays { crosses_in_full(ray, cell, cell_size, margin) }
+      }
+    }
+  }
+
   var beams = List<Beam>()
   for index, ray in rays {
     invariant beams.size == index
@@ -430,6 +448,12 @@ pub spec fn crosses(ray: Ray, cell: Cell, cell_size: CellSize) -> Bool {
     and Segment { start, end, course: course_of(ray.origin, ray.end(), cell_size) }.crosses(cell)
 }
 
+pub spec fn crosses_in_full(ray: Ray, cell: Cell, cell_size: CellSize, margin: Margin) -> Bool {
+  crosses(ray, cell, cell_size)
+    and spot_at(ray.end(), cell_size) is some(end)
+    and not (ray.is_hit and sweep.is_within(margin, cell, end.cell()))
+}
+
 // From the cell that a ray starts in, and any that it crosses, there's a step to the one that it
 // ends in, or to a nearer one that it crosses.
 pub proof fn a_ray_joins_up(grid: Grid, ray: Ray, cell: Cell, end: Cell) {
@@ -500,6 +524,7 @@ spec fn Grid.is_swept_from(self, before: Grid, rays: [Ray]) -> Bool {
       @ring.get(cell) == sweep.swept(
         before.ring.get(cell),
         any ray in rays { hits(ray, cell, @cell_size) },
+        any ray in rays { crosses_in_full(ray, cell, @cell_size, @margin) },
         any ray in rays { crosses(ray, cell, @cell_size) },
         @weights,
       )

@@ -144,6 +144,17 @@ test "a size or a weight that's out of range panics" {
   for size in [0.0, -1.0, F64.infinity(), F64.nan()] { expect new_panics(1, 1, size, pass: 1) }
 }
 
+fn margin_panics(margin: Int) -> Bool {
+  tasks.isolated(() => { _ = Grid.new(1, 1, 1.0, margin: margin) }) catch _ { return true }
+  false
+}
+
+test "a margin that's out of range panics" {
+  sim.allow_panics(2)
+  expect not margin_panics(0) and not margin_panics(1000)
+  expect margin_panics(-1) and margin_panics(1001)
+}
+
 test "any cell can be asked about" (cell: Cell) {
   grid = Grid.new(3, 3, 1.0)
   expect grid.state(cell) == :unknown and grid.evidence(cell) is none

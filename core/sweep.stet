@@ -2,17 +2,24 @@
 // once, so neither the number of beams through a cell nor their order matters.
 
 import ./cell_set { CellSet }
-import ./evidence { Evidence, State, Weights, state_of, updated }
+import ./evidence { Evidence, Sighting, State, Weights, state_of, updated }
 import ./ring { Ring }
 import ./segment { Segment }
 import ./window { Cell, Window, is_before, precedes }
+
+// A ray passes lightly through the cells within this many columns and rows of the one that it hit.
+pub type Margin = Int where 0 <= it <= 1000
 
 // A ray that has been checked and placed on the grid.
 pub data Beam { segment: Segment, is_hit: Bool }
 
 pub data Change { cell: Cell, before: State, after: State }
 
-type Marks { reached: CellSet, hit: CellSet }
+type Marks {
+  reached: CellSet,
+  full: CellSet?,  // The cells that are hit or passed in full, or none if no pass can be light.
+  hit: CellSet,
+}
 
 pub spec fn is_hit(cell: Cell, beams: [Beam]) -> Bool {
   any beam in beams { beam.is_hit and beam.segment.end.cell() == cell }
@@ -22,10 +29,28 @@ pub spec fn is_crossed(cell: Cell, beams: [Beam]) -> Bool {
   any beam in beams { beam.segment.crosses(cell) }
 }
 
-// A sweep updates a cell once or not at all, and a hit wins.
-pub spec fn swept(known: Evidence?, is_hit: Bool, is_crossed: Bool, weights: Weights) -> Evidence? {
+pub spec fn is_crossed_in_full(cell: Cell, beams: [Beam], margin: Margin) -> Bool {
+  any beam in beams {
+    beam.segment.crosses(cell)
+      and not (beam.is_hit and is_within(margin, cell, beam.segment.end.cell()))
+  }
+}
+
+pub spec fn is_within(margin: Margin, cell: Cell, other: Cell) -> Bool {
+  (cell.x - other.x).abs() <= margin and (cell.y - other.y).abs() <= margin
+}
+
+// A sweep updates a cell once or not at all. A hit wins, and then a full pass.
+pub spec fn swept(
+  known: Evidence?,
+  is_hit: Bool,
+  is_crossed_in_full: Bool,
+  is_crossed: Bool,
+  weights: Weights,
+) -> Evidence? {
   if is_hit { return updated(known, :hit, weights) }
-  if is_crossed { updated(known, :pass, weights) } else { known }
+  if is_crossed_in_full { return updated(known, :pass, weights) }
+  if is_crossed { updated(known, :light_pass, weights) } else { known }
 }
 
 // Whether a list has each cell whose state differs between two rings, once, and no other cell.
@@ -51,19 +76,24 @@ pub spec fn are_row_by_row(changes: [Change]) -> Bool {
 }
 
 // Returns the cells whose state changed, row by row.
-pub fn fold(edit ring: Ring, beams: [Beam], weights: Weights) -> List<Change> {
+pub fn fold(edit ring: Ring, beams: [Beam], weights: Weights, margin: Margin) -> List<Change> {
   claim ring.window == old ring.window
   claim are_changes(result, old ring, ring)
   claim are_row_by_row(result)
   claim every cell: Cell {
     if ring.window.has(cell) {
-      ring.get(cell)
-        == swept((old ring).get(cell), is_hit(cell, beams), is_crossed(cell, beams), weights)
+      ring.get(cell) == swept(
+        (old ring).get(cell),
+        is_hit(cell, beams),
+        is_crossed_in_full(cell, beams, margin),
+        is_crossed(cell, beams),
+        weights,
+      )
     }
   }
 
   window = ring.window
-  marks = Marks.of(beams, window)
+  marks = Marks.of(beams, window, margin)
   var changes = List<Change>()
   for y in window.bottom..window.top() {
     invariant marks.are_folded_before(window.left, y, old ring, ring, weights)
@@ -82,7 +112,7 @@ pub fn fold(edit ring: Ring, beams: [Beam], weights: Weights) -> List<Change> {
 
       cell = Cell { x: window.left + offset, y }
       known = ring.get(cell)
-      learned = updated(known, if marks.hit.has(cell) { :hit } else { :pass }, weights)
+      learned = updated(known, marks.sighting(cell), weights)
       ring.set(cell, learned)
       change = Change { cell, before: state_of(known), after: state_of(learned) }
       if change.before != change.after { changes.push(change) }
@@ -92,7 +122,7 @@ pub fn fold(edit ring: Ring, beams: [Beam], weights: Weights) -> List<Change> {
   changes
 }
 
-fn Marks.of(beams: [Beam], window: Window) -> Marks {
+fn Marks.of(beams: [Beam], window: Window, margin: Margin) -> Marks {
   claim result.reached.window == window
   claim every cell: Cell {
     result.reached.has(cell)
@@ -104,12 +134,18 @@ fn Marks.of(beams: [Beam], window: Window) -> Marks {
   }
 
   claim every cell: Cell {
+    if result.reached.has(cell) and not result.hit.has(cell) {
+      result.is_full(cell) == is_crossed_in_full(cell, beams, margin)
+    }
+  }
+
+  claim every cell: Cell {
     if result.hit.has(cell) { result.reached.has(cell) }
   }
 
   var reached = CellSet.new(window), hit = CellSet.new(window)
   for beam in beams {
-    beam.segment.trace(edit reached, window)
+    beam.segment.trace(edit reached, window, hole: beam.light_area(margin))
     end = beam.segment.end.cell()
     if beam.is_hit and window.has(end) {
       reached.add(end)  // A hit marks this cell even if it only touches it.
@@ -117,7 +153,30 @@ fn Marks.of(beams: [Beam], window: Window) -> Marks {
     }
   }
 
-  Marks { reached, hit }
+  if margin == 0 { return Marks { reached, full: none, hit } }  // Each hole was just a hit's cell.
+
+  full = copy reached
+  for beam in beams {
+    if beam.light_area(margin) is some(area) { beam.segment.trace(edit reached, area) }
+  }
+
+  Marks { reached, full, hit }
+}
+
+// The cells within the margin of the one that a beam hit, or none if it hit nothing.
+fn Beam.light_area(self, margin: Margin) -> Window? {
+  if not @is_hit { return none }
+  (end, side) = (@segment.end.cell(), 2 * margin + 1)
+  Window { left: end.x - margin, bottom: end.y - margin, width: side, height: side }
+}
+
+// What the sweep saw in a cell that it reached.
+fn Marks.sighting(self, cell: Cell) -> Sighting {
+  if @hit.has(cell) { :hit } else if @is_full(cell) { :pass } else { :light_pass }
+}
+
+fn Marks.is_full(self, cell: Cell) -> Bool {
+  if @full is some(full) { full.has(cell) } else { true }
 }
 
 // The marked cells that come before (x, y) have been updated, and no others.
@@ -132,7 +191,7 @@ spec fn Marks.are_folded_before(
   after.window == before.window and every cell: Cell {
     after.get(cell)
       == if is_before(cell, x, y) and @reached.has(cell) {
-        swept(before.get(cell), @hit.has(cell), true, weights)
+        swept(before.get(cell), @hit.has(cell), @is_full(cell), true, weights)
       } else {
         before.get(cell)
       }

@@ -8,7 +8,14 @@ import rangemap { Cell, Change, Grid, Point, Ray, State, Weights }
 const cell_size = 0.25
 const hair = 1.0 / 4096.0
 
-type Model { width: Int, height: Int, center: Cell, weights: Weights, evidence: Map<Cell, Int> }
+type Model {
+  width: Int,
+  height: Int,
+  center: Cell,
+  weights: Weights,
+  margin: Int,
+  evidence: Map<Cell, Int>,
+}
 
 fn Model.cells_in_view(self) -> List<Cell> {
   List.filled_by(@width * @height, n => Cell {
@@ -43,14 +50,22 @@ fn Model.fold(edit self, rays: [Ray]) -> List<Change> {
     amount = @evidence.get(cell) else 0
     if rays.any(ray => ray.is_hit and cell_of(end_of(ray)) == cell) {
       @evidence[cell] = min(amount + @weights.hit, @weights.occupied_limit)
-    } else if rays.any(ray => enters(ray, cell)) {
+    } else if rays.any(ray => enters(ray, cell) and not @is_near_hit(ray, cell)) {
       @evidence[cell] = max(amount - @weights.pass, -@weights.free_limit)
+    } else if rays.any(ray => enters(ray, cell)) {
+      eighth = @weights.pass / 8 + Int(@weights.pass % 8 > 0)
+      @evidence[cell] = max(amount - eighth, -@weights.free_limit)
     }
 
     if @state(cell) != before { changes.push(Change { cell, before, after: @state(cell) }) }
   }
 
   changes
+}
+
+fn Model.is_near_hit(self, ray: Ray, cell: Cell) -> Bool {
+  end = cell_of(end_of(ray))
+  ray.is_hit and max((cell.x - end.x).abs(), (cell.y - end.y).abs()) <= @margin
 }
 
 fn Model.frontier(self) -> List<Cell> {
@@ -142,20 +157,21 @@ fn rays_near(center: Cell, edit rng: random.Rng) -> List<Ray> {
 
 type Side = Int where 1 <= it <= 7
 type Weight = Int where 1 <= it <= 6
+type LargeWeight = Int where 1 <= it <= 40
+type Margin = Int where 0 <= it <= 5
 type Reach = Int where 0 <= it <= 9
 type Step = creep | sweep(Reach) | rays | center(Reach)
 
-test "a grid agrees with the model" (
+fn expect_agreement(
   width: Side,
   height: Side,
-  amounts: [Weight; 4],
+  weights: Weights,
+  margin: Margin,
   seed: u32,
-  steps: List<Step>,
+  steps: [Step],
 ) {
-  [hit, pass, occupied_limit, free_limit] = amounts
-  weights = Weights { hit, pass, occupied_limit, free_limit }
-  var grid = Grid.new(width, height, cell_size, weights), rng = random.new(seed)
-  var model = Model { width, height, center: Cell { x: 0, y: 0 }, weights, evidence: Map() }
+  var grid = Grid.new(width, height, cell_size, weights, margin), rng = random.new(seed)
+  var model = Model { width, height, center: Cell { x: 0, y: 0 }, weights, margin, evidence: Map() }
   for step in steps {
     reach = if step is :sweep(cells) | :center(cells) { cells } else { 1 }
     sensor = point_near(model.center, reach, edit rng)
@@ -174,4 +190,29 @@ test "a grid agrees with the model" (
     expect grid.states() == cells.map(cell => model.state(cell))
     expect grid.frontier() == model.frontier()
   }
+}
+
+test "a grid agrees with the model" (
+  width: Side,
+  height: Side,
+  amounts: [Weight; 4],
+  seed: u32,
+  steps: List<Step>,
+) {
+  [hit, pass, occupied_limit, free_limit] = amounts
+  expect_agreement(width, height, Weights { hit, pass, occupied_limit, free_limit }, 0, seed, steps)
+}
+
+// These weights are large enough that an eighth isn't always 1.
+test "a grid with a margin agrees with the model" (
+  width: Side,
+  height: Side,
+  amounts: [LargeWeight; 4],
+  margin: Margin,
+  seed: u32,
+  steps: List<Step>,
+) {
+  [hit, pass, occupied_limit, free_limit] = amounts
+  weights = Weights { hit, pass, occupied_limit, free_limit }
+  expect_agreement(width, height, weights, margin, seed, steps)
 }

@@ -1,0 +1,59 @@
+// A noisy scanner drives down a closed hall, whose long walls it sees at a slant.
+
+import math { tau }
+import random
+import rangemap { Cell, Grid, Margin, Point, Ray }
+
+const cell_size = 0.05
+
+// The walls are in the columns and rows that are this far from cell (0, 0), so the hall is about
+// 20 m by 3 m.
+const half_length = 200
+const half_width = 30
+
+// How far a ray goes before it meets one of two opposite walls. Their faces are `depth` of the way
+// through their cells, and the deeper they are, the more of those cells a ray passes through.
+fn distance_to_wall(from: F64, speed: F64, half: Int, depth: F64) -> F64 {
+  face = if speed < 0.0 { F64(1 - half) - depth } else { F64(half) + depth }
+  (face * cell_size - from) / speed
+}
+
+fn scan(origin: Point, depth: F64, edit rng: random.Rng) -> List<Ray> {
+  List.filled_by(360, n => {
+    angle = tau * (F64(n) + 0.5) / 360.0
+    distance = min(
+      distance_to_wall(origin.x, angle.cos(), half_length, depth),
+      distance_to_wall(origin.y, angle.sin(), half_width, depth),
+    )
+
+    // Its standard deviation is 1 cm.
+    noise = 0.02 * (rng.float() + rng.float() + rng.float() - 1.5)
+    Ray { origin, angle, length: distance + noise, is_hit: true }
+  })
+}
+
+fn has_obstacle_near(grid: Grid, x: Int, y: Int) -> Bool {
+  [-1, 0, 1].any(dx => [-1, 0, 1].any(dy => grid.state(Cell { x: x + dx, y: y + dy }) == :occupied))
+}
+
+// Counts the walls' cells that have no obstacle within a cell, after 100 sweeps.
+fn holes(margin: Margin, depth: F64) -> Int {
+  var grid = Grid.new(420, 80, cell_size, margin: margin), rng = random.new(1), count = 0
+  for n in 0..100 {
+    _ = grid.add_rays(scan(Point { x: 0.1 * F64(n - 50), y: 0.0 }, depth, edit rng))
+  }
+
+  for y in -half_width..=half_width {
+    for x in -half_length..=half_length {
+      is_wall = x.abs() == half_length or y.abs() == half_width
+      if is_wall and not has_obstacle_near(grid, x, y) { count += 1 }
+    }
+  }
+
+  count
+}
+
+test "a margin of 6 keeps whole the walls that wear away without one" {
+  expect holes(margin: 0, depth: 0.8) > 100
+  for depth in [0.1, 0.5, 0.8, 0.9] { expect holes(6, depth) == 0 }
+}

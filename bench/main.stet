@@ -2,7 +2,7 @@
 // view.
 
 import math { tau }
-import rangemap { Grid, Point, Ray, Side }
+import rangemap { Grid, Margin, Point, Ray, Side }
 
 const cell_size = 0.05
 
@@ -12,8 +12,8 @@ fn scan(origin: Point, ray_count: Size, length: F64) -> List<Ray> {
   })
 }
 
-fn measure(side: Side, ray_count: Size, sweep_count: Size) {
-  var grid = Grid.new(side, side, cell_size), change_count = 0
+fn measure(side: Side, ray_count: Size, sweep_count: Size, margin: Margin) {
+  var grid = Grid.new(side, side, cell_size, margin: margin), change_count = 0
   start = Clock.monotonic()
   for n in 0..sweep_count {
     sensor = Point { x: F64(n) * cell_size, y: F64(n) * cell_size / 2.0 }
@@ -25,15 +25,18 @@ fn measure(side: Side, ray_count: Size, sweep_count: Size) {
   frontier = grid.frontier()
   end = Clock.monotonic()
   Console.print(
-    "{side} x {side} cells, {ray_count} rays: {(swept - start) / sweep_count} a sweep "
-      + "({change_count} changes), {end - swept} for the frontier ({frontier.size} cells)"
+    "{side} x {side} cells, {ray_count} rays, margin {margin}: "
+      + "{(swept - start) / sweep_count} a sweep ({change_count} changes), "
+      + "{end - swept} for the frontier ({frontier.size} cells)"
   )
 }
 
 fn main() {
-  measure(200, 360, 2000)
-  measure(1000, 8, 500)
-  measure(1000, 1080, 200)
-  measure(1000, 100_000, 5)
-  measure(8000, 4000, 5)
+  for margin in [0, 6, 1000] {
+    measure(200, 360, 2000, margin)
+    measure(1000, 8, 500, margin)
+    measure(1000, 1080, 200, margin)
+    measure(1000, 100_000, 5, margin)
+    measure(8000, 4000, 5, margin)
+  }
 }

@@ -1,5 +1,5 @@
-// Runs the built package on the widest window, on a large sweep of rays that cross the world, and
-// on long routes and the largest body.
+// Runs the built package on the widest window, on a large sweep of rays that cross the world, on
+// the largest margin, and on long routes and the largest body.
 
 import math { pi, tau }
 import rangemap { Cell, Grid, Point, Ray, Side }
@@ -37,6 +37,21 @@ fn long_rays() {
   if grid.frontier().size != 4 * (side - 1) { panic("the frontier isn't the window's rim") }
 }
 
+// Hits on a circle, from its middle.
+fn largest_margin() {
+  var grid = Grid.new(2500, 2500, 1.0, margin: 1000)
+  origin = Point { x: 0.5, y: 0.5 }
+  _ = grid.add_sweep(origin, List.filled_by(20_000, n => {
+    Ray { origin, angle: tau * F64(n) / 20_000.0, length: 1200.0, is_hit: true }
+  }))
+
+  for x in -1200..=1200 {
+    expected = if x.abs() < 200 { -8 } else if x.abs() < 1200 { -1 } else { 17 }
+    if grid.evidence(Cell { x, y: 0 }) != expected { panic("the margin isn't 1,000 columns") }
+    if grid.evidence(Cell { x: 0, y: x }) != expected { panic("the margin isn't 1,000 rows") }
+  }
+}
+
 fn free_grid(side: Side) -> Grid {
   var grid = Grid.new(side, side, 1.0)
   view = grid.window()
@@ -64,6 +79,7 @@ fn routes_across(side: Side, radius: Size) {
 fn main() {
   widest_window()
   long_rays()
+  largest_margin()
   routes_across(1000, radius: 10)
   routes_across(2100, radius: 1000)
 }

@@ -6,7 +6,7 @@ import ./core/rules { a_step_backs_away, a_walk_keeps_standing, cost_of, distanc
 import ./core/window { is_step_toward }
 import ./rangemap {
   Cell, Grid, Point, Ray, Route, a_crossing_is_no_touch, a_ray_joins_up,
-  an_end_inside_is_a_crossing, is_inside, at_most_touches, crosses, hits, is_good,
+  an_end_inside_is_a_crossing, is_inside, at_most_touches, crosses, crosses_in_full, hits, is_good,
 }
 
 // A cell's middle is never placed in another cell, or far enough off to move a ray from a corner.
@@ -116,10 +116,64 @@ pub fn a_ray_leaves_no_gap(edit grid: Grid, sensor: Point, ray: Ray, start: Cell
   }
 }
 
+// A margin makes no difference to a cell that's outside it for each of a sweep's hits, and a margin
+// of 0 makes none to any cell. This is the whole rule for such a cell, and it has no light pass.
+pub fn a_margin_only_matters_near_hits(edit grid: Grid, sensor: Point, rays: [Ray], cell: Cell) {
+  spec before = (old grid).evidence(cell)
+
+  proved require grid.margin == 0 or every ray in rays {
+    if ray.is_hit and grid.cell_at(ray.end()) is some(end) {
+      max((cell.x - end.x).abs(), (cell.y - end.y).abs()) > grid.margin
+    }
+  }
+
+  claim if succeeds and grid.window().has(cell) {
+    grid.evidence(cell)
+      == if any ray in rays { hits(ray, cell, grid.cell_size) } {
+        min((before else 0) + grid.weights.hit, grid.weights.occupied_limit)
+      } else if any ray in rays { crosses(ray, cell, grid.cell_size) } {
+        max((before else 0) - grid.weights.pass, -grid.weights.free_limit)
+      } else {
+        before
+      }
+  }
+
+  _ = grid.add_sweep(sensor, rays)
+}
+
+// However many rays graze a wall's cell on their way to hits within the margin of it, together they
+// wear it down by no more than an eighth of a pass, rounded up.
+pub fn a_grazed_wall_barely_wears(edit grid: Grid, sensor: Point, rays: [Ray], cell: Cell) {
+  proved require every ray in rays {
+    if crosses(ray, cell, grid.cell_size) {
+      ray.is_hit
+        and grid.cell_at(ray.end()) is some(end)
+        and max((cell.x - end.x).abs(), (cell.y - end.y).abs()) <= grid.margin
+    }
+  }
+
+  claim if grid.window().has(cell) and (old grid).evidence(cell) is some(before) {
+    grid.evidence(cell) is some(now) and 8 * (before - now) < grid.weights.pass + 8
+  }
+
+  _ = grid.add_sweep(sensor, rays)
+}
+
+// What a sweep takes from a cell that it passes through: a pass's weight if any ray does that in
+// full, and otherwise an eighth of it.
+spec fn wear(rays: [Ray], cell: Cell, grid: Grid) -> Int {
+  claim result >= 1
+
+  is_full = any ray in rays { crosses_in_full(ray, cell, grid.cell_size, grid.margin) }
+  if is_full { grid.weights.pass } else { (grid.weights.pass + 7) / 8 }
+}
+
 // Whatever the grid has seen before, enough sweeps through a cell leave it free.
 pub fn a_moved_obstacle_is_forgotten(edit grid: Grid, sweeps: [List<Ray>], cell: Cell) {
+  spec first = old grid
+
   require grid.window().has(cell)
-  proved require sweeps.size * grid.weights.pass > grid.weights.occupied_limit
+  proved require sweeps.sum(rays => wear(rays, cell, grid)) > grid.weights.occupied_limit
   proved require every rays in sweeps {
     (any ray in rays { crosses(ray, cell, grid.cell_size) }) and every ray in rays {
       is_good(ray, grid.cell_size) and not hits(ray, cell, grid.cell_size)
@@ -129,9 +183,11 @@ pub fn a_moved_obstacle_is_forgotten(edit grid: Grid, sweeps: [List<Ray>], cell:
   claim succeeds and grid.state(cell) == :free
 
   for done, rays in sweeps {
+    spec worn = sweeps[..done].sum(earlier => wear(earlier, cell, first))
+
     invariant done == 0
       or grid.evidence(cell) is some(amount)
-        and amount <= max(grid.weights.occupied_limit - done * grid.weights.pass, -1)
+        and amount <= max(grid.weights.occupied_limit - worn, -1)
 
     _ = grid.add_rays(rays)
   }
@@ -148,6 +204,10 @@ spec fn Sweep.passes_through(self, cell: Cell, grid: Grid) -> Bool {
   @is_accepted_by(grid) and any ray in @rays { crosses(ray, cell, grid.cell_size) }
 }
 
+spec fn Sweep.wear_on(self, cell: Cell, grid: Grid) -> Int {
+  if @passes_through(cell, grid) { wear(@rays, cell, grid) } else { 0 }
+}
+
 // The same goes for a sensor that moves anywhere. Between the sweeps that pass through the cell,
 // others may miss it, be refused, or scroll it out of view, where it's unknown.
 pub fn a_moving_sensor_forgets_it_too(edit grid: Grid, sweeps: [Sweep], cell: Cell) {
@@ -157,8 +217,7 @@ pub fn a_moving_sensor_forgets_it_too(edit grid: Grid, sweeps: [Sweep], cell: Ce
     every ray in sweep.rays { not hits(ray, cell, grid.cell_size) }
   }
 
-  proved require sweeps.count(sweep => sweep.passes_through(cell, grid)) * grid.weights.pass
-    > grid.weights.occupied_limit
+  proved require sweeps.sum(sweep => sweep.wear_on(cell, grid)) > grid.weights.occupied_limit
 
   claim grid.state(cell) != :occupied
   claim if grid.window().has(cell)
@@ -168,10 +227,10 @@ pub fn a_moving_sensor_forgets_it_too(edit grid: Grid, sweeps: [Sweep], cell: Ce
   }
 
   for done, sweep in sweeps {
-    spec passes = sweeps[..done].count(earlier => earlier.passes_through(cell, first))
+    spec worn = sweeps[..done].sum(earlier => earlier.wear_on(cell, first))
 
     invariant if grid.evidence(cell) is some(amount) {
-      amount <= max(grid.weights.occupied_limit - passes * grid.weights.pass, -1)
+      amount <= max(grid.weights.occupied_limit - worn, -1)
     }
 
     invariant if done > 0

@@ -144,7 +144,13 @@ fn Marks.of(beams: [Beam], window: Window, margin: Margin) -> Marks {
   }
 
   var reached = CellSet.new(window), hit = CellSet.new(window)
-  for beam in beams {
+  for done, beam in beams {
+    invariant every cell: Cell {
+      reached.has(cell)
+        == (window.has(cell)
+          and (is_crossed_in_full(cell, beams[..done], margin) or is_hit(cell, beams[..done])))
+    }
+
     beam.segment.trace(edit reached, window, hole: beam.light_area(margin))
     end = beam.segment.end.cell()
     if beam.is_hit and window.has(end) {
@@ -155,8 +161,14 @@ fn Marks.of(beams: [Beam], window: Window, margin: Margin) -> Marks {
 
   if margin == 0 { return Marks { reached, full: none, hit } }  // Each hole was just a hit's cell.
 
+  // Now fill in the holes. The cells that this adds are the ones that are only passed lightly.
   full = copy reached
-  for beam in beams {
+  for done, beam in beams {
+    invariant every cell: Cell {
+      reached.has(cell)
+        == (full.has(cell) or (window.has(cell) and is_crossed(cell, beams[..done])))
+    }
+
     if beam.light_area(margin) is some(area) { beam.segment.trace(edit reached, area) }
   }
 

@@ -7,8 +7,8 @@ Add it to a project with `stet add PATH/TO/THIS/FOLDER local/rangemap`, and then
 import local/rangemap { Cell, Grid, Point, Ray }
 
 fn main() {
-  // 10 m by 10 m, in cells of 5 cm.
-  var grid = Grid.new(width: 200, height: 200, cell_size: 0.05)
+  // 10 m by 10 m, in cells of 5 cm. The margin keeps walls from wearing away.
+  var grid = Grid.new(width: 200, height: 200, cell_size: 0.05, margin: 6)
 
   sensor = Point { x: 1.02, y: 0.02 }
   changes = grid.add_sweep(sensor, [
@@ -27,7 +27,7 @@ demo/main.stet drives a robot down a hall, and draws its map as a crate is found
 ## Calls
 | Call | What it does |
 |-|-|
-| `Grid.new(width, height, cell_size, weights)` | Makes a grid of unknown cells around (0, 0). `weights` is optional. |
+| `Grid.new(width, height, cell_size, weights, margin)` | Makes a grid of unknown cells around (0, 0). `weights` and `margin` are optional. |
 | `add_sweep(sensor, rays)` | Centers the window on the sensor, and folds in a sweep. |
 | `add_rays(rays)` | Folds in a sweep without scrolling, as for a scanner above a bin. |
 | `center_on(point)` | Only scrolls. |
@@ -76,11 +76,23 @@ A cell is unknown until a ray reaches it. After that it's free while its evidenc
 | Field of `Weights` | Default | Meaning |
 |-|-:|-|
 | `hit` | 17 | Added by a sweep in which any ray hits the cell |
-| `pass` | 8 | Subtracted by a sweep whose rays only pass through it |
+| `pass` | 8 | Subtracted by a sweep whose rays only pass through it, or an eighth of it if they all pass lightly |
 | `occupied_limit` | 70 | Evidence never rises above this |
 | `free_limit` | 40 | Evidence never falls below minus this |
 
-Each can be from 1 to 32,767. With the defaults, the firmest obstacle is forgotten after 9 sweeps pass through it, and the emptiest cell is occupied after 3 hits. Time alone changes nothing.
+Each can be from 1 to 32,767. With the defaults, the firmest obstacle is forgotten after 9 sweeps pass through it in full, and the emptiest cell is occupied after 3 hits. Time alone changes nothing.
+
+## The margin
+A ray that meets a wall at a slant passes through several of the wall's cells before it ends. That can wear holes in a wall that never moved, and they look like openings. To go easy on those cells, give the grid a margin, as in `Grid.new(200, 200, 0.05, margin: 6)`. It's a whole number of cells from 0 to 1,000. The default is 0, which makes every pass a full one.
+
+- A ray that hit something passes **lightly** through each cell that it reaches whose column and row are both within the margin of the cell that it hit, even if that's out of view.
+- It passes through its other cells in full, even those near another ray's hit. A ray that hit nothing passes through all of its cells in full.
+- A light pass takes away an eighth of `pass`, rounded up. That's 1 with the default weights. If `pass` isn't a multiple of 8, it's more than an eighth, and a margin does nothing if `pass` is 1.
+- Where one ray of a sweep passes lightly and another in full, it's a full pass.
+
+**Try a margin of 6** for cells of 5 cm and about 1 cm of noise. In the hall of tests/walls.tests, 100 sweeps of 360 rays left as many as 165 of 920 wall cells with no obstacle within a cell, and none with that margin.
+
+The price is that an obstacle that stood within the margin of a wall is forgotten more slowly once it moves. With the default weights, the firmest takes 71 light passes in place of 9 full ones. A light pass still makes an unknown cell free at once.
 
 ## Routes
 **The body** is round, and stands at a cell's middle. It covers that cell, and each cell whose nearest point is less than the radius from there, so up to half a cell it covers only its own. The radius is in the same unit as rays' lengths, and is divided by the cell size as a point is.
@@ -123,11 +135,11 @@ fn explore(edit grid: Grid, edit robot: Robot) -> Bool {
 - **Stop at a route of cost 0 when a sweep shows nothing new,** as the loop does. The robot is at an opening that it can't see into, such as the window's rim, and asking again gives the same answer.
 
 ## Cost
-A grid takes about 3 bytes a cell, and with a sweep under way, up to 100 more for each row. So a long, thin window is cheaper if it's wide than if it's tall.
+A grid takes about 3 bytes a cell, and with a sweep under way, up to 100 more for each row. So a long, thin window is cheaper if it's wide than if it's tall. A margin adds about 40 bytes a row to a sweep, and up to a bit for each cell.
 
 A ray's time goes by the cells in view that it crosses, plus the window's rows between its ends, even those where it passes beside the window. A sweep adds the window's height, and a step for every 64 cells of the rows that it reaches. Scrolling goes by the height and the cells that leave. `frontier` and `states` read the whole window.
 
-In open space, bench/main.stet took about 0.6 ms for a sweep of 360 rays in 200 by 200 cells, and 12 ms for 1,080 rays in 1,000 by 1,000.
+In open space, bench/main.stet took about 0.6 ms for a sweep of 360 rays in 200 by 200 cells, and 12 ms for 1,080 rays in 1,000 by 1,000. A margin of 6 adds 10 to 20% to those. One that's as long as the rays can nearly double a sweep's time.
 
 A search tries each cell that's cheaper to get to than its answer, or all that the body can get to if there's no route. Each costs about as much as reading the body's width in cells five times, plus a turn in a priority queue. It takes about 16 bytes for each cell of the rows that it reaches, until it returns. Checking a route goes by its length times the body's width. Every question also reads the cells under the body at the start, and takes time and about 50 bytes for each row of the window.
 
@@ -148,7 +160,9 @@ Points:
 - `center_of` gives a cell's middle to within 1/20,000 of a cell along each axis, and `cell_at` puts that point in the same cell. That's so for every cell of the world, and cell sizes from 1e-30 to 1e30.
 
 Sweeps:
-- A sweep updates each cell in view once if any ray hits it or reaches it, by the rules above, and otherwise leaves it alone. The update is a hit if any ray hit that cell, however many others passed through. It goes by the weights that the grid was made with.
+- A sweep updates each cell in view once if any ray hits it or reaches it, by the rules above, and otherwise leaves it alone. The update is a hit if any ray hit that cell, however many others passed through. Otherwise it's a full pass if any ray passed through in full, and a light one if none did. It goes by the weights and the margin that the grid was made with.
+- No pass is light with a margin of 0, or in a cell that's outside the margin of all of a sweep's hits.
+- If each ray that reaches a cell hits something within the margin of it, the sweep takes at most an eighth of `pass` from that cell, rounded up.
 - A ray changes no cell beyond the one that it ends in, or behind the one that it starts in.
 - A ray never clears a cell that it only touches with its start or its end, within the limit above, and always reaches one that it starts or ends 1/1,000 inside. Both are about its ends before they're rounded.
 - A ray doesn't reach a cell between its ends that it only touches at a corner.
@@ -158,7 +172,7 @@ Sweeps:
 Scrolling and forgetting:
 - A new grid is unknown, and centered on (0, 0). Scrolling centers the window, and keeps the exact evidence of every cell that's still in view. Cells that are out of view are unknown, and they still are when they come into it.
 - Evidence stays within its limits, and a cell's state follows its sign.
-- A cell isn't occupied once more than `occupied_limit / pass` sweeps have crossed it since the last that hit it, however the sensor moves. Other sweeps can come between those. The cell is free if it's in view and the latest sweep crossed it.
+- A cell isn't occupied once the sweeps that have crossed it since the last that hit it weigh more than `occupied_limit`, however the sensor moves. A full pass weighs `pass`, and a light one an eighth of that, rounded up. Other sweeps can come between those. The cell is free if it's in view and the latest sweep crossed it.
 
 Routes, for a body that covers every cell within some distance of its middle. **That this distance is the radius is only tested.**
 - A route goes by allowed steps from the start's cell to the goal's, or to an opening, and its cost is the sum of those steps.
@@ -182,9 +196,10 @@ What calls return:
 - That a ray along an edge counts as almost parallel, and so clears beside all of its length.
 - That the cells a body covers are those that are less than its radius away.
 - That two grids with the same states give the same one of several equally cheap routes.
+- That a margin of 6 keeps walls whole, which is tried in one hall.
 - That the exploring loop stops, which is tried in one house.
 - The wording of failures.
 
 The tests also compare the package with slow models, on generated sweeps and on routes through generated maps. The times under Cost are only measured.
 
-A size or a weight that's outside its range is checked at run time, and panics.
+A size, a weight or a margin that's outside its range is checked at run time, and panics.

@@ -152,7 +152,9 @@ bench/routes.stet searches the whole of a free room, which takes about as long f
 | 1,000 by 1,000 | 100 | 4 s | 3 ms |
 
 ## What's proved
-These hold for every grid and every sweep. A ray's end is whatever `ray.end()` gives, and **that sine and cosine are only tested.** A ray's way is the line between its two ends once they're rounded.
+These hold for every grid and every sweep. A ray's end is whatever `ray.end()` gives, and **that sine and cosine are only tested.** Which cells a ray reaches goes by the line between its two ends once they're rounded.
+
+**The proofs are about the map, which can be wrong about the world.** Rays can wear a hole in a real wall, even with a margin, and a route may then go through it.
 
 Points:
 - A point's cell is its x and y divided by the cell size in floating point, and rounded down. That's so for `cell_at`, the sensor, and both ends of a ray. Only a point that isn't within 2^35 cells of (0, 0) on both axes has no cell.
@@ -166,18 +168,18 @@ Sweeps:
 - A ray changes no cell beyond the one that it ends in, or behind the one that it starts in.
 - A ray never clears a cell that it only touches with its start or its end, within the limit above, and always reaches one that it starts or ends 1/1,000 inside. Both are about its ends before they're rounded.
 - A ray doesn't reach a cell between its ends that it only touches at a corner.
-- A ray's cells join up from its start to its end. The cell that it starts in, and each that it reaches, is the one that it ends in, or shares a side or a corner with that one or with a nearer one that it reaches.
+- A ray's cells join up from its start to its end. From the start's cell, or any that it reaches, you can get to the end's cell by sides and corners, through cells that it reaches.
 - An obstacle only appears in a cell where a ray hit something.
 
 Scrolling and forgetting:
 - A new grid is unknown, and centered on (0, 0). Scrolling centers the window, and keeps the exact evidence of every cell that's still in view. Cells that are out of view are unknown, and they still are when they come into it.
 - Evidence stays within its limits, and a cell's state follows its sign.
-- A cell isn't occupied once the sweeps that have crossed it since the last that hit it weigh more than `occupied_limit`, however the sensor moves. A full pass weighs `pass`, and a light one an eighth of that, rounded up. Other sweeps can come between those. The cell is free if it's in view and the latest sweep crossed it.
+- A moved obstacle is forgotten, however the sensor moves. Once the passes through a cell since its last hit add up to more than `occupied_limit`, it isn't occupied. A full pass counts as `pass`, and a light one as an eighth of that, rounded up. They needn't come one after another. The cell is then free if it's in view and the latest sweep passed through it.
 
-Routes, for a body that covers every cell within some distance of its middle. **That this distance is the radius is only tested.**
+Routes, for a round body that goes from one cell's middle to the next. **That the body's size matches the radius you give is only tested.**
 - A route goes by allowed steps from the start's cell to the goal's, or to an opening, and its cost is the sum of those steps.
 - If allowed steps lead to the goal, or to an opening, a route is found, and none is cheaper. Among equally cheap openings, it ends at the lowest y, and then the lowest x. Every search comes to an end.
-- `first_bad_step` gives the first cell that isn't an allowed step, and none only if there's no such cell. Each route that's found passes it.
+- `first_bad_step` gives the first cell that isn't an allowed step, and none only if there's no such cell. Each route that's found passes it as a whole. The part that's left after some steps may not, even on the same map, if it needs unknown cells that were under the body at the start.
 - A route, or any list that passes that check, never takes the body onto an occupied or unknown cell that it didn't cover at the start. No step takes it nearer, along either axis, to an obstacle that it covers before or after that step. Its middle stays in view.
 - A question is refused for just the reasons under Routes, and its `BadQuestion` names one that applies. It can't change the grid, since the compiler only lets it read that.
 
@@ -196,8 +198,8 @@ What calls return:
 - That a ray along an edge counts as almost parallel, and so clears beside all of its length.
 - That the cells a body covers are those that are less than its radius away.
 - That two grids with the same states give the same one of several equally cheap routes.
-- That a margin of 6 keeps walls whole, which is tried in one hall.
-- That the exploring loop stops, which is tried in one house.
+- That a margin of 6 keeps walls whole, which is tried from the middle of one hall. It didn't when the sensor drove about half a meter from a wall.
+- That the exploring loop stops, which is tried in one house. **In some rooms it never does,** so limit its steps. REVIEWS.md has examples.
 - The wording of failures.
 
 The tests also compare the package with slow models, on generated sweeps and on routes through generated maps. The times under Cost are only measured.

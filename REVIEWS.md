@@ -31,3 +31,43 @@ Each of these follows the rules as they're written, but could hurt a user.
    - Take a closed hall with faces at x = ±10.02, y = -1.48 and y = 3.02, in 420 by 140 cells. A solid partition from y = 1.525 to 1.575 splits it. Make 100 sweeps, with or without noise, from x = -5 in steps of 0.1 along y = 1.225, and then the same along y = 1.875. With a radius of 0.2, `route` from (0, 1) to (0, 2.2) then goes through the partition, near x = -6.3.
 2. **With noise, the loop's other way of stopping may never come.** It returns false only after a sweep that changes no cell at all. In the three rooms, with a margin of 0, a radius of 0.2 and a window too small for them, one run of 16 stood at the window's rim until I stopped it after 50,000 sweeps. With a margin of 6, none stood for more than 36.
 3. **The rest of a route can fail its check, though the map hasn't changed.** With cells of size 1, let (0, 0) to (3, 3) be free, except that (0, 2) and (1, 2) are unknown. With a radius of 0.6, the route from (1, 1) to (2, 2) is (1, 1), (2, 1), (2, 2). After one step, `first_bad_step` of the rest gives 1, and there's no route from there to the goal, since (1, 2) only counted as free from the first start. A robot that can't see under itself can be stopped partway.
+
+## 2027-01-09, of 81be1fb
+### What I tried
+I looked where the review above didn't. The code is the same, so what it found still stands.
+
+- **Forgetting, as a user sees it:** an obstacle is hit, and then the same ray goes past where it stood. I tried each whole degree, from edges, corners and middles, with four cell sizes. That found the bug below.
+- **The exploring loop's answer, and not only whether it ends:** about 700 runs in three rooms, with narrow doors, chairs' legs, short ranges and up to 3 cm of noise. Each returned true, and the body touched nothing. All but two mapped over 95% of the floor, and in those a chair stood in front of a door.
+- **What's only tested:** on 300,000 angles up to 2^53, `end()` was within one last digit of the C library's. 600,000 rays near corners kept to README.md's limits, but for 48 very flat ones, over 1,600 cells long. Those cut a corner by under 1/10,000 of a cell and still reached that cell, which does no harm.
+- **Costs and shipping:** with a margin of 0, sweeps are as fast as before there was one. Searches beat the ticket's times, a grid takes 3 bytes a cell, and settings that are out of range panic. The demos run, and `stet release` passes for the package and for a program that imports it.
+
+### Bug: an obstacle that has moved is never forgotten, if the ray that hit it runs along an edge
+**Input.** Take `Grid.new(21, 21, 1.0)`. Every ray starts at (0, 0), with an angle of `(270.0).to_radians()`. One sweep has a hit of length 2.5, which marks (-1, -3). Then the obstacle is taken away, and each of 1,000 sweeps has a ray of length 8 that hit nothing.
+
+**The right answer** is that no cell is occupied after the third of those, as happens at -90°, which is the same direction. The very ray that found the obstacle now sees far past it, and SPEC.md says that moved obstacles are eventually forgotten. README.md lets a ray along an edge clear either side, but it also says that an obstacle that moves is soon forgotten. Its advice for tile maps doesn't apply, since no wall is on an edge, and the hit is in the middle of a row.
+
+**What it did.** (-1, -3) is still occupied after all 1,000, with its evidence of 17 untouched. The long ray clears (0, -3), beside it.
+
+**It happens with a full scanner too, and blocks routes.** Take `Grid.new(400, 400, 0.05, margin: 6)`, and a corridor whose walls' faces are at x = ±0.32 and y = ±8.02. Each `add_sweep` has 360 exact hits, at 0° to 359°.
+1. Sweep once from each of (0, -4), (0, -3), (0, -2) and (0, -1). With a radius of 0.2, the route from (0, 0) to (0, -4) costs 400.
+2. Sweep 10 times from (0, 0), with a door shut across the corridor at y = -3.52.
+3. Open the door, and sweep 1,000 times from (0, 0).
+
+The rest of the door is forgotten, but (-1, -71) keeps an evidence of 70, and there's no route. With the same rays written as -180° to 179°, the route costs 400 again. In an open room, a crate left that same cell behind, with a margin of 0 or 6, and with or without 1 cm of noise.
+
+It takes a sensor that stays on a cell's edge, as one at (0, 0) or at other round numbers does, and a cell that no other ray crosses. No one range of angles is safe. With cells of 0.05, a hit at 3.52 and then misses of length 8:
+
+| Sensor | Angles at which the obstacle stayed |
+|-|-|
+| (0, 0) or (1, 1) | 270° and -180°, and also 90° and 180° if they've been through a 32-bit float |
+| (0.15, 0.15), (0.3, 0.3) or (0.35, 0.35) | 90°, 180° and -90° |
+| (0.025, 0.025), a cell's middle | None |
+
+The proofs of forgetting still hold, since they only count sweeps that reach the marked cell.
+
+### For the owner to decide
+Each of these follows the rules as they're written, but could hurt a user.
+
+1. **An exact hit on a corner can leave a lasting obstacle too.** With cells of size 1, a hit from (0.5, 0.5) at 135°, of length 2.5√2, marks (-2, 3), which is beside the diagonal. Longer rays along that diagonal never clear it. The same goes for 225° and 315°. Adding 0.01 to the length avoids it, as README.md advises, but it only warns of marking the floor in front.
+2. **The exploring loop gives up at once if the scanner doesn't see all the way round.** With a view of 270° and a radius of 0.2, all 192 runs returned false before their first step, with over half of the floor unknown. The start is an opening, because of the blind wedge behind the robot, and `route_to_unexplored` can't be asked for another. README.md doesn't say that the robot has to see, or turn, all the way round.
+3. **Two costs are higher than a user might expect.** A goal that's out of view is only answered after a search of all that the body can get to, which took 19 s in a free window of 8,000 by 8,000. And Cost leaves out the list of changes: moving a known window of 4,000 by 4,000 right away from its cells peaked at 600 MB, for a grid of 48 MB.

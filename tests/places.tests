@@ -1,0 +1,36 @@
+// Closed places, and what a scanner with no noise measures in them.
+
+import rangemap { Point, Ray }
+
+pub data Rectangle { left: F64, right: F64, bottom: F64, top: F64 }
+
+// The floor's outline is the outer walls' faces, and the solids stand on it.
+pub data Place { floor: Rectangle, solids: List<Rectangle> = [] }
+
+// A rectangle around (0, 0).
+pub fn centered(x: F64, y: F64) -> Rectangle { Rectangle { left: -x, right: x, bottom: -y, top: y } }
+
+// How far along a line it gets into the rectangle, and how far it leaves it. If it misses, the first
+// is the greater.
+fn Rectangle.stretch(self, origin: Point, cos: F64, sin: F64) -> (F64, F64) {
+  (left, right) = ((@left - origin.x) / cos, (@right - origin.x) / cos)
+  (bottom, top) = ((@bottom - origin.y) / sin, (@top - origin.y) / sin)
+  (max(min(left, right), min(bottom, top)), min(max(left, right), max(bottom, top)))
+}
+
+// A hit at the exact distance.
+pub fn Place.measure(self, origin: Point, angle: F64) -> Ray {
+  (cos, sin) = (angle.cos(), angle.sin())
+  var length = @floor.stretch(origin, cos, sin).1
+  for solid in @solids {
+    (near, far) = solid.stretch(origin, cos, sin)
+    if 0.0 <= near <= far { length = min(length, near) }
+  }
+
+  Ray { origin, angle, length, is_hit: true }
+}
+
+// A sweep of `count` rays, which are a degree apart. The first one's angle is in degrees.
+pub fn Place.scan(self, origin: Point, first: F64 = 0.5, count: Size = 360) -> List<Ray> {
+  List.filled_by(count, n => @measure(origin, (first + F64(n)).to_radians()))
+}

@@ -5,8 +5,9 @@ import ./core/body { Body }
 import ./core/rules { a_step_backs_away, a_walk_keeps_standing, cost_of, distance, keeps_away }
 import ./core/window { is_step_toward }
 import ./rangemap {
-  Cell, Grid, Point, Ray, Route, a_crossing_is_no_touch, a_ray_joins_up,
-  an_end_inside_is_a_crossing, is_inside, at_most_touches, crosses, crosses_in_full, hits, is_good,
+  Cell, Grid, Point, Ray, Route, a_crossing_is_no_touch, a_ray_along_an_axis_crosses_its_hit,
+  a_ray_joins_up, an_end_inside_is_a_crossing, is_inside, at_most_touches, crosses, crosses_in_full,
+  goes_through, hits, is_good, is_level, is_upright,
 }
 
 // A cell's middle is never placed in another cell, or far enough off to move a ray from a corner.
@@ -240,6 +241,39 @@ pub fn a_moving_sensor_forgets_it_too(edit grid: Grid, sweeps: [Sweep], cell: Ce
     }
 
     _ = grid.add_sweep(sweep.sensor, sweep.rays) catch _ { continue }
+  }
+}
+
+// A ray along an axis, and its hit, stay in the column or the row that it starts in.
+pub proof fn a_ray_along_an_axis_keeps_to_it(grid: Grid, ray: Ray, start: Cell, end: Cell) {
+  require grid.cell_at(ray.origin) == start, grid.cell_at(ray.end()) == end
+  claim if is_level(ray) { end.y == start.y }
+  claim if is_upright(ray) { end.x == start.x }
+}
+
+// The cell that such a ray hit is free once the same ray has gone through it often enough. Nothing
+// here says where across the axis the sensor stands, or which cells the longer ray reaches.
+pub fn a_hit_along_an_axis_is_forgotten(
+  edit grid: Grid,
+  hit: Ray,
+  cell: Cell,
+  miss: Ray,
+  times: Size,
+) {
+  require grid.cell_at(hit.end()) == cell, grid.window().has(cell)
+  proved require identical(miss, Ray { ..hit, length: miss.length, is_hit: false })
+  proved require is_good(miss, grid.cell_size), goes_through(miss, cell, grid.cell_size)
+  proved require times * grid.weights.pass > grid.weights.occupied_limit
+
+  claim succeeds and grid.state(cell) == :free
+
+  proof a_ray_along_an_axis_crosses_its_hit(hit, miss, cell, grid.cell_size)
+  for done in 0..times {
+    invariant done == 0
+      or grid.evidence(cell) is some(amount)
+        and amount <= max(grid.weights.occupied_limit - done * grid.weights.pass, -1)
+
+    _ = grid.add_rays([miss])
   }
 }
 

@@ -10,8 +10,9 @@ import ./core/ring { Ring }
 import ./core/rules { Rules }
 import ./core/search
 import ./core/segment {
-  Course, Segment, Spot, a_crossing_gets_inside, crossed_cells_join_up, is_rounded_from,
-  is_well_inside, position_of, rounding_stays_inside, stays_out,
+  Course, Segment, Spot, a_crossing_gets_inside, a_straight_segment_crosses, crossed_cells_join_up,
+  gets_well_into, is_rounded_from, is_well_inside, position_of, rounding_gets_into,
+  rounding_stays_inside, stays_out,
 }
 import ./core/steps { Walker }
 import ./core/sweep { Beam }
@@ -507,6 +508,43 @@ pub proof fn an_end_inside_is_a_crossing(ray: Ray, cell: Cell, view: Window, cel
   if is_inside(point, cell, cell_size) and spot_at(point, cell_size) is some(spot) {
     rounding_stays_inside(spot.x, point.x / cell_size, cell.x)
     rounding_stays_inside(spot.y, point.y / cell_size, cell.y)
+  }
+}
+
+// Whether a ray's angle is within a millionth of a radian of the y axis.
+pub spec fn is_upright(ray: Ray) -> Bool { ray.angle.cos().abs() <= 1e-6 }
+
+// The same for the x axis. No angle is both, but the prover doesn't know that.
+pub spec fn is_level(ray: Ray) -> Bool { ray.angle.sin().abs() <= 1e-6 and not is_upright(ray) }
+
+// Whether a level ray gets 1/1,000 of a cell into a cell's column, or an upright one into its row.
+pub spec fn goes_through(ray: Ray, cell: Cell, cell_size: CellSize) -> Bool {
+  (from, to) = (ray.origin, ray.end())
+  (is_level(ray) and gets_well_into(from.x / cell_size, to.x / cell_size, cell.x))
+    or (is_upright(ray) and gets_well_into(from.y / cell_size, to.y / cell_size, cell.y))
+}
+
+pub proof fn a_ray_along_an_axis_crosses_its_hit(
+  hit: Ray,
+  miss: Ray,
+  cell: Cell,
+  cell_size: CellSize,
+) {
+  require identical(miss.origin, hit.origin), identical(miss.angle, hit.angle)
+  require spot_at(hit.end(), cell_size) is some(mark) and mark.cell() == cell
+  require is_good(miss, cell_size), goes_through(miss, cell, cell_size)
+  claim crosses(miss, cell, cell_size)
+
+  spec (from, to) = (miss.origin, miss.end())
+  if spot_at(from, cell_size) is some(start) and spot_at(to, cell_size) is some(end) {
+    spec segment = Segment { start, end, course: course_of(from, to, cell_size) }
+    if is_level(miss) {
+      rounding_gets_into(start.x, end.x, from.x / cell_size, to.x / cell_size, cell.x)
+    } else {
+      rounding_gets_into(start.y, end.y, from.y / cell_size, to.y / cell_size, cell.y)
+    }
+
+    a_straight_segment_crosses(segment, cell)
   }
 }
 

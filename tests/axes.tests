@@ -1,5 +1,7 @@
 // Rays along the axes, and whether a ray clears the mark that it made once the obstacle has gone.
 
+import math { pi }
+import random
 import rangemap { Grid, Point, Ray }
 import ./pictures { at }
 import ./places { Place, Rectangle, centered }
@@ -66,4 +68,69 @@ test "a scanner that's parked on a corner sees that a door has opened" {
 
   for _ in 0..20 { sweep_from(edit grid, open, 0.0) }
   expect grid.route(zero, goal, 0.2)?.cost == 400
+}
+
+const cell_sizes = [1.0, 0.05, 0.1, 0.3, 0.001, 7.0]
+
+type Scale = Int where 0 <= it <= 33
+
+fn one_of(choices: [F64], edit rng: random.Rng) -> F64 { choices[rng.below(choices.size)] }
+
+// A number of cells that's whole, nearly whole, or anything.
+fn cells_within(scale: Scale, edit rng: random.Rng) -> F64 {
+  offset = one_of([0.0, 0.0, 1e-9, 0.0001, 0.0003, 0.5, rng.float()], edit rng)
+  F64(rng.below(2 << scale) - (1 << scale)) + one_of([offset, -offset], edit rng)
+}
+
+// Returns a hit from anywhere, and a grid in which it has marked the middle cell.
+fn any_hit(angle: F64, far: Scale, edit rng: random.Rng) -> (Ray, Grid) {
+  size = one_of(cell_sizes, edit rng)
+  origin = Point { x: cells_within(far, edit rng) * size, y: cells_within(far, edit rng) * size }
+  length = max(cells_within(rng.below(far + 1), edit rng).abs(), 0.001) * size
+  hit = Ray { origin, angle, length, is_hit: true }
+  var grid = Grid.new(3, 3, size)
+  _ = grid.add_sweep(hit.end(), [hit])
+  expect grid.states()[4] == :occupied
+  (hit, grid)
+}
+
+// Whether three sweeps of the same ray, which now goes well past its hit, leave no obstacle.
+fn is_forgotten(hit: Ray, edit grid: Grid, edit rng: random.Rng) -> Bool {
+  length =
+    hit.length + one_of([1.0, 2.5, 1000.0, 1e9 * rng.float() + 1.0], edit rng) * grid.cell_size
+  for _ in 0..3 { _ = grid.add_rays([Ray { ..hit, length, is_hit: false }]) }
+  not grid.states().has(:occupied)
+}
+
+test "a ray along an axis clears its own mark, from anywhere and at any distance" (
+  seed: u32,
+  far: Scale,
+) {
+  var rng = random.new(seed)
+  for quarter in -4..=4 {
+    exact = (90.0 * F64(quarter)).to_radians()
+    near = exact + 0.999e-6 * (2.0 * rng.float() - 1.0)
+    for angle in [exact, F64(F32(exact)), F64(F32(90 * quarter).to_radians()), near] {
+      var (hit, grid) = any_hit(angle, far, edit rng)
+      (start, end) = (try grid.cell_at(hit.origin), try grid.cell_at(hit.end()))
+      expect if quarter % 2 == 0 { end.y == start.y } else { end.x == start.x }
+      expect is_forgotten(hit, edit grid, edit rng)
+    }
+  }
+}
+
+test "a ray at any angle clears its own mark, if it hit 1/1,000 of a cell inside it" (
+  seed: u32,
+  far: Scale,
+) {
+  var rng = random.new(seed)
+  for _ in 0..100 {
+    slant = one_of([1.1e-6, 1e-5, 0.0002, 0.001, pi / 4.0, rng.float()], edit rng)
+    angle = F64(rng.below(9) - 4) * pi / 2.0 + one_of([slant, -slant], edit rng)
+    var (hit, grid) = any_hit(angle, far, edit rng)
+    depths = [hit.end().x, hit.end().y].map(place => (place / grid.cell_size).floor_mod(1.0))
+    if depths.all(depth => 0.001 <= depth <= 0.999) {
+      expect is_forgotten(hit, edit grid, edit rng)
+    }
+  }
 }

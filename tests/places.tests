@@ -8,10 +8,12 @@ pub data Rectangle { left: F64, right: F64, bottom: F64, top: F64 }
 pub data Place { floor: Rectangle, solids: List<Rectangle> = [] }
 
 // A rectangle around (0, 0).
-pub fn centered(x: F64, y: F64) -> Rectangle { Rectangle { left: -x, right: x, bottom: -y, top: y } }
+pub fn centered(x: F64, y: F64) -> Rectangle {
+  Rectangle { left: -x, right: x, bottom: -y, top: y }
+}
 
-// How far along a line it gets into the rectangle, and how far it leaves it. If it misses, the first
-// is the greater.
+// How far along a line it gets into the rectangle, and how far it leaves it. If it misses, the
+// first is the greater.
 fn Rectangle.stretch(self, origin: Point, cos: F64, sin: F64) -> (F64, F64) {
   (left, right) = ((@left - origin.x) / cos, (@right - origin.x) / cos)
   (bottom, top) = ((@bottom - origin.y) / sin, (@top - origin.y) / sin)

@@ -1,7 +1,7 @@
 # Notes
 
 ## Open questions about the spec
-- **What does a light pass take away if the weight of a pass isn't a multiple of 8?** Evidence is a whole number, so here the eighth is rounded up: 1 for weights of 1 to 8, 2 for 9 to 16, and so on. Rounding down would take nothing for a weight under 8. An obstacle near a wall would then never be forgotten, and a light pass would leave an unknown cell at 0, which is occupied.
+None.
 
 ## Rules that must always hold
 1. A sweep updates each cell at most once, however many of its rays reach that cell.
@@ -22,6 +22,8 @@
 16. A ray passes lightly through just those of its cells whose column and row are both within the margin of the cell that it hit, even if that's out of view. A ray that hit nothing passes through all of its cells in full.
 17. A light pass takes away an eighth as much evidence as a full one, rounded up. If one ray of a sweep passes through a cell lightly and another in full, it's a full pass.
 18. With a margin of 0, no pass is light. With any margin, a sweep treats a cell that's outside the margin of all of its hits as it would with a margin of 0.
+19. A ray within a millionth of a radian of an axis stays in the column or the row that its start is in, and so does its hit.
+20. An obstacle that a ray along an axis marked is forgotten once that same ray has gone past it often enough, wherever the sensor stands, within the limit that README.md gives. Where the ray only touches the marked cell with its start, rule 11 wins.
 
 ## Other rules that a user would notice
 - A hit outside the window clears the ray's way through the window, and marks no obstacle.

@@ -48,11 +48,19 @@ Angles are in radians, from the x axis toward the y axis. Each ray has its own o
 
 A point exactly on an edge is in the cell with the greater x or y. That's judged by dividing by the cell size in floating point, so with cells of 0.1, which a float can't hold exactly, 0.5 is in cell 5 but 0.3 is in cell 2.
 
-A ray that runs along an edge clears one side of it, without a gap, and the angle's last digits may choose the side. From (0, 0), a ray at -90° stays in column 0, and one at 270° moves to column -1 halfway.
-
 If your walls lie exactly on cells' edges, as in a tile map:
 - **Add a little to each hit's length,** so that it ends inside the wall. Otherwise it can mark the floor in front.
 - **Don't send a ray along a wall's face,** since that can wear the wall away. A ray can safely start or end on one.
+
+## Rays along an axis
+**A ray whose angle is within a millionth of a radian of an axis goes exactly along it.** So the ray and its hit stay in the column or the row that its start is in, even on an edge. That covers each right angle from -360° to 360°, also after it has been through a 32-bit float. It moves `end()` by at most a millionth of the ray's length.
+
+Once an obstacle has moved, the ray that hit it clears the mark by going past it often enough. For a ray along an axis, that's so wherever the sensor stands. **The limit is that the ray has to get 1/1,000 of a cell into the marked cell.** A hit marks a cell that it only touches, so in three places it can leave a mark that the same ray never clears:
+- **On a corner.** The hit ends within 1/1,000 of a cell of one, and marks a cell beside the ray's way. From (0.5, 0.5) with cells of size 1, a hit at 135° of length 2.5√2 does that.
+- **Beside an edge.** The ray is over a millionth of a radian off an axis, but stays within 1/1,000 of a cell of an edge as it passes the marked cell. It may then clear the other side.
+- **At the sensor.** The hit is less than 1/1,000 of a cell long, and marks a cell that the ray leaves at once. That goes for a ray along an axis too.
+
+Other rays that cross such a cell clear it as usual.
 
 ## A ray's ends
 A ray leaves alone a cell that it only touches with its start or its end, on an edge or a corner, except that a hit always marks the cell that its end is in. The rule is that **a ray reaches a cell that it starts or ends in if it gets 1/4096 of a cell into both that cell's column and its row.** That's judged after the ray's ends are rounded to 1/8192 of a cell.
@@ -68,7 +76,8 @@ A ray leaves alone the cells that it only touches at a corner, as on a diagonal 
 
 - A ray that misses a corner by up to 1/10,000 of a cell goes through it. One that cuts 1/1,000 of a cell deep reaches the cell.
 - A hit that ends on a corner marks whichever of the four cells `cell_at(ray.end())` gives.
-- Going halfway across counts so that a ray along an edge leaves no gap. The price is that rounding can move a ray that's almost parallel to an edge, and within 1/8192 of a cell of it, to the other side. It then reaches cells that it only touched or just missed, in place of those that it was in. From a cell's middle, that never happens to a ray that ends in another middle, or to any that's up to 2,000 cells long.
+- Going halfway across counts so that a ray along an edge leaves no gap. The price is that rounding can move a ray that's almost but not quite parallel to an edge, and within 1/8192 of a cell of it, to the other side. It then reaches cells that it only touched or just missed, in place of those that it was in. From a cell's middle, that never happens to a ray that ends in another middle, or to any that's up to 2,000 cells long.
+- All of that is about the line from `origin` to `end()`. A ray that's aimed less than one row up in a million columns goes along the axis, and so misses the corners on the way to its aim.
 
 ## Evidence
 A cell is unknown until a ray reaches it. After that it's free while its evidence is below 0, and otherwise occupied. So mixed evidence never makes it unknown again, and noise along a wall doesn't look like unexplored space.
@@ -169,12 +178,14 @@ Sweeps:
 - A ray never clears a cell that it only touches with its start or its end, within the limit above, and always reaches one that it starts or ends 1/1,000 inside. Both are about its ends before they're rounded.
 - A ray doesn't reach a cell between its ends that it only touches at a corner.
 - A ray's cells join up from its start to its end. From the start's cell, or any that it reaches, you can get to the end's cell by sides and corners, through cells that it reaches.
+- A ray whose sine or cosine is within a millionth of 0 ends in the row or the column that it starts in.
 - An obstacle only appears in a cell where a ray hit something.
 
 Scrolling and forgetting:
 - A new grid is unknown, and centered on (0, 0). Scrolling centers the window, and keeps the exact evidence of every cell that's still in view. Cells that are out of view are unknown, and they still are when they come into it.
 - Evidence stays within its limits, and a cell's state follows its sign.
-- A moved obstacle is forgotten, however the sensor moves. Once the passes through a cell since its last hit add up to more than `occupied_limit`, it isn't occupied. A full pass counts as `pass`, and a light one as an eighth of that, rounded up. They needn't come one after another. The cell is then free if it's in view and the latest sweep passed through it.
+- A moved obstacle is forgotten if rays reach its cell, however the sensor moves. Once the passes through a cell since its last hit add up to more than `occupied_limit`, it isn't occupied. A full pass counts as `pass`, and a light one as an eighth of that, rounded up. They needn't come one after another. The cell is then free if it's in view and the latest sweep passed through it.
+- A ray along an axis does reach the cell that it hit, wherever it starts, if it gets 1/1,000 of a cell into it along that axis. Enough misses of that kind leave the cell free.
 
 Routes, for a round body that goes from one cell's middle to the next. **That the body's size matches the radius you give is only tested.**
 - A route goes by allowed steps from the start's cell to the goal's, or to an opening, and its cost is the sum of those steps.
@@ -191,7 +202,8 @@ What calls return:
 - The package never panics on arguments that fit their types, unless memory runs out.
 
 ## What's only tested
-- Where `ray.end()` puts a ray's end.
+- Where `ray.end()` puts a ray's end, and that each right angle counts as along an axis.
+- That a ray at any other angle clears its own mark, if it hit 1/1,000 of a cell inside it.
 - That the division is exact for a point on an edge, so that it's in the greater cell.
 - That rounding goes to the nearest 1/8192 of a cell, and the limits under Corners that allow for an inexact angle: 1/10,000, 1/1,000, and those for a ray from a cell's middle.
 - Where the rule for a ray's ends draws its line, between the depths of 1/10,000 and 1/1,000, and below the slope of 1/1,000.

@@ -39,8 +39,22 @@ pub data Ray {
   is_hit: Bool,
 }
 
+// A right angle can't be exact, and its last digits mustn't choose the side of an edge. A 32-bit
+// float puts one of up to 360° out by about a quarter of this, in radians.
+const axis_tolerance = 1e-6
+
+// A ray whose angle is within a millionth of a radian of an axis goes exactly along it.
 pub fn Ray.end(self) -> Point {
-  Point { x: @origin.x + @length * @angle.cos(), y: @origin.y + @length * @angle.sin() }
+  (cos, sin) = (@angle.cos(), @angle.sin())
+  if cos.abs() <= axis_tolerance {
+    return Point { ..@origin, y: @origin.y + @length * sin.sign() }
+  }
+
+  if sin.abs() <= axis_tolerance {
+    return Point { ..@origin, x: @origin.x + @length * cos.sign() }
+  }
+
+  Point { x: @origin.x + @length * cos, y: @origin.y + @length * sin }
 }
 
 // A ray that can't be placed on the grid. `index` is its position in the sweep.

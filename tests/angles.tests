@@ -31,7 +31,7 @@ test "a hit marks the cell that it's aimed at, however many whole turns are adde
 // The cosines and sines come from the C library.
 test "a ray ends where another library puts it, for small and large angles" {
   (angle, cos, sin) = each(
-    (1e-9, 1.0, 1e-9),
+    (1.01e-6, 0.99999999999949, 1.0099999999998283e-6),
     (1.0, 0.5403023058681398, 0.8414709848078965),
     (-4.0, -0.6536436208636119, 0.7568024953079282),
     (1000.0, 0.5623790762907029, 0.8268795405320025),
@@ -43,6 +43,16 @@ test "a ray ends where another library puts it, for small and large angles" {
   end = Ray { origin: Point { x: 3.0, y: -7.0 }, angle, length: 100.0, is_hit: true }.end()
   expect (end.x - (3.0 + 100.0 * cos)).abs() < 1e-13
   expect (end.y - (-7.0 + 100.0 * sin)).abs() < 1e-13
+}
+
+test "a ray within a millionth of a radian of an axis ends on it, at its whole length" {
+  (quarter, off) = (each(-4..=4), each(0.0, 1e-9, 0.99e-6, -0.99e-6))
+  ray = Ray { origin, angle: F64(quarter) * tau / 4.0 + off, length: 100.0, is_hit: true }
+  (x, y) = [(100.5, 0.5), (0.5, 100.5), (-99.5, 0.5), (0.5, -99.5)][quarter.floor_mod(4)]
+  expect ray.end() == Point { x, y }
+
+  beside = Ray { ..ray, angle: F64(quarter) * tau / 4.0 + each(1.01e-6, -1.01e-6) }.end()
+  expect beside.x != origin.x and beside.y != origin.y
 }
 
 test "an angle of 2^53 is the last that's accepted" {

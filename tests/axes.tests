@@ -70,6 +70,23 @@ test "a scanner that's parked on a corner sees that a door has opened" {
   expect grid.route(zero, goal, 0.2)?.cost == 400
 }
 
+// Whether a hit leaves an obstacle that the same ray hasn't cleared after going past it 20 times.
+fn stays(origin: Point, angle: F64, length: F64) -> Bool {
+  var grid = Grid.new(21, 21, 1.0)
+  _ = grid.add_rays([Ray { origin, angle, length, is_hit: true }])
+  for _ in 0..20 {
+    _ = grid.add_rays([Ray { origin, angle, length: 8.0, is_hit: false }])
+  }
+
+  grid.states().has(:occupied)
+}
+
+test "a mark can stay if the ray only touches that cell, in the three ways that README.md gives" {
+  expect stays(Point { x: 0.5, y: 0.5 }, (135.0).to_radians(), 2.5 * 2.0.sqrt())
+  expect stays(zero, -pi / 2.0 - 1e-5, 2.5)
+  expect stays(zero, -pi / 2.0, 0.0)
+}
+
 const cell_sizes = [1.0, 0.05, 0.1, 0.3, 0.001, 7.0]
 
 type Scale = Int where 0 <= it <= 33

@@ -18,16 +18,23 @@ fn cell_within(scale: Scale, edit rng: random.Rng) -> Cell {
   Cell { x: number_within(scale, edit rng), y: number_within(scale, edit rng) }
 }
 
-// Sends a ray from one cell's middle, `times` as far as the middle that's `run` and `rise` cells
-// away. Then checks each cell in the grid's view.
-fn expect_aimed_ray(edit grid: Grid, start: Cell, run: Int, rise: Int, times: F64, is_hit: Bool) {
+// A ray that's aimed within a millionth of a radian of an axis goes along it.
+fn straightened(run: Int, rise: Int) -> (Int, Int) {
+  if 1_000_000 * rise.abs() <= run.abs() { return (run, 0) }
+  if 1_000_000 * run.abs() <= rise.abs() { (0, rise) } else { (run, rise) }
+}
+
+// Sends a ray from one cell's middle, `times` as far as the middle that's `dx` and `dy` cells away.
+// Then checks each cell in the grid's view.
+fn expect_aimed_ray(edit grid: Grid, start: Cell, dx: Int, dy: Int, times: F64, is_hit: Bool) {
   ray = Ray {
     origin: grid.center_of(start),
-    angle: F64(rise).atan2(F64(run)),
-    length: times * F64(run).hypot(F64(rise)) * grid.cell_size,
+    angle: F64(dy).atan2(F64(dx)),
+    length: times * F64(dx).hypot(F64(dy)) * grid.cell_size,
     is_hit,
   }
 
+  (run, rise) = straightened(dx, dy)
   _ = grid.add_rays([ray])
   end = grid.cell_at(ray.end()) else panic("the ray leaves the world")
 

@@ -106,10 +106,12 @@ test "a ray that starts or ends on a wall's face leaves it alone, whichever cell
   expect walls_left([left, right], miss(2.999, 0.5, pi, 2.5)) == [left, right]
 }
 
-test "a ray along an edge clears one side of it, and the angle's last digits choose which" {
+test "a ray along an edge clears the side that its start is in" {
   (left, right) = (Cell { x: -1, y: -3 }, Cell { x: 0, y: -3 })
   expect walls_left([left, right], miss(0.0, 0.0, -pi / 2.0, 3.7)) == [left]
-  expect walls_left([left, right], miss(0.0, 0.0, 3.0 * pi / 2.0, 3.7)) == [right]
+  expect walls_left([left, right], miss(0.0, 0.0, 3.0 * pi / 2.0, 3.7)) == [left]
+  expect walls_left([left, right], miss(-1e-9, 0.0, each(-pi / 2.0, 3.0 * pi / 2.0), 3.7))
+    == [right]
 }
 
 test "a ray that starts on a face runs along it if its slope is within 1/4096, and not otherwise" {

@@ -85,11 +85,16 @@ fn cell_of(point: Point) -> Cell {
   }
 }
 
+// A ray within a millionth of a radian of an axis goes along it.
 fn end_of(ray: Ray) -> Point {
-  Point {
-    x: ray.origin.x + ray.length * ray.angle.cos(),
-    y: ray.origin.y + ray.length * ray.angle.sin(),
+  right_angle = (ray.angle / (tau / 4.0)).round() * tau / 4.0
+  (cos, sin) = if (ray.angle - right_angle).abs() <= 1e-6 {
+    (right_angle.cos().round(), right_angle.sin().round())
+  } else {
+    (ray.angle.cos(), ray.angle.sin())
   }
+
+  Point { x: ray.origin.x + ray.length * cos, y: ray.origin.y + ray.length * sin }
 }
 
 // A ray reaches the cells that it gets 1/4096 of a cell inside or halfway across, unless it only

@@ -22,25 +22,37 @@ const plan: List<Text> = [
   "####################################",
 ]
 
-// Stands in for a real robot. `range` is how far its scanner sees, in meters.
-type Robot { position: Point, radius: F64, range: F64, steps: Int = 0 }
+// The tests give the robot other places and other scanners through this.
+port Scanner {
+  scan(origin: Point) -> List<Ray>
+}
+
+// Stands in for a real robot.
+type Robot { position: Point, radius: F64, steps: Int = 0 }
 
 fn Robot.drive_to(edit self, point: Point) {
   @position = point
   @steps += 1
 }
 
-fn Robot.scan(self) -> List<Ray> {
-  List.filled_by(120, n => {
-    angle = tau * (F64(n) + 0.5) / 120.0
-    var ray = Ray { origin: @position, angle, length: 0.0, is_hit: false }
-    while ray.length < @range and not ray.is_hit {
-      ray.length += 0.02
-      ray.is_hit = is_solid(ray.end())
-    }
+fn Robot.scan(self) -> List<Ray> { Scanner.scan(@position) }
 
-    ray
-  })
+// A scanner in the house. `range` is how far it sees, in meters.
+type InHouse { range: F64 }
+
+InHouse is Scanner {
+  fn scan(self, origin: Point) -> List<Ray> {
+    List.filled_by(120, n => {
+      angle = tau * (F64(n) + 0.5) / 120.0
+      var ray = Ray { origin, angle, length: 0.0, is_hit: false }
+      while ray.length < @range and not ray.is_hit {
+        ray.length += 0.02
+        ray.is_hit = is_solid(ray.end())
+      }
+
+      ray
+    })
+  }
 }
 
 // The plan's middle is at (0, 0).
@@ -86,8 +98,8 @@ fn draw(grid: Grid) {
 
 fn main() {
   var grid = blank_grid()
-  var robot = Robot { position: grid.center_of(Cell { x: -13, y: 3 }), radius: 0.3, range: 1.5 }
-  is_done = explore(edit grid, edit robot)
+  var robot = Robot { position: grid.center_of(Cell { x: -13, y: 3 }), radius: 0.3 }
+  is_done = with Scanner = InHouse { range: 1.5 } { explore(edit grid, edit robot) }
   outcome = if is_done { "Nothing is left to explore" } else { "The scanner can't see the way on" }
   Console.print("{outcome}, after {robot.steps} steps:")
   draw(grid)

@@ -1,5 +1,8 @@
-fn robot_in(grid: Grid, radius: F64, range: F64) -> Robot {
-  Robot { position: grid.center_of(Cell { x: -13, y: 3 }), radius, range }
+import rangemap { Margin }
+import /tests/places { Place, Rectangle, centered }
+
+fn robot_in(grid: Grid, radius: F64) -> Robot {
+  Robot { position: grid.center_of(Cell { x: -13, y: 3 }), radius }
 }
 
 // The floor that's still unknown, from left to right.
@@ -16,9 +19,10 @@ fn unseen_floor(grid: Grid) -> List<Cell> {
   cells
 }
 
-test "the robot maps each room that it can get into, and then stops" {
+test "the robot maps each room that it can get into, and then stops"
+    with Scanner = InHouse { range: 1.5 } {
   var grid = blank_grid()
-  var robot = robot_in(grid, radius: 0.3, range: 1.5)
+  var robot = robot_in(grid, radius: 0.3)
   expect explore(edit grid, edit robot)
 
   narrow_door = Cell { x: 7, y: 0 }
@@ -26,15 +30,64 @@ test "the robot maps each room that it can get into, and then stops" {
   expect not grid.frontier().is_empty()
 }
 
-test "a smaller robot maps the whole house" {
+test "a smaller robot maps the whole house" with Scanner = InHouse { range: 1.5 } {
   var grid = blank_grid()
-  var robot = robot_in(grid, radius: 0.1, range: 1.5)
+  var robot = robot_in(grid, radius: 0.1)
   expect explore(edit grid, edit robot)
   expect unseen_floor(grid).is_empty()
 }
 
-test "the loop stops if the scanner can't see past the robot's rim" {
+test "the loop stops if the scanner can't see past the robot's rim"
+    with Scanner = InHouse { range: 0.2 } {
   var grid = blank_grid()
-  var robot = robot_in(grid, radius: 0.3, range: 0.2)
+  var robot = robot_in(grid, radius: 0.3)
   expect not explore(edit grid, edit robot)
+}
+
+// A scanner with no noise.
+type InPlace { place: Place, sweeps: Int = 0 }
+
+InPlace is Scanner {
+  fn scan(edit self, origin: Point) -> List<Ray> {
+    @sweeps += 1
+    if @sweeps > 5000 { panic("the loop is still going after 5,000 sweeps") }
+    if not @place.has_floor_at(origin) { panic("the robot has driven into a wall") }
+    @place.scan(origin)
+  }
+}
+
+fn expect_mapped(take scanner: InPlace, margin: Margin, radius: F64) {
+  var grid = Grid.new(200, 200, 0.05, margin: margin)
+  var robot = Robot { position: Point { x: 0.025, y: 0.025 }, radius }
+  place = scanner.place
+  is_done = with Scanner = take scanner { explore(edit grid, edit robot) }
+  expect is_done == (grid.route_to_unexplored(robot.position, radius) is none)
+
+  for y in -100..100 {
+    for x in -100..100 {
+      cell = Cell { x, y }
+      if place.has_floor_at(grid.center_of(cell), clearance: 0.1) {
+        expect grid.state(cell) != :unknown
+      }
+    }
+  }
+}
+
+// The wall between them has a door of 60 cm.
+fn two_rooms() -> Place {
+  wall = Rectangle { left: 1.01, right: 1.11, bottom: -2.01, top: 2.01 }
+  solids: List<Rectangle> = [Rectangle { ..wall, top: 0.2 }, Rectangle { ..wall, bottom: 0.8 }]
+  Place { floor: centered(4.01, 2.01), solids }
+}
+
+test "the loop maps a corridor and stops, though its far walls keep wearing away" {
+  expect_mapped(InPlace { place: Place { floor: centered(4.02, 0.52) } }, margin: 6, radius: 0.1)
+}
+
+test "the loop maps a room and stops, with no margin and a body of no size" {
+  expect_mapped(InPlace { place: Place { floor: centered(3.01, 3.01) } }, margin: 0, radius: 0.0)
+}
+
+test "the loop maps two rooms and stops, with no margin" {
+  expect_mapped(InPlace { place: two_rooms() }, margin: 0, radius: 0.15)
 }

@@ -12,6 +12,15 @@ pub fn centered(x: F64, y: F64) -> Rectangle {
   Rectangle { left: -x, right: x, bottom: -y, top: y }
 }
 
+fn Rectangle.has(self, point: Point, slack: F64) -> Bool {
+  @left - slack <= point.x <= @right + slack and @bottom - slack <= point.y <= @top + slack
+}
+
+// Whether a point is on the floor, and that far from every wall along either axis.
+pub fn Place.has_floor_at(self, point: Point, clearance: F64 = 0.0) -> Bool {
+  @floor.has(point, -clearance) and not @solids.any(solid => solid.has(point, clearance))
+}
+
 // How far along a line it gets into the rectangle, and how far it leaves it. If it misses, the
 // first is the greater.
 fn Rectangle.stretch(self, origin: Point, cos: F64, sin: F64) -> (F64, F64) {

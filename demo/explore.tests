@@ -44,15 +44,27 @@ test "the loop stops if the scanner can't see past the robot's rim"
   expect not explore(edit grid, edit robot)
 }
 
-// A scanner with no noise.
-type InPlace { place: Place, sweeps: Int = 0 }
+// A scanner with no noise. It sees `view` degrees around `heading`, with a ray for each, and unless
+// that's all the way round, it turns to face the way of each step.
+type InPlace {
+  place: Place,
+  view: Size = 360,
+  heading: F64 = 0.0,
+  last: Point? = none,
+  sweeps: Int = 0,
+}
 
 InPlace is Scanner {
   fn scan(edit self, origin: Point) -> List<Ray> {
     @sweeps += 1
     if @sweeps > 5000 { panic("the loop is still going after 5,000 sweeps") }
     if not @place.has_floor_at(origin) { panic("the robot has driven into a wall") }
-    @place.scan(origin)
+    if @view < 360 and @last is some(last) and last != origin {
+      @heading = (origin.y - last.y).atan2(origin.x - last.x).to_degrees()
+    }
+
+    @last = origin
+    @place.scan(origin, first: @heading + 0.5 - F64(@view / 2), count: @view)
   }
 }
 
@@ -90,4 +102,8 @@ test "the loop maps a room and stops, with no margin and a body of no size" {
 
 test "the loop maps two rooms and stops, with no margin" {
   expect_mapped(InPlace { place: two_rooms() }, margin: 0, radius: 0.15)
+}
+
+test "the loop maps two rooms with a scanner that can't see behind the robot" {
+  expect_mapped(InPlace { place: two_rooms(), view: 270 }, margin: 6, radius: 0.2)
 }

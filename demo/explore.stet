@@ -42,12 +42,14 @@ type InHouse { range: F64 }
 
 InHouse is Scanner {
   fn scan(self, origin: Point) -> List<Ray> {
+    steps = (@range / 0.02).ceil().to_int() else panic("the range is too long")
     List.filled_by(120, n => {
       angle = tau * (F64(n) + 0.5) / 120.0
       var ray = Ray { origin, angle, length: 0.0, is_hit: false }
-      while ray.length < @range and not ray.is_hit {
+      for _ in 0..steps {
         ray.length += 0.02
         ray.is_hit = is_solid(ray.end())
+        if ray.is_hit { break }
       }
 
       ray
@@ -65,6 +67,8 @@ fn is_solid(point: Point) -> Bool {
 
 // Returns true when nothing is left to explore, or false if the scanner can't see what is.
 fn explore(edit grid: Grid, edit robot: Robot) -> Bool {
+  claim terminates  // Whatever the scanner reports.
+
   loop {
     changes = grid.add_rays(robot.scan())
     route = grid.route_to_unexplored(robot.position, robot.radius) else return true

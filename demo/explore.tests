@@ -1,4 +1,6 @@
-import rangemap { Margin }
+import random
+import rangemap { Margin, Weights }
+import /tests/pictures { at, dot }
 import /tests/places { Place, Rectangle, centered }
 
 fn robot_in(grid: Grid, radius: F64) -> Robot {
@@ -106,4 +108,72 @@ test "the loop maps two rooms and stops, with no margin" {
 
 test "the loop maps two rooms with a scanner that can't see behind the robot" {
   expect_mapped(InPlace { place: two_rooms(), view: 270 }, margin: 6, radius: 0.2)
+}
+
+type Eighths = Int where 0 <= it <= 12
+
+fn cells_in_view(grid: Grid) -> List<Cell> {
+  view = grid.window()
+  List.filled_by(
+    view.width * view.height,
+    n => at(view.left + n % view.width, view.bottom + n / view.width),
+  )
+}
+
+// A scanner that reports obstacles coming and going all over the window.
+type Erratic { blank: Grid, rng: random.Rng, sweeps: Int = 0 }
+
+Erratic is Scanner {
+  fn scan(edit self, _origin: Point) -> List<Ray> {
+    // That's enough for a route to each of the 49 cells, by way of all the others.
+    @sweeps += 1
+    if @sweeps > 50 * 49 { panic("the loop is still going") }
+    cells_in_view(@blank).map(cell => dot(@blank, cell, is_hit: @rng.below(4) == 0))
+  }
+}
+
+test "the loop ends whatever the scanner reports, and says whether an opening is left" (
+  seed: u32,
+  eighths: Eighths,
+) {
+  // With these weights, a cell's state is whatever the latest sweep said.
+  var grid = Grid.new(7, 7, 1.0, Weights { hit: 2, pass: 2, occupied_limit: 1, free_limit: 1 })
+  var robot = Robot { position: grid.center_of(at(0, 0)), radius: F64(eighths) / 8.0 }
+  scanner = Erratic { blank: grid, rng: random.new(seed) }
+  is_done = with Scanner = take scanner { explore(edit grid, edit robot) }
+  expect is_done == (grid.route_to_unexplored(robot.position, robot.radius) is none)
+}
+
+// A scanner that sees nothing, and remembers where it has been.
+type Blind { origins: List<Point> = [] }
+
+Blind is Scanner {
+  fn scan(edit self, origin: Point) -> List<Ray> {
+    @origins.push(origin)
+    []
+  }
+}
+
+test "on a map that never changes, the loop goes to each opening that it can before it gives up" (
+  seed: u32,
+  eighths: Eighths,
+) {
+  // The body starts on free cells, so it has the same openings wherever it's asked from.
+  var grid = Grid.new(9, 9, 1.0), rng = random.new(seed), rays = List<Ray>()
+  for cell in cells_in_view(grid) {
+    draw = if max(cell.x.abs(), cell.y.abs()) <= 1 { 2 } else { rng.below(8) }
+    if draw != 0 { rays.push(dot(grid, cell, is_hit: draw == 1)) }
+  }
+
+  _ = grid.add_rays(rays)
+  (start, radius) = (grid.center_of(at(0, 0)), F64(eighths) / 8.0)
+  openings = cells_in_view(grid).map(cell => grid.center_of(cell)).filter(point => {
+    grid.route(start, point, radius) is not none
+      and grid.route_to_unexplored(point, radius)?.cost == 0
+  })
+
+  var robot = Robot { position: start, radius }, scanner = Blind {}
+  is_done = with Scanner = edit scanner { explore(edit grid, edit robot) }
+  expect is_done == openings.is_empty()
+  expect openings.all(point => scanner.origins.has(point))
 }

@@ -16,7 +16,7 @@ None.
 10. Every call puts a point in the same cell, which for a point on an edge is the one with the greater x or y.
 11. A ray never clears a cell that it only touches with its start or its end, whichever way it points, within the limit that README.md gives.
 12. A route never takes the body onto an occupied or unknown cell that it didn't cover at the start, or nearer to an obstacle that it covers.
-13. If allowed steps lead to the goal, or to an opening, a route is found, and none is cheaper.
+13. If allowed steps lead to the goal, or to an opening that isn't among those given as tried, a route is found, and none is cheaper.
 14. The same states and the same question always give the same route.
 15. Asking for a route, or checking one, changes nothing in the map.
 16. A ray passes lightly through just those of its cells whose column and row are both within the margin of the cell that it hit, even if that's out of view. A ray that hit nothing passes through all of its cells in full.

@@ -35,7 +35,7 @@ demo/main.stet drives a robot down a hall, and draws its map as a crate is found
 | `evidence(cell)` | Gives the whole number behind a cell's state, or none if it's unknown. |
 | `frontier()`, `is_frontier(cell)` | Finds the edges of unexplored space: free cells that share a side with an unknown one. |
 | `route(start, goal, radius)` | Gives the cheapest `Route { cells, cost }` between two points' cells, or none. |
-| `route_to_unexplored(start, radius)` | Gives the cheapest route to an opening, or none if nothing is left to explore. |
+| `route_to_unexplored(start, radius, tried)` | Gives the cheapest route to an opening, or none if nothing is left to explore. `tried` is optional. |
 | `first_bad_step(cells, radius)` | Gives the position of the first cell that isn't an allowed step, or none if the route is still good. |
 | `window()` | Says which cells are in view. |
 | `cell_at(point)`, `center_of(cell)` | Converts between points and cells. Scrolling never renumbers a cell. |
@@ -114,7 +114,7 @@ A diagonal step is allowed only if both ways of making it in two side steps are.
 
 A route's `cells` are in order, with both ends. Within one cell, that's one cell at cost 0. Having no route, as to a goal that's out of view, isn't a failure. The same states and the same question always give the same route.
 
-**An opening** is a cell from which some side step is stopped by unknown cells alone. It may be the start. Among equally cheap ones, `route_to_unexplored` takes the lowest y, and then the lowest x. Unlike a frontier, an opening allows for the body's size.
+**An opening** is a cell from which some side step is stopped by unknown cells alone. It may be the start. Among equally cheap ones, `route_to_unexplored` takes the lowest y, and then the lowest x. Unlike a frontier, an opening allows for the body's size. To pass over some openings, give it their cells as `tried`, a `Set<Cell>`. The route then ends at none of those, though it may go through them.
 
 `first_bad_step` counts from 0, and takes the list's first cell as the start. So pass it the part of the route that's left, from the cell that the robot is in.
 
@@ -189,7 +189,7 @@ Scrolling and forgetting:
 
 Routes, for a round body that goes from one cell's middle to the next. **That the body's size matches the radius you give is only tested.**
 - A route goes by allowed steps from the start's cell to the goal's, or to an opening, and its cost is the sum of those steps.
-- If allowed steps lead to the goal, or to an opening, a route is found, and none is cheaper. Among equally cheap openings, it ends at the lowest y, and then the lowest x. Every search comes to an end.
+- If allowed steps lead to the goal, or to an opening, a route is found, and none is cheaper. Among equally cheap openings, it ends at the lowest y, and then the lowest x. Only the openings that aren't in `tried` count. Every search comes to an end.
 - `first_bad_step` gives the first cell that isn't an allowed step, and none only if there's no such cell. Each route that's found passes it as a whole. The part that's left after some steps may not, even on the same map, if it needs unknown cells that were under the body at the start.
 - A route, or any list that passes that check, never takes the body onto an occupied or unknown cell that it didn't cover at the start. No step takes it nearer, along either axis, to an obstacle that it covers before or after that step. Its middle stays in view.
 - A question is refused for just the reasons under Routes, and its `BadQuestion` names one that applies. It can't change the grid, since the compiler only lets it read that.

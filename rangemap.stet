@@ -315,21 +315,28 @@ pub fn Grid.route(self, start: Point, goal: Point, radius: F64) -> Route? fails 
 }
 
 // Returns the cheapest route to an opening, which is a cell from which some side step is stopped
-// by unknown cells alone. Ties go to the lowest y, and then the lowest x. Returns none if this body
-// has nothing left to explore from here.
-pub fn Grid.route_to_unexplored(self, start: Point, radius: F64) -> Route? fails BadQuestion {
+// by unknown cells alone. Ties go to the lowest y, and then the lowest x. It doesn't end at a cell
+// that's in `tried`, though it may go through one. Returns none if this body has nothing else left
+// to explore from here.
+pub fn Grid.route_to_unexplored(self, start: Point, radius: F64, tried: Set<Cell> = Set()) -> Route?
+    fails BadQuestion {
   spec problem = @problem_with(@cell_at(start), radius)
 
   claim succeeds == (problem is none)
   claim if fails bad { bad == problem }
   claim if succeeds {
-    @rules(@cell_at(start), radius) is some(rules) and search.is_best(result, :opening, rules)
+    @rules(@cell_at(start), radius) is some(rules)
+      and search.is_best(result, :opening(tried), rules)
+  }
+
+  claim if succeeds and result is some(route) {
+    route.cells.last() is some(end) and @window().has(end) and not tried.has(end)
   }
 
   claim terminates
 
   body = body_of(radius, @cell_size)
-  search.cheapest_route(@walker(body, @cell_at(start)), :opening)
+  search.cheapest_route(@walker(body, @cell_at(start)), :opening(tried))
 }
 
 // Checks a route for a round body that starts in the first cell. Returns the position of the first

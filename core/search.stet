@@ -10,7 +10,8 @@ import ./window { Cell, precedes }
 // `cells` has both ends. A side step costs 5, and a diagonal one 7.
 pub data Route { cells: List<Cell>, cost: Int }
 
-pub type Target = goal(Cell) | opening
+// An opening is only a target if it isn't in the set.
+pub type Target = goal(Cell) | opening(read Set<Cell>)
 
 // A cell that's waiting for its steps to be tried.
 data Entry { cost: Cost, cell: Cell }
@@ -21,7 +22,7 @@ pub spec fn Target.has(self, cell: Cell, rules: Rules) -> Bool {
   opaque
   match self {
     :goal(goal) => cell == goal
-    :opening => rules.is_opening(cell)
+    :opening(tried) => rules.is_opening(cell) and not tried.has(cell)
   }
 }
 
@@ -56,6 +57,10 @@ pub fn cheapest_route(walker: Walker, target: Target) -> Route? {
   spec rules = walker.rules()
 
   claim is_best(result, target, rules)
+  claim if result is some(route) {
+    route.cells.last() is some(end) and rules.ring.window.has(end)
+  }
+
   claim terminates
 
   var search = Search { costs: CostMap.new(walker.ring.window), queue: Heap() }
@@ -99,7 +104,7 @@ fn is_target(cell: Cell, target: Target, costs: CostMap, walker: Walker) -> Bool
 
   match target {
     :goal(goal) => cell == goal
-    :opening => is_opening(cell, costs, walker)
+    :opening(tried) => is_opening(cell, costs, walker) and not tried.has(cell)
   }
 }
 

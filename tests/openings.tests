@@ -40,6 +40,14 @@ test "a tie goes to the lowest y, and then to the lowest x" {
     == Route { cells: [at(1, 1), at(0, 1)], cost: 5 }
 }
 
+test "a route ends at no opening that has been tried, but can go through one" {
+  (grid, start) = (pictured(["#?#?#", "#...#", "#####"]), middle(1, 1))
+  expect grid.route_to_unexplored(start, 0.0, Set.of([at(3, 1), at(50, 0)]))?.cost == 0
+  expect grid.route_to_unexplored(middle(3, 1), 0.0, Set.of([at(3, 1), at(2, 1)]))
+    == Route { cells: along(3, 1, 1), cost: 10 }
+  expect grid.route_to_unexplored(start, 0.0, Set.of([at(1, 1), at(3, 1)])) is none
+}
+
 test "an obstacle that a step backs away from doesn't hide an opening" {
   grid = pictured(["#..", "#..", "#.."])
   expect grid.route_to_unexplored(middle(1, 1), 1.0) == Route { cells: [at(1, 1)], cost: 0 }

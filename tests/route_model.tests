@@ -145,6 +145,22 @@ test "the route to unexplored space ends at the model's first cheapest opening" 
   if found is some(route) and best is some(entry) { expect model.accepts(route, entry.key) }
 }
 
+test "openings that have been tried are passed over, in the model's order" (seed: u32) {
+  model = any_model(seed)
+  openings = model.costs().entry_list().filter(entry => model.is_opening(entry.key))
+  var tried = Set<Cell>()
+  start = middle(model.start.x, model.start.y)
+  for entry in openings.sorted_by(entry => (entry.value, entry.key.y, entry.key.x)) {
+    expect model.grid.route_to_unexplored(start, model.radius, tried) is some(route)
+      and route.cost == entry.value
+      and model.accepts(route, entry.key)
+
+    tried.add(entry.key)
+  }
+
+  expect model.grid.route_to_unexplored(start, model.radius, tried) is none
+}
+
 test "a route is found whenever the model has one, and is as cheap" (seed: u32) {
   model = any_model(seed)
   costs = model.costs()

@@ -24,6 +24,8 @@ None.
 18. With a margin of 0, no pass is light. With any margin, a sweep treats a cell that's outside the margin of all of its hits as it would with a margin of 0.
 19. A ray within a millionth of a radian of an axis stays in the column or the row that its start is in, and so does its hit.
 20. An obstacle that a ray along an axis marked is forgotten once that same ray has gone past it often enough, wherever the sensor stands, within the limit that README.md gives. Where the ray only touches the marked cell with its start, rule 11 wins.
+21. In a window that doesn't scroll, the exploring loop ends, whatever the scanner reports, and with no fixed limit on its steps.
+22. The loop doesn't give up while there's an opening that the body can get to and that it hasn't set out for. It returns true only if the body can get to no opening at all, and otherwise false.
 
 ## Other rules that a user would notice
 - A hit outside the window clears the ray's way through the window, and marks no obstacle.

@@ -124,12 +124,13 @@ A question fails with a `BadQuestion`: `:bad_radius` if that's negative, isn't a
 `Robot` is your own type here. demo/explore.stet runs this loop in a house.
 
 ```stet
-// Returns true when nothing is left to explore, or false if the scanner can't see what is.
+// Returns true if no opening is left that the robot can get to, or false if it has tried all those.
 fn explore(edit grid: Grid, edit robot: Robot) -> Bool {
+  var tried = Set<Cell>()
   loop {
-    changes = grid.add_rays(robot.scan())
-    route = grid.route_to_unexplored(robot.position, robot.radius) else return true
-    if route.cost == 0 and changes.is_empty() { return false }
+    _ = grid.add_rays(robot.scan())
+    route = grid.route_to_unexplored(robot.position, robot.radius, tried) else break
+    tried.add(route.cells[route.cells.size - 1])
 
     for at in 1..route.cells.size {
       robot.drive_to(grid.center_of(route.cells[at]))
@@ -137,11 +138,15 @@ fn explore(edit grid: Grid, edit robot: Robot) -> Bool {
       if grid.first_bad_step(route.cells[at..], robot.radius) is not none { break }
     }
   }
+
+  grid.route_to_unexplored(robot.position, robot.radius) is none
 }
 ```
 
-- **Use a window that holds the whole place, and don't scroll it.** A cell that leaves the view becomes unknown again, so with `add_sweep` the robot could go back and forth for ever.
-- **Stop at a route of cost 0 when a sweep shows nothing new,** as the loop does. The robot is at an opening that it can't see into, such as the window's rim, and asking again gives the same answer.
+- **An opening counts as tried once the robot has set out for it,** even if it's already there, or the route is blocked on the way. It never sets out for the same cell twice, so the loop ends whatever the scanner reports. If you think that a blocked way has cleared, call `explore` again.
+- **False doesn't always mean that floor is unmapped.** The openings that are left may be ones that the scanner can't see into, such as the window's rim, or holes that rays wore in a far wall.
+- **The scanner needn't see all the way round,** if the robot turns as it drives. But it has to show enough free floor for the body's first step.
+- **Use a window that holds the whole place, and don't scroll it.** A cell that leaves the view becomes unknown again, so with `add_sweep` the robot would explore the same floor twice, and the loop might never end.
 
 ## Cost
 A grid takes about 3 bytes a cell, and with a sweep under way, up to 100 more for each row. So a long, thin window is cheaper if it's wide than if it's tall. A margin adds about 40 bytes a row to a sweep, and up to a bit for each cell.
@@ -193,6 +198,7 @@ Routes, for a round body that goes from one cell's middle to the next. **That th
 - `first_bad_step` gives the first cell that isn't an allowed step, and none only if there's no such cell. Each route that's found passes it as a whole. The part that's left after some steps may not, even on the same map, if it needs unknown cells that were under the body at the start.
 - A route, or any list that passes that check, never takes the body onto an occupied or unknown cell that it didn't cover at the start. No step takes it nearer, along either axis, to an obstacle that it covers before or after that step. Its middle stays in view.
 - A question is refused for just the reasons under Routes, and its `BadQuestion` names one that applies. It can't change the grid, since the compiler only lets it read that.
+- The exploring loop, as demo/explore.stet has it, comes to an end whatever the scanner reports. That assumes that each scan returns. A bad ray ends it with a `BadRay`.
 
 What calls return:
 - The changes are exactly the cells whose state the call changed, each once, with the right states. Those that left the view come first, and each of the two groups goes row by row from the bottom left.
@@ -211,7 +217,7 @@ What calls return:
 - That the cells a body covers are those that are less than its radius away.
 - That two grids with the same states give the same one of several equally cheap routes.
 - That a margin of 6 keeps walls whole, which is tried from the middle of one hall. It didn't when the sensor drove about half a meter from a wall.
-- That the exploring loop stops, which is tried in one house. **In some rooms it never does,** so limit its steps. REVIEWS.md has examples.
+- That the exploring loop maps all of the floor, which is tried in a house, a corridor and some rooms, and once with a scanner of 270°. That it goes to each opening before it gives up is tried on generated maps.
 - The wording of failures.
 
 The tests also compare the package with slow models, on generated sweeps and on routes through generated maps. The times under Cost are only measured.

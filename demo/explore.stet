@@ -1,7 +1,7 @@
 // A robot explores a house until nothing is left that it can get to. One door is too narrow for it.
 
 import math { tau }
-import rangemap { Cell, Grid, Point, Ray }
+import rangemap { Cell, Grid, Point, Ray, Window }
 
 const cell_size = 0.25
 
@@ -65,14 +65,20 @@ fn is_solid(point: Point) -> Bool {
   row.get(row.size / 2 + x) != '.'
 }
 
-// Returns true when nothing is left to explore, or false if the scanner can't see what is.
+// Returns true if no opening is left that the robot can get to, or false if it has tried all those.
 fn explore(edit grid: Grid, edit robot: Robot) -> Bool {
   claim terminates  // Whatever the scanner reports.
 
+  spec view = grid.window()
+  var tried = Set<Cell>()
   loop {
-    changes = grid.add_rays(robot.scan())
-    route = grid.route_to_unexplored(robot.position, robot.radius) else return true
-    if route.cost == 0 and changes.is_empty() { return false }
+    invariant grid.window() == view and every cell in tried { view.has(cell) }
+    decreases max(view.width * view.height - tried.size, 0)
+
+    _ = grid.add_rays(robot.scan())
+    route = grid.route_to_unexplored(robot.position, robot.radius, tried) else break
+    tried.add(route.cells[route.cells.size - 1])
+    proof a_window_holds_only_so_many(view, tried)
 
     for at in 1..route.cells.size {
       robot.drive_to(grid.center_of(route.cells[at]))
@@ -80,6 +86,20 @@ fn explore(edit grid: Grid, edit robot: Robot) -> Bool {
       if grid.first_bad_step(route.cells[at..], robot.radius) is not none { break }
     }
   }
+
+  grid.route_to_unexplored(robot.position, robot.radius) is none
+}
+
+proof fn a_window_holds_only_so_many(view: Window, cells: Set<Cell>) {
+  require every cell in cells { view.has(cell) }
+  claim cells.size <= view.width * view.height
+
+  pigeonhole_in_range(
+    cells.keys(),
+    cell => (cell.y - view.bottom) * view.width + cell.x - view.left,
+    0,
+    view.width * view.height,
+  )
 }
 
 fn blank_grid() -> Grid { Grid.new(width: plan[0].size, height: plan.size, cell_size) }

@@ -3,6 +3,7 @@
 import math { tau }
 import random
 import rangemap { Cell, Grid, Margin, Point, Ray }
+import ./split_hall { Drive, advised_margin }
 
 const cell_size = 0.05
 
@@ -56,4 +57,8 @@ fn holes(margin: Margin, depth: F64) -> Int {
 test "a margin of 6 keeps whole the walls that wear away without one" {
   expect holes(margin: 0, depth: 0.8) > 100
   for depth in [0.1, 0.5, 0.8, 0.9] { expect holes(6, depth) == 0 }
+}
+
+test "the advised margin leaves no route through a partition that the sensor drives close to" {
+  expect not Drive { nearest: 0.3 }.opens_route(advised_margin(15.0, 0.3), radius: 0.2)
 }

@@ -3,6 +3,7 @@
 import math { tau }
 import random
 import rangemap { Cell, Grid, Margin, Point, Ray }
+import ./places { Place, Rectangle }
 import ./split_hall { Drive, advised_margin }
 
 const cell_size = 0.05
@@ -61,4 +62,20 @@ test "a margin of 6 keeps whole the walls that wear away without one" {
 
 test "the advised margin leaves no route through a partition that the sensor drives close to" {
   expect not Drive { nearest: 0.3 }.opens_route(advised_margin(15.0, 0.3), radius: 0.2)
+}
+
+test "with the advised margin, no exact hit passes in full through a straight wall" (seed: u32) {
+  var rng = random.new(seed)
+  (nearest, half) = (0.05 + 1.5 * rng.float().powi(2), 2.0 + 8.0 * rng.float())
+  sensor = Point { x: (half - nearest) * (2.0 * rng.float() - 1.0), y: cell_size * rng.float() }
+  floor = Rectangle { left: -half, right: half, bottom: -1.6, top: sensor.y + nearest }
+  rays = Place { floor }.scan(sensor, first: rng.float())
+  reach = try rays.map(ray => ray.length).max()
+
+  var grid = Grid.new(420, 80, cell_size, margin: advised_margin(reach, nearest))
+  _ = grid.add_rays(rays)
+  face = try grid.cell_at(Point { x: 0.0, y: floor.top })
+  for x in -210..210 {
+    expect grid.evidence(Cell { ..face, x }) is none | some(-1) | some(17)
+  }
 }

@@ -7,8 +7,9 @@ Add it to a project with `stet add PATH/TO/THIS/FOLDER local/rangemap`, and then
 import local/rangemap { Cell, Grid, Point, Ray }
 
 fn main() {
-  // 10 m by 10 m, in cells of 5 cm. The margin keeps walls from wearing away.
-  var grid = Grid.new(width: 200, height: 200, cell_size: 0.05, margin: 6)
+  // 10 m by 10 m, in cells of 5 cm. The margin slows the wear on walls. This sensor sees 4 m and
+  // keeps 0.2 m from them, so it's 4 / 0.2. Choose your own, as "Choosing a margin" says.
+  var grid = Grid.new(width: 200, height: 200, cell_size: 0.05, margin: 20)
 
   sensor = Point { x: 1.02, y: 0.02 }
   changes = grid.add_sweep(sensor, [
@@ -92,16 +93,36 @@ A cell is unknown until a ray reaches it. After that it's free while its evidenc
 Each can be from 1 to 32,767. With the defaults, the firmest obstacle is forgotten after 9 sweeps pass through it in full, and the emptiest cell is occupied after 3 hits. Time alone changes nothing.
 
 ## The margin
-A ray that meets a wall at a slant passes through several of the wall's cells before it ends. That can wear holes in a wall that never moved, and they look like openings. To go easy on those cells, give the grid a margin, as in `Grid.new(200, 200, 0.05, margin: 6)`. It's a whole number of cells from 0 to 1,000. The default is 0, which makes every pass a full one.
+A ray that meets a wall at a slant passes through several of the wall's cells before it ends. That can wear holes in a wall that never moved, and they look like openings. To go easy on those cells, give the grid a margin, as in `Grid.new(200, 200, 0.05, margin: 20)`. It's a whole number of cells from 0 to 1,000. The default is 0, which makes every pass a full one.
 
 - A ray that hit something passes **lightly** through each cell that it reaches whose column and row are both within the margin of the cell that it hit, even if that's out of view.
 - It passes through its other cells in full, even those near another ray's hit. A ray that hit nothing passes through all of its cells in full.
 - A light pass takes away an eighth of `pass`, rounded up. That's 1 with the default weights. If `pass` isn't a multiple of 8, it's more than an eighth, and a margin does nothing if `pass` is 1.
 - Where one ray of a sweep passes lightly and another in full, it's a full pass.
 
-**Try a margin of 6** for cells of 5 cm and about 1 cm of noise. In the hall of tests/walls.tests, 100 sweeps of 360 rays left as many as 165 of 920 wall cells with no obstacle within a cell, and none with that margin.
+### Choosing a margin
+**Divide how far the sensor sees by how near it goes to walls, and round up.** That's how many of a wall's cells its flattest ray can pass through before it hits, whatever their size. How far it sees is its range, or the longest view in the place if that's shorter. A sensor that sees 15 m and goes within 0.3 m of a wall needs a margin of 50.
 
-The price is that an obstacle that stood within the margin of a wall is forgotten more slowly once it moves. With the default weights, the firmest takes 71 light passes in place of 9 full ones. A light pass still makes an unknown cell free at once.
+bench/margins.stet drives a scanner of 360 rays along each side of a solid partition, for 100 sweeps in 10 m. The cells and the partition are both 5 cm. This is how many of 10 drives left a route through it, for a radius of 0.2 m. They had the partition at five places within its cells, with no noise and with 1 cm.
+
+| Nearest | Sees | Advised margin | Routes with a margin of 0 | With 6 | With the advised one |
+|-:|-:|-:|-:|-:|-:|
+| 1 m | 15 m | 15 | 2 | 0 | 0 |
+| 0.5 m | 15 m | 30 | 4 | 0 | 0 |
+| 0.3 m | 15 m | 50 | 9 | 5 | 0 |
+| 0.2 m | 15 m | 75 | 10 | 6 | 0 |
+| 0.2 m | 8 m | 40 | 10 | 6 | 0 |
+| 0.2 m | 4 m | 20 | 5 | 0 | 0 |
+
+The price is that an obstacle that stood within the margin of a wall is forgotten more slowly once it moves, and a large margin can cover a whole room. With the default weights, the firmest takes 71 light passes in place of 9 full ones.
+
+### What no margin prevents
+A margin only slows the wear. These figures are for the drive at 0.3 m, and are the same with a margin of 50 or 1,000.
+- **Small holes.** A light pass still makes an unknown cell free at once, and far along a wall, the hits are several cells apart. A body with a radius of 0 got a route through the partition in all 10 drives.
+- **Wear from a sensor that stands still.** Its rays graze the same cells in each sweep, and never hit them. With 200 more sweeps from the end of each side, a radius of 0.2 m got a route in 6 of the 10.
+- **Full passes by other rays.** A ray that hit nothing has no margin, even if its range ran out as it grazed a wall. Nor does a margin help the end of a wall, when a ray goes past it to something far away.
+
+So use cells that are at most half as wide as your thinnest wall. With a partition of 10 cm, neither of the first two left a route in any drive. And don't let a route stand in for a check of what's right in front of the robot.
 
 ## Routes
 **The body** is round, and stands at a cell's middle. It covers that cell, and each cell whose nearest point is less than the radius from there, so up to half a cell it covers only its own. The radius is in the same unit as rays' lengths, and is divided by the cell size as a point is.
@@ -216,10 +237,10 @@ What calls return:
 - That a ray along an edge counts as almost parallel, and so clears beside all of its length.
 - That the cells a body covers are those that are less than its radius away.
 - That two grids with the same states give the same one of several equally cheap routes.
-- That a margin of 6 keeps walls whole, which is tried from the middle of one hall. It didn't when the sensor drove about half a meter from a wall.
+- That the advised margin makes each pass through a straight wall a light one, which is tried with exact hits in generated rooms. That it keeps a route out of a wall is tried with one partition.
 - That the exploring loop maps all of the floor, which is tried in a house, a corridor and some rooms, and once with a scanner of 270°. That it goes to each opening before it gives up is tried on generated maps.
 - The wording of failures.
 
-The tests also compare the package with slow models, on generated sweeps and on routes through generated maps. The times under Cost are only measured.
+The tests also compare the package with slow models, on generated sweeps and on routes through generated maps. The times under Cost and the figures for margins are only measured.
 
 A size, a weight or a margin that's outside its range is checked at run time, and panics.

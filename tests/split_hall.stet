@@ -7,7 +7,9 @@ import ./places { Place, Rectangle }
 
 // The margin that README.md advises for a sensor that sees `reach` far, and goes no nearer to a
 // wall than `nearest`.
-pub fn advised_margin(_reach: F64, _nearest: F64) -> Margin { 6 }
+pub fn advised_margin(reach: F64, nearest: F64) -> Margin {
+  (reach / nearest).ceil().to_int(0, 1000) else panic("no margin is that large")
+}
 
 // Lengths are in meters.
 pub data Drive {

@@ -64,6 +64,11 @@ test "the advised margin leaves no route through a partition that the sensor dri
   expect not Drive { nearest: 0.3 }.opens_route(advised_margin(15.0, 0.3), radius: 0.2)
 }
 
+test "no margin keeps a thin wall from a body of no size, or from a sensor that's parked by it" {
+  expect Drive { nearest: 0.3 }.opens_route(1000, radius: 0.0)
+  expect Drive { nearest: 0.3, parked_sweeps: 200 }.opens_route(1000, radius: 0.2)
+}
+
 test "with the advised margin, no exact hit passes in full through a straight wall" (seed: u32) {
   var rng = random.new(seed)
   (nearest, half) = (0.05 + 1.5 * rng.float().powi(2), 2.0 + 8.0 * rng.float())

@@ -1,6 +1,6 @@
 // Checking a route, which is where the rules for steps can be seen one at a time.
 
-import rangemap { BadQuestion, Grid }
+import rangemap { BadQuestion, Cell, Grid }
 import ./pictures { along, at, dot, middle, pictured }
 
 test "a diagonal step needs both ways around its corner" {
@@ -57,6 +57,16 @@ test "that goes for cells out of view too" {
   _ = grid.add_rays(cells.map(cell => dot(grid, cell, is_hit: false)))
   expect grid.first_bad_step([at(2, 0), at(1, 0), at(2, 0), at(3, 0)], 1.0) == 3
   expect grid.first_bad_step([at(1, 0), at(2, 0)], 1.0) == 1
+}
+
+// The body starts on the unknown cell (1, 2), and needs it again for its last step.
+fn notched() -> Grid { pictured(["....", "??..", "....", "...."]) }
+
+const around_the_notch: List<Cell> = [at(1, 1), at(2, 1), at(2, 2)]
+
+test "the rest of a route is still good after each step" {
+  expect notched().route(middle(1, 1), middle(2, 2), 0.6)?.cells == around_the_notch
+  expect notched().first_bad_step(around_the_notch[each(0..3)..], 0.6) is none
 }
 
 test "a check is refused for a bad radius, an empty list or a start that's out of view" {

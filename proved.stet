@@ -347,6 +347,26 @@ pub proof fn a_route_to_an_opening_is_harmless(grid: Grid, start: Point, radius:
   }
 }
 
+// A robot that follows a route is never stranded partway, as long as the map stays as it is.
+pub proof fn a_route_stays_good(grid: Grid, start: Point, goal: Point, radius: F64, at: Size) {
+  claim if grid.route(start, goal, radius) returns some(route) and at < route.cells.size {
+    grid.first_bad_step(route.cells[at..], radius) returns none
+  }
+}
+
+pub proof fn a_route_to_an_opening_stays_good(
+  grid: Grid,
+  start: Point,
+  radius: F64,
+  tried: Set<Cell>,
+  at: Size,
+) {
+  claim if grid.route_to_unexplored(start, radius, tried) returns some(route)
+      and at < route.cells.size {
+    grid.first_bad_step(route.cells[at..], radius) returns none
+  }
+}
+
 // Whatever way a user finds by hand, if it passes the check, a route is found that's no dearer.
 pub fn no_way_is_overlooked(
   grid: Grid,

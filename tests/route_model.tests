@@ -176,3 +176,14 @@ test "a route is found whenever the model has one, and is as cheap" (seed: u32) 
     }
   }
 }
+
+test "each route that's found passes its check from every position in it" (seed: u32) {
+  model = any_model(seed)
+  start = middle(model.start.x, model.start.y)
+  for goal in square_around(model.start, 3) {
+    route = model.grid.route(start, middle(goal.x, goal.y), model.radius) else continue
+    for reached in 0..route.cells.size {
+      expect model.grid.first_bad_step(route.cells[reached..], model.radius) is none
+    }
+  }
+}

@@ -26,6 +26,7 @@ None.
 20. An obstacle that a ray along an axis marked is forgotten once that same ray has gone past it often enough, wherever the sensor stands, within the limit that README.md gives. Where the ray only touches the marked cell with its start, rule 11 wins.
 21. In a window that doesn't scroll, the exploring loop ends, whatever the scanner reports, and with no fixed limit on its steps.
 22. The loop doesn't give up while there's an opening that the body can get to and that it hasn't set out for. It returns true only if the body can get to no opening at all, and otherwise false.
+23. On an unchanged map, a route that was found passes its check from every position in it. Steps that have been taken don't count, and unknown cells that were under the body at the route's own start still count as free, even if that start has left the view.
 
 ## Other rules that a user would notice
 - A hit outside the window clears the ray's way through the window, and marks no obstacle.
@@ -33,6 +34,7 @@ None.
 - If a side of the window is even, the sensor's cell is the one just right of or above the middle.
 - If both the sensor's position and a ray are bad, `add_sweep` fails with `BadRay`.
 - An angle that isn't a number within 2^53 of 0 is refused.
-- A question about a route that has several things wrong is refused for its radius first, then for its start or its empty list, and then for its goal.
+- A question about a route that has several things wrong is refused for its radius first, then for its empty list, then for its position, then for its start, and then for its goal.
 - Once a radius has been divided by the cell size, it's compared with a cell's distance exactly, with no more rounding. A radius of -0.0 counts as 0.
-- In a list that's checked, only the first cell has to be in view. A later one that's out of view, however far, is a bad step and not a refusal.
+- In a list that's checked, only the cell that has been reached has to be in view. A later one that's out of view, however far, is no refusal. It's a bad step, unless the start has left the view too and the step needs no unknown cells but those that were under the body there.
+- In a check from a later position, an unknown cell that's under the body there, and wasn't at the start, stops a step that would still cover it.

@@ -37,7 +37,7 @@ demo/main.stet drives a robot down a hall, and draws its map as a crate is found
 | `frontier()`, `is_frontier(cell)` | Finds the edges of unexplored space: free cells that share a side with an unknown one. |
 | `route(start, goal, radius)` | Gives the cheapest `Route { cells, cost }` between two points' cells, or none. |
 | `route_to_unexplored(start, radius, tried)` | Gives the cheapest route to an opening, or none if nothing is left to explore. `tried` is optional. |
-| `first_bad_step(cells, radius)` | Gives the position of the first cell that isn't an allowed step, or none if the route is still good. |
+| `first_bad_step(cells, radius, reached)` | Gives the position of the first cell that isn't an allowed step, or none if the route is still good. `reached` is optional. |
 | `window()` | Says which cells are in view. |
 | `cell_at(point)`, `center_of(cell)` | Converts between points and cells. Scrolling never renumbers a cell. |
 
@@ -137,9 +137,9 @@ A route's `cells` are in order, with both ends. Within one cell, that's one cell
 
 **An opening** is a cell from which some side step is stopped by unknown cells alone. It may be the start. Among equally cheap ones, `route_to_unexplored` takes the lowest y, and then the lowest x. Unlike a frontier, an opening allows for the body's size. To pass over some openings, give it their cells as `tried`, a `Set<Cell>`. The route then ends at none of those, though it may go through them.
 
-`first_bad_step` counts from 0, and takes the list's first cell as the start. So pass it the part of the route that's left, from the cell that the robot is in.
+`first_bad_step` counts from 0, and takes the list's first cell as the start. **To check what's left of a route, pass all of its cells, and as `reached`, the position that the robot has got to.** The steps up to there don't count, and the answer is still a position in the whole list. Unknown cells that were under the body at the route's own start still count as free, which they wouldn't if you cut off its front. That start may have left the view.
 
-A question fails with a `BadQuestion`: `:bad_radius` if that's negative, isn't a number or is over 1,000 cells, `:bad_start` if the start isn't in view, `:bad_goal` if the goal has no cell, or `:no_cells` for an empty list. Asking never changes the grid.
+A question fails with a `BadQuestion`: `:bad_radius` if that's negative, isn't a number or is over 1,000 cells, `:bad_start` if the start isn't in view, `:bad_goal` if the goal has no cell, `:no_cells` for an empty list, or `:bad_position` if `reached` isn't a position in it. In a check, it's the cell at `reached` that has to be in view. Asking never changes the grid.
 
 ### Exploring until nothing is left
 `Robot` is your own type here. demo/explore.stet runs this loop in a house.
@@ -156,7 +156,7 @@ fn explore(edit grid: Grid, edit robot: Robot) -> Bool {
     for at in 1..route.cells.size {
       robot.drive_to(grid.center_of(route.cells[at]))
       if grid.add_rays(robot.scan()).is_empty() { continue }
-      if grid.first_bad_step(route.cells[at..], robot.radius) is not none { break }
+      if grid.first_bad_step(route.cells, robot.radius, reached: at) is not none { break }
     }
   }
 
@@ -176,7 +176,7 @@ A ray's time goes by the cells in view that it crosses, plus the window's rows b
 
 In open space, bench/main.stet took about 0.6 ms for a sweep of 360 rays in 200 by 200 cells, and 12 ms for 1,080 rays in 1,000 by 1,000. A margin of 6 adds 10 to 20% to those. One that's as long as the rays can nearly double a sweep's time.
 
-A search tries each cell that's cheaper to get to than its answer, or all that the body can get to if there's no route. Each costs about as much as reading the body's width in cells five times, plus a turn in a priority queue. It takes about 16 bytes for each cell of the rows that it reaches, until it returns. Checking a route goes by its length times the body's width. Every question also reads the cells under the body at the start, and takes time and about 50 bytes for each row of the window.
+A search tries each cell that's cheaper to get to than its answer, or all that the body can get to if there's no route. Each costs about as much as reading the body's width in cells five times, plus a turn in a priority queue. It takes about 16 bytes for each cell of the rows that it reaches, until it returns. Checking a route goes by its length times the body's width. Every question also reads the cells under the body at the start, or at `reached`, and takes time and about 50 bytes for each row of the window.
 
 bench/routes.stet searches the whole of a free room, which takes about as long for a goal as for an opening:
 
@@ -216,8 +216,9 @@ Scrolling and forgetting:
 Routes, for a round body that goes from one cell's middle to the next. **That the body's size matches the radius you give is only tested.**
 - A route goes by allowed steps from the start's cell to the goal's, or to an opening, and its cost is the sum of those steps.
 - If allowed steps lead to the goal, or to an opening, a route is found, and none is cheaper. Among equally cheap openings, it ends at the lowest y, and then the lowest x. Only the openings that aren't in `tried` count. Every search comes to an end.
-- `first_bad_step` gives the first cell that isn't an allowed step, and none only if there's no such cell. Each route that's found passes it as a whole. The part that's left after some steps may not, even on the same map, if it needs unknown cells that were under the body at the start.
-- A route, or any list that passes that check, never takes the body onto an occupied or unknown cell that it didn't cover at the start. No step takes it nearer, along either axis, to an obstacle that it covers before or after that step. Its middle stays in view.
+- `first_bad_step` gives the first cell after `reached` that isn't an allowed step, and none only if there's no such cell. On an unchanged map, each route that's found passes it from every position.
+- A route, or any list that passes that check from its start, never takes the body onto an occupied or unknown cell that it didn't cover at the start. No step takes it nearer, along either axis, to an obstacle that it covers before or after that step. Its middle stays in view.
+- If a list passes from a later position, the rest of it never takes the body onto an unknown cell that it didn't cover at the start, or an occupied one that it doesn't cover at that position. Nor does it go nearer to an obstacle that it covers.
 - A question is refused for just the reasons under Routes, and its `BadQuestion` names one that applies. It can't change the grid, since the compiler only lets it read that.
 - The exploring loop, as demo/explore.stet has it, comes to an end whatever the scanner reports. That assumes that each scan returns. A bad ray ends it with a `BadRay`.
 

@@ -2,7 +2,9 @@
 // its proofs, and users can't import it.
 
 import ./core/body { Body }
-import ./core/rules { a_step_backs_away, a_walk_keeps_standing, cost_of, distance, keeps_away }
+import ./core/rules {
+  a_step_backs_away, a_walk_keeps_standing, cost_of, distance, keeps_away, progress_changes_no_step,
+}
 import ./core/window { is_step_toward }
 import ./rangemap {
   Cell, Grid, Point, Ray, Route, a_crossing_is_no_touch, a_ray_along_an_axis_crosses_its_hit,
@@ -307,12 +309,12 @@ pub proof fn a_good_route_is_harmless(grid: Grid, cells: [Cell], radius: F64) {
   claim if grid.first_bad_step(cells, radius) returns none { is_harmless(cells, grid, radius) }
 
   if grid.first_bad_step(cells, radius) returns none
-      and grid.rules(cells.first(), radius) is some(rules) {
+      and grid.rules(cells.first(), cells.first(), radius) is some(rules) {
     prove every at in 0..cells.size {
       grid.window().has(cells[at])
         and every cell: Cell { is_harmless_at(at, cell, cells, grid, radius) }
     } by {
-      a_walk_keeps_standing(rules, cells, at)
+      a_walk_keeps_standing(rules, cells, 0, at)
       prove every cell: Cell { is_harmless_at(at, cell, cells, grid, radius) } by {
         if at > 0 and grid.state(cell) == :occupied {
           a_step_backs_away(rules, cells[at - 1], cells[at], cell)
@@ -335,22 +337,60 @@ pub proof fn a_route_to_a_goal_is_harmless(grid: Grid, start: Point, goal: Point
   }
 }
 
-pub proof fn a_route_to_an_opening_is_harmless(grid: Grid, start: Point, radius: F64) {
-  claim if grid.route_to_unexplored(start, radius) returns some(route) {
+pub proof fn a_route_to_an_opening_is_harmless(
+  grid: Grid,
+  start: Point,
+  radius: F64,
+  tried: Set<Cell>,
+) {
+  claim if grid.route_to_unexplored(start, radius, tried) returns some(route) {
     route.cells.first() == grid.cell_at(start)
       and grid.first_bad_step(route.cells, radius) returns none
       and is_harmless(route.cells, grid, radius)
   }
 
-  if grid.route_to_unexplored(start, radius) returns some(route) {
+  if grid.route_to_unexplored(start, radius, tried) returns some(route) {
     a_good_route_is_harmless(grid, route.cells, radius)
+  }
+}
+
+// What's left of a list that passes the check never takes the body onto an unknown cell that it
+// didn't cover at the list's start, or onto an obstacle that it isn't on yet, or nearer to one.
+pub proof fn a_good_rest_is_harmless(
+  grid: Grid,
+  cells: [Cell],
+  radius: F64,
+  reached: Size,
+  at: Size,
+  cell: Cell,
+) {
+  spec (from, to) = (cells[at - 1], cells[at])
+
+  require reached < at < cells.size, grid.first_bad_step(cells, radius, reached) returns none
+
+  claim if covers(grid, radius, to, cell) and grid.state(cell) != :free {
+    covers(grid, radius, cells[if grid.state(cell) == :unknown { 0 } else { reached }], cell)
+  }
+
+  claim if grid.state(cell) == :occupied
+      and (covers(grid, radius, from, cell) or covers(grid, radius, to, cell)) {
+    keeps_away(cell, from, to)
+  }
+
+  if grid.rules(cells.first(), cells.get(reached), radius) is some(rules) {
+    a_walk_keeps_standing(rules, cells, reached, at)
+    if grid.state(cell) == :occupied { a_step_backs_away(rules, from, to, cell) }
   }
 }
 
 // A robot that follows a route is never stranded partway, as long as the map stays as it is.
 pub proof fn a_route_stays_good(grid: Grid, start: Point, goal: Point, radius: F64, at: Size) {
   claim if grid.route(start, goal, radius) returns some(route) and at < route.cells.size {
-    grid.first_bad_step(route.cells[at..], radius) returns none
+    grid.first_bad_step(route.cells, radius, at) returns none
+  }
+
+  if grid.route(start, goal, radius) returns some(route) and at < route.cells.size {
+    a_good_list_stays_good(grid, route.cells, radius, at)
   }
 }
 
@@ -363,7 +403,24 @@ pub proof fn a_route_to_an_opening_stays_good(
 ) {
   claim if grid.route_to_unexplored(start, radius, tried) returns some(route)
       and at < route.cells.size {
-    grid.first_bad_step(route.cells[at..], radius) returns none
+    grid.first_bad_step(route.cells, radius, at) returns none
+  }
+
+  if grid.route_to_unexplored(start, radius, tried) returns some(route) and at < route.cells.size {
+    a_good_list_stays_good(grid, route.cells, radius, at)
+  }
+}
+
+proof fn a_good_list_stays_good(grid: Grid, cells: [Cell], radius: F64, reached: Size) {
+  require grid.first_bad_step(cells, radius) returns none, reached < cells.size
+  claim grid.first_bad_step(cells, radius, reached) returns none
+
+  if grid.rules(cells.first(), cells.first(), radius) is some(rules)
+      and grid.rules(cells.first(), cells.get(reached), radius) is some(later) {
+    a_walk_keeps_standing(rules, cells, 0, reached)
+    prove every at in 1..cells.size { later.allows(cells[at - 1], cells[at]) } by {
+      progress_changes_no_step(rules, later, cells[at - 1], cells[at])
+    }
   }
 }
 

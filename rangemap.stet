@@ -85,7 +85,7 @@ BadCenter is Shown {
 }
 
 // What's wrong with a question about a route.
-pub type BadQuestion = bad_radius | bad_start | bad_goal | no_cells
+pub type BadQuestion = bad_radius | bad_start | bad_goal | no_cells | bad_position
 
 BadQuestion is Shown {
   fn text(self) -> Text {
@@ -94,6 +94,7 @@ BadQuestion is Shown {
       :bad_start => "the start isn't in view"
       :bad_goal => "the goal isn't a point within 2^35 cells of (0, 0)"
       :no_cells => "the list of cells is empty"
+      :bad_position => "the position that was reached isn't in the list of cells"
     }
   }
 }
@@ -302,7 +303,7 @@ pub fn Grid.route(self, start: Point, goal: Point, radius: F64) -> Route? fails 
   claim succeeds == (problem is none and @cell_at(goal) is not none)
   claim if fails bad { bad == (problem else :bad_goal) }
   claim if succeeds {
-    @rules(@cell_at(start), radius) is some(rules)
+    @rules(@cell_at(start), @cell_at(start), radius) is some(rules)
       and @cell_at(goal) is some(end)
       and search.is_best(result, :goal(end), rules)
   }
@@ -325,7 +326,7 @@ pub fn Grid.route_to_unexplored(self, start: Point, radius: F64, tried: Set<Cell
   claim succeeds == (problem is none)
   claim if fails bad { bad == problem }
   claim if succeeds {
-    @rules(@cell_at(start), radius) is some(rules)
+    @rules(@cell_at(start), @cell_at(start), radius) is some(rules)
       and search.is_best(result, :opening(tried), rules)
   }
 
@@ -339,31 +340,48 @@ pub fn Grid.route_to_unexplored(self, start: Point, radius: F64, tried: Set<Cell
   search.cheapest_route(@walker(body, @cell_at(start)), :opening(tried))
 }
 
-// Checks a route for a round body that starts in the first cell. Returns the position of the first
-// cell that isn't an allowed step from the one before, or none if the route is good.
-pub fn Grid.first_bad_step(self, cells: [Cell], radius: F64) -> Size? fails BadQuestion {
-  spec problem = @problem_with(cells.first(), radius)
+// Checks a route for a round body that started in the first cell, and has got to the one at the
+// position `reached`. Returns the first later position whose cell isn't an allowed step from the
+// one before, or none if the rest of the route is good. Only the cell that it has got to must be in
+// view.
+pub fn Grid.first_bad_step(self, cells: [Cell], radius: F64, reached: Int = 0) -> Size?
+    fails BadQuestion {
+  spec problem = @problem_with(cells.get(reached), radius)
 
   claim succeeds == (problem is none)
   claim if fails bad {
-    bad == if cells.is_empty() and problem != :bad_radius { :no_cells } else { problem }
+    bad
+      == if problem == :bad_radius or 0 <= reached < cells.size {
+        problem
+      } else if cells.is_empty() {
+        :no_cells
+      } else {
+        :bad_position
+      }
   }
 
   claim if succeeds {
-    @rules(cells.first(), radius) is some(rules) and rules.is_first_bad_step(result, cells)
+    @rules(cells.first(), cells.get(reached), radius) is some(rules)
+      and rules.is_first_bad_step(result, cells, reached)
   }
 
   claim terminates
 
   body = body_of(radius, @cell_size)
   start = cells.first() else fail :no_cells
-  @walker(body, start).first_bad_step(cells)
+  here = cells.get(reached) else fail :bad_position
+  Walker.new(@ring, body, start, @in_view(here)).first_bad_step(cells, reached)
 }
 
 fn Grid.walker(self, take body: Body, start: Cell?) -> Walker fails BadQuestion {
+  cell = @in_view(start)
+  Walker.new(@ring, body, cell, here: cell)
+}
+
+fn Grid.in_view(self, start: Cell?) -> Cell fails BadQuestion {
   cell = start else fail :bad_start
   if not @window().has(cell) { fail :bad_start }
-  Walker.new(@ring, body, cell)
+  cell
 }
 
 fn body_of(radius: F64, cell_size: CellSize) -> Body fails BadQuestion {
@@ -604,8 +622,8 @@ spec fn Grid.problem_with(self, start: Cell?, radius: F64) -> BadQuestion? {
   if start is some(cell) and @window().has(cell) { none } else { :bad_start }
 }
 
-internal spec fn Grid.rules(self, start: Cell?, radius: F64) -> Rules? {
-  Rules { ring: @ring, body: try Body.of(radius / @cell_size), start: try start }
+internal spec fn Grid.rules(self, start: Cell?, here: Cell?, radius: F64) -> Rules? {
+  Rules { ring: @ring, body: try Body.of(radius / @cell_size), start: try start, here: try here }
 }
 
 // Where a cell comes in a list of the whole view.

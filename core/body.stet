@@ -101,3 +101,10 @@ pub proof fn is_round(body: Body, dx: Int, dy: Int) {
   claim is_covered == (dx.abs() <= body.reach and dy.abs() <= body.half_width(dx))
   claim body.half_width(0) == body.reach
 }
+
+// This holds however far away a cell is, even if that doesn't fit in an Int.
+pub proof fn covers_only_within_reach(body: Body, dx: Int, dy: Int) {
+  claim if squared_distance(dx, dy) <= body.farthest {
+    dx.abs() <= body.reach and dy.abs() <= body.reach
+  }
+}

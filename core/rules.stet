@@ -8,8 +8,9 @@ import ./evidence { State, state_of }
 import ./ring { Ring }
 import ./window { Cell }
 
-// What one question is about.
-pub spec data Rules { ring: Ring, body: Body, start: Cell }
+// What one question is about. The body is at `here`, which is the route's start unless the question
+// is about the rest of it.
+pub spec data Rules { ring: Ring, body: Body, start: Cell, here: Cell }
 
 pub spec fn Rules.state(self, cell: Cell) -> State { state_of(@ring.get(cell)) }
 
@@ -81,11 +82,12 @@ pub spec fn Rules.is_walk(self, cells: [Cell], end: Cell) -> Bool {
     and every at in 1..cells.size { @allows(cells[at - 1], cells[at]) }
 }
 
-// Whether a position is that of the first cell that isn't an allowed step, or none if all are.
-pub spec fn Rules.is_first_bad_step(self, found: Size?, cells: [Cell]) -> Bool {
+// Whether a position is the first after `reached` whose cell isn't an allowed step, or none if all
+// are.
+pub spec fn Rules.is_first_bad_step(self, found: Size?, cells: [Cell], reached: Int) -> Bool {
   (if found is some(at) {
-    0 < at < cells.size and not @allows(cells[at - 1], cells[at])
-  }) and every at in 1..(found else cells.size) { @allows(cells[at - 1], cells[at]) }
+    reached < at < cells.size and not @allows(cells[at - 1], cells[at])
+  }) and every at in reached + 1..(found else cells.size) { @allows(cells[at - 1], cells[at]) }
 }
 
 pub spec fn price(from: Cell, to: Cell) -> Int {
@@ -99,11 +101,25 @@ pub spec fn cost_of(cells: [Cell]) -> Int {
   cost_of(cells[..cells.size - 1]) + price(cells[cells.size - 2], cells[cells.size - 1])
 }
 
-// Whether the body's middle is in view, and each cell under it is free or was under it at the
-// start. Allowed steps keep that true.
+// Whether a cell is in view. If the start has left the view, a cell that was under the body there
+// will do, since that counts as free.
+pub spec fn Rules.is_in_bounds(self, cell: Cell) -> Bool {
+  @ring.window.has(cell)
+    or (not @ring.window.has(@start)
+      and @covers(@start, cell)
+      and max(cell.x.abs(), cell.y.abs()) <= 1 << 39
+      and max(@start.x.abs(), @start.y.abs()) <= 1 << 38)
+}
+
+// Whether the body's middle is in bounds, and each cell under it is free, or is under it at `here`,
+// or is unknown and was under it at the start. Allowed steps keep that true.
 pub spec fn Rules.can_stand(self, middle: Cell) -> Bool {
-  @ring.window.has(middle) and every cell: Cell {
-    if @covers(middle, cell) { @state(cell) == :free or @covers(@start, cell) }
+  @is_in_bounds(middle) and every cell: Cell {
+    if @covers(middle, cell) {
+      @state(cell) == :free
+        or @covers(@here, cell)
+        or (@state(cell) == :unknown and @covers(@start, cell))
+    }
   }
 }
 
@@ -113,9 +129,9 @@ pub proof fn what_a_step_leaves_behind(from: Cell, to: Cell, cell: Cell) {
   claim (distance(to, cell) > distance(from, cell)) == is_behind(cell, from, to)
 }
 
-// Whether a cell is an obstacle that's under the body at the start.
-pub spec fn Rules.starts_on(self, cell: Cell) -> Bool {
-  @covers(@start, cell) and @state(cell) == :occupied
+// Whether a cell is an obstacle that's under the body at `here`.
+pub spec fn Rules.stands_on(self, cell: Cell) -> Bool {
+  @covers(@here, cell) and @state(cell) == :occupied
 }
 
 // Which of the rows or columns along a side step a cell is in, counted from the body's middle.
@@ -151,8 +167,7 @@ pub spec fn is_behind(cell: Cell, from: Cell, to: Cell) -> Bool {
 }
 
 pub proof fn a_side_step_keeps_standing(rules: Rules, from: Cell, to: Cell) {
-  require rules.ring.window.has(rules.start), rules.can_stand(from)
-  require rules.allows_side_step(from, to)
+  require rules.can_stand(from), rules.allows_side_step(from, to)
   claim rules.can_stand(to)
 
   // The cell at the body's very front would be out of view before its middle was.
@@ -163,10 +178,12 @@ pub proof fn a_side_step_keeps_standing(rules: Rules, from: Cell, to: Cell) {
   }
 
   prove rules.covers(to, front) and not rules.is_unexplored(front, to)
+  prove rules.covers(to, to) and not rules.is_unexplored(to, to)
+  body.covers_only_within_reach(rules.body, to.x - rules.start.x, to.y - rules.start.y)
 }
 
 pub proof fn a_step_keeps_standing(rules: Rules, from: Cell, to: Cell) {
-  require rules.ring.window.has(rules.start), rules.can_stand(from), rules.allows(from, to)
+  require rules.can_stand(from), rules.allows(from, to)
   claim rules.can_stand(to)
 
   if is_side_step(from, to) {

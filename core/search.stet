@@ -56,6 +56,7 @@ pub spec fn is_best(found: Route?, target: Target, rules: Rules) -> Bool {
 pub fn cheapest_route(walker: Walker, target: Target) -> Route? {
   spec rules = walker.rules()
 
+  proved require walker.here == walker.start
   claim is_best(result, target, rules)
   claim if result is some(route) {
     route.cells.last() is some(end) and rules.ring.window.has(end)

@@ -1,12 +1,12 @@
-// Which steps a round body may take, on its way from one start.
+// Which steps a round body may take, on its way along one route.
 
-import ./body { Body, is_round }
+import ./body { Body, covers_only_within_reach, is_round }
 import ./cell_set { CellSet }
 import ./evidence { State, state_of }
 import ./ring { Ring }
 import ./rules {
-  Rules, a_side_step_keeps_standing, a_step_keeps_standing, is_behind, is_side_step, lane_of,
-  only_the_edge_is_new, what_a_step_leaves_behind,
+  Rules, a_side_step_keeps_standing, a_step_keeps_standing, distance, is_behind, is_side_step,
+  lane_of, only_the_edge_is_new, what_a_step_leaves_behind,
 }
 import ./window { Cell }
 
@@ -16,50 +16,70 @@ pub type Stop = unknown | obstacle
 pub type Walker {
   pub readonly ring: read Ring,
   pub readonly body: Body,
-  pub readonly start: Cell,
-  obstacles: CellSet,  // The occupied cells that the body covers at the start.
+  pub readonly start: Cell,  // This can be anywhere, since the window may have moved on.
+  pub readonly here: Cell,   // Where the steps begin, which may be partway along the route.
+  obstacles: CellSet,        // The occupied cells that the body covers here.
+  unexplored: List<Cell>,    // The unknown ones that it covers here, and didn't at the start.
 }
-  claim @ring.window.has(@start)
+  claim @ring.window.has(@here)
   claim every cell: Cell {
-    @obstacles.has(cell) == Rules { ring: @ring, body: @body, start: @start }.starts_on(cell)
+    @obstacles.has(cell)
+      == Rules { ring: @ring, body: @body, start: @start, here: @here }.stands_on(cell)
   }
 
-pub spec fn Walker.rules(self) -> Rules { Rules { ring: @ring, body: @body, start: @start } }
+  claim every cell: Cell {
+    @unexplored.has(cell)
+      == Rules { ring: @ring, body: @body, start: @start, here: @here }.is_unexplored(cell, @here)
+  }
 
-pub fn Walker.new(ring: Ring, take body: Body, start: Cell) -> Walker {
-  require ring.window.has(start)
-  claim identical(result.rules(), Rules { ring, body, start })
+pub spec fn Walker.rules(self) -> Rules {
+  Rules { ring: @ring, body: @body, start: @start, here: @here }
+}
 
-  spec rules = Rules { ring, body, start }
+pub fn Walker.new(ring: Ring, take body: Body, start: Cell, here: Cell) -> Walker {
+  require ring.window.has(here)
+  claim identical(result.rules(), Rules { ring, body, start, here })
+
+  spec rules = Rules { ring, body, start, here }
   prove every cell: Cell {
-    rules.covers(start, cell)
-      == ((cell.y - start.y).abs() <= body.reach
-        and (cell.x - start.x).abs() <= body.half_width(cell.y - start.y))
+    rules.covers(here, cell)
+      == ((cell.y - here.y).abs() <= body.reach
+        and (cell.x - here.x).abs() <= body.half_width(cell.y - here.y))
   }
 
-  var obstacles = CellSet.new(ring.window)
+  var obstacles = CellSet.new(ring.window), unexplored = List<Cell>()
   for dy in -body.reach..body.reach + 1 {
     half_width = body.half_width(dy)
     for dx in -half_width..half_width + 1 {
       invariant every other: Cell {
         obstacles.has(other)
-          == (window.is_before(other, start.x + dx, start.y + dy) and rules.starts_on(other))
+          == (window.is_before(other, here.x + dx, here.y + dy) and rules.stands_on(other))
       }
 
-      cell = Cell { x: start.x + dx, y: start.y + dy }
-      if state_of(ring.get(cell)) == :occupied { obstacles.add(cell) }
+      invariant every other: Cell {
+        unexplored.has(other)
+          == (window.is_before(other, here.x + dx, here.y + dy)
+            and rules.is_unexplored(other, here))
+      }
+
+      cell = Cell { x: here.x + dx, y: here.y + dy }
+      match state_of(ring.get(cell)) {
+        :free => {}
+        :occupied => obstacles.add(cell)
+        :unknown => if not covers(body, start, cell) { unexplored.push(cell) }
+      }
     }
   }
 
-  Walker { ring, body, start, obstacles }
+  Walker { ring, body, start, here, obstacles, unexplored }
 }
 
-// Returns the position of the first cell that isn't an allowed step from the one before.
-pub fn Walker.first_bad_step(self, cells: [Cell]) -> Size? {
-  proved require cells.first() == @start
-  claim @rules().is_first_bad_step(result, cells)
+// Returns the first position after `reached` whose cell isn't an allowed step from the one before.
+pub fn Walker.first_bad_step(self, cells: [Cell], reached: Size) -> Size? {
+  proved require cells.get(reached) == @here
+  claim @rules().is_first_bad_step(result, cells, reached)
 
-  for at in 1..cells.size {
+  for at in reached + 1..cells.size {
     if not @can_step(cells[at - 1], cells[at]) { return at }
     proof a_step_keeps_standing(@rules(), cells[at - 1], cells[at])
   }
@@ -89,7 +109,7 @@ fn Walker.can_step_by_way_of(self, from: Cell, corner: Cell, to: Cell) -> Bool {
 }
 
 // Returns what stops a side step, or none if it's allowed. Allowed steps have to lead to `from`,
-// so the only cells under the body there that can stop it are obstacles that it started on. That
+// so the only cells under the body there that can stop it are those that were noted at `here`. That
 // leaves just its leading edge to read.
 pub fn Walker.stop(self, from: Cell, to: Cell) -> Stop? {
   spec rules = @rules()
@@ -101,7 +121,7 @@ pub fn Walker.stop(self, from: Cell, to: Cell) -> Stop? {
   proof only_the_edge_is_new(rules, from, to)
   if @has_obstacle_ahead(from, to) { return :obstacle }
 
-  var is_unknown = false
+  var is_unknown = @has_unexplored_under(to)
   for across in -@body.reach..@body.reach + 1 {
     invariant if is_unknown { rules.meets_unknown(to) }
     invariant every other: Cell {
@@ -114,7 +134,7 @@ pub fn Walker.stop(self, from: Cell, to: Cell) -> Stop? {
     match @state(cell) {
       :free => {}
       :occupied => return :obstacle
-      :unknown => if not @covers(@start, cell) { is_unknown = true }
+      :unknown => if not covers(@body, @start, cell) { is_unknown = true }
     }
   }
 
@@ -124,7 +144,7 @@ pub fn Walker.stop(self, from: Cell, to: Cell) -> Stop? {
 // The foremost cell under the body after a side step, in the row or column that's `across` from
 // its middle's.
 fn Walker.edge_cell(self, from: Cell, to: Cell, across: Int) -> Cell {
-  proved require @ring.window.has(from), is_side_step(from, to), across.abs() <= @body.reach
+  proved require @rules().is_in_bounds(from), is_side_step(from, to), across.abs() <= @body.reach
   claim @rules().is_on_edge(result, from, to) and lane_of(result, from, to) == across
   claim (result.x - to.x).abs() <= 1000 and (result.y - to.y).abs() <= 1000
   claim every cell: Cell {
@@ -139,13 +159,14 @@ fn Walker.edge_cell(self, from: Cell, to: Cell, across: Int) -> Cell {
   }
 }
 
-// Whether an obstacle that the body started on is under its front half, once it has stepped to
-// `to`. That half has the row or column of its middle, and the step backs away from all the rest.
+// Whether an obstacle that the body covers at `here` is under its front half, once it has stepped
+// to `to`. That half has the row or column of its middle, and the step backs away from all the
+// rest.
 fn Walker.has_obstacle_ahead(self, from: Cell, to: Cell) -> Bool {
   spec rules = @rules()
 
-  proved require @ring.window.has(from), is_side_step(from, to)
-  claim result == any cell: Cell { rules.starts_on(cell) and rules.is_obstacle(cell, from, to) }
+  proved require @rules().is_in_bounds(from), is_side_step(from, to)
+  claim result == any cell: Cell { rules.stands_on(cell) and rules.is_obstacle(cell, from, to) }
 
   prove every cell: Cell {
     rules.is_obstacle(cell, from, to)
@@ -159,13 +180,13 @@ fn Walker.has_obstacle_ahead(self, from: Cell, to: Cell) -> Bool {
   }
 
   prove every cell: Cell {
-    if rules.starts_on(cell) {
-      (cell.x - @start.x).abs() <= @body.reach and (cell.y - @start.y).abs() <= @body.reach
+    if rules.stands_on(cell) {
+      (cell.x - @here.x).abs() <= @body.reach and (cell.y - @here.y).abs() <= @body.reach
     }
   }
 
   reach = @body.reach
-  if (to.x - @start.x).abs() > 2 * reach or (to.y - @start.y).abs() > 2 * reach { return false }
+  if (to.x - @here.x).abs() > 2 * reach or (to.y - @here.y).abs() > 2 * reach { return false }
 
   bottom = if to.y > from.y { 0 } else { -reach }
   top = if to.y < from.y { 0 } else { reach }
@@ -178,11 +199,30 @@ fn Walker.has_obstacle_ahead(self, from: Cell, to: Cell) -> Bool {
   false
 }
 
-fn Walker.covers(self, middle: Cell, cell: Cell) -> Bool {
-  proved require (cell.x - middle.x).abs() <= 1 << 40, (cell.y - middle.y).abs() <= 1 << 40
-  claim result == @rules().covers(middle, cell)
+// Whether an unknown cell that the body covers at `here` stops a step to `to`.
+fn Walker.has_unexplored_under(self, to: Cell) -> Bool {
+  spec rules = @rules()
 
-  @body.covers(cell.x - middle.x, cell.y - middle.y)
+  claim result == any cell: Cell { rules.is_unexplored(cell, @here) and rules.covers(to, cell) }
+
+  for cell in @unexplored {
+    prove @unexplored.has(cell)
+    proof covers_only_within_reach(@body, cell.x - @here.x, cell.y - @here.y)
+    if covers(@body, to, cell) { return true }
+  }
+
+  false
+}
+
+// `middle` can be any cell, so it's only subtracted once it's known to be near.
+fn covers(body: Body, middle: Cell, cell: Cell) -> Bool {
+  proved require cell.x.abs() <= 1 << 40, cell.y.abs() <= 1 << 40
+  claim result == (distance(middle, cell) <= body.farthest)
+
+  proof covers_only_within_reach(body, cell.x - middle.x, cell.y - middle.y)
+  cell.x - body.reach <= middle.x <= cell.x + body.reach
+    and cell.y - body.reach <= middle.y <= cell.y + body.reach
+    and body.covers(cell.x - middle.x, cell.y - middle.y)
 }
 
 fn Walker.state(self, cell: Cell) -> State { state_of(@ring.get(cell)) }

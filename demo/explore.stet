@@ -83,7 +83,7 @@ fn explore(edit grid: Grid, edit robot: Robot) -> Bool {
     for at in 1..route.cells.size {
       robot.drive_to(grid.center_of(route.cells[at]))
       if grid.add_rays(robot.scan()).is_empty() { continue }
-      if grid.first_bad_step(route.cells[at..], robot.radius) is not none { break }
+      if grid.first_bad_step(route.cells, robot.radius, reached: at) is not none { break }
     }
   }
 

@@ -183,7 +183,29 @@ test "each route that's found passes its check from every position in it" (seed:
   for goal in square_around(model.start, 3) {
     route = model.grid.route(start, middle(goal.x, goal.y), model.radius) else continue
     for reached in 0..route.cells.size {
-      expect model.grid.first_bad_step(route.cells[reached..], model.radius) is none
+      expect model.grid.first_bad_step(route.cells, model.radius, reached) is none
+    }
+  }
+}
+
+test "the rest of any list is judged as the model judges it, wherever its start is" (seed: u32) {
+  var rng = random.new(seed), model = any_model(seed)
+  for _ in 0..6 {
+    // The robot is anywhere in view, and started near there, perhaps out of view.
+    var here = any_cell_in_view(model.grid, edit rng)
+    model.start = try rng.choice(square_around(here, 1 + rng.below(3)))
+    var cells: List<Cell> = [model.start, any_cell_in_view(model.grid, edit rng), here]
+    for _ in 0..4 {
+      var allowed = List<Cell>()
+      for next in square_around(here, 1) {
+        is_allowed = model.step_cost(here, next) is not none
+        expected = if is_allowed { none } else { some(cells.size) }
+        expect model.grid.first_bad_step(cells + [next], model.radius, reached: 2) == expected
+        if is_allowed { allowed.push(next) }
+      }
+
+      here = rng.choice(allowed) else break
+      cells.push(here)
     }
   }
 }

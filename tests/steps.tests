@@ -66,7 +66,40 @@ const around_the_notch: List<Cell> = [at(1, 1), at(2, 1), at(2, 2)]
 
 test "the rest of a route is still good after each step" {
   expect notched().route(middle(1, 1), middle(2, 2), 0.6)?.cells == around_the_notch
-  expect notched().first_bad_step(around_the_notch[each(0..3)..], 0.6) is none
+  expect notched().first_bad_step(around_the_notch, 0.6, reached: each(0..3)) is none
+}
+
+test "a step that's still to come can go bad, and one that has been taken doesn't count" {
+  var behind = notched(), ahead = notched()
+  _ = behind.add_rays([dot(behind, at(2, 0), is_hit: true)])
+  expect behind.first_bad_step(around_the_notch, 0.6, reached: 0) == 1
+  expect behind.first_bad_step(around_the_notch, 0.6, reached: 1) is none
+
+  _ = ahead.add_rays([dot(ahead, at(1, 2), is_hit: true)])
+  expect ahead.first_bad_step(around_the_notch, 0.6, reached: 1) == 2
+}
+
+test "a route's start can have left the view, but not the cell that has been reached" {
+  var grid = pictured(["......"])
+  _ = grid.center_on(middle(12, 0))
+  expect grid.first_bad_step(along(0, 5, 0), 0.0, reached: each(2..6)) is none
+  expect grid.first_bad_step(along(0, 5, 0), 0.0, reached: each(0..2)) fails :bad_start
+
+  far = each(Int.min_value(), Int.max_value())
+  expect grid.first_bad_step([at(far, far)] + along(4, 6, 0), 0.0, reached: 1) == 3
+}
+
+test "an unknown cell that the body only covered after the start doesn't count as free" {
+  grid = pictured([".......", ".......", "...?...", ".......", "......."])
+  expect grid.first_bad_step(along(0, 4, 2), 1.0, reached: 3) == 4
+  expect grid.first_bad_step(along(0, 5, 2), 1.0, reached: 4) is none
+}
+
+test "a position that isn't in the list is refused, after a bad radius or an empty list" {
+  (grid, reached) = (pictured(["......"]), each(-1, 2, Int.min_value(), Int.max_value()))
+  expect grid.first_bad_step(along(50, 51, 0), 0.0, reached) fails :bad_position
+  expect grid.first_bad_step([], 0.0, reached) fails :no_cells
+  expect grid.first_bad_step(along(0, 1, 0), -1.0, reached) fails :bad_radius
 }
 
 test "a check is refused for a bad radius, an empty list or a start that's out of view" {
@@ -90,5 +123,6 @@ test "a refusal says what was wrong" {
     "the start isn't in view",
     "the goal isn't a point within 2^35 cells of (0, 0)",
     "the list of cells is empty",
+    "the position that was reached isn't in the list of cells",
   ]
 }

@@ -28,14 +28,20 @@ pub proof fn a_step_backs_away(rules: Rules, from: Cell, to: Cell, cell: Cell) {
   }
 }
 
-pub proof fn a_walk_keeps_standing(rules: Rules, cells: [Cell], at: Int) {
-  require 0 <= at < cells.size, rules.is_walk(cells, cells[cells.size - 1])
-  require rules.ring.window.has(rules.start)
+pub proof fn a_walk_keeps_standing(rules: Rules, cells: [Cell], reached: Int, at: Int) {
+  require 0 <= reached <= at < cells.size, rules.is_first_bad_step(none, cells, reached)
+  require cells[reached] == rules.here, rules.ring.window.has(rules.here)
   claim rules.can_stand(cells[at])
   decreases at
 
-  if at > 0 {
-    a_walk_keeps_standing(rules, cells, at - 1)
+  if at > reached {
+    a_walk_keeps_standing(rules, cells, reached, at - 1)
     a_step_keeps_standing(rules, cells[at - 1], cells[at])
   }
+}
+
+// Whether a step is allowed goes by the route's start, and not by how far the body has got.
+pub proof fn progress_changes_no_step(rules: Rules, later: Rules, from: Cell, to: Cell) {
+  require identical(later, Rules { ..rules, here: later.here })
+  claim later.allows(from, to) == rules.allows(from, to)
 }

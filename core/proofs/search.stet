@@ -14,6 +14,7 @@ spec fn comes_from(cell: Cell, from: Cell, costs: CostMap, rules: Rules) -> Bool
 // Each cost is that of some walk from the start, or more.
 spec fn are_real(costs: CostMap, rules: Rules) -> Bool {
   costs.window == rules.ring.window
+    and rules.here == rules.start
     and costs.get(rules.start) == 0
     and (every cell: Cell {
       if costs.get(cell) is some(cost) { rules.can_stand(cell) and cost <= 7 * costs.count() }

@@ -20,6 +20,7 @@ fn widest_window() {
   route = grid.route(start, goal, 0.0) else panic("there's no route along the row")
   if route.cost != 5 * (width - 6) { panic("the route isn't the rest of the row") }
   if grid.first_bad_step(route.cells, 0.0) is not none { panic("the route isn't good") }
+  if grid.first_bad_step(route.cells, 0.0, width / 2) is not none { panic("its rest isn't good") }
   if grid.route(start, goal, 1000.0) is not none { panic("the largest body fits in one row") }
 }
 
@@ -76,10 +77,33 @@ fn routes_across(side: Side, radius: Size) {
   if opening.cells.last() != Cell { x: room - 1, y: 0 } { panic("that isn't the first opening") }
 }
 
+// Every opening has been tried but the last, which is in the window's top right corner.
+fn last_opening(side: Side) {
+  grid = free_grid(side)
+  (start, corner) = (Point { x: 0.5, y: 0.5 }, Cell { x: side / 2 - 1, y: side / 2 - 1 })
+  var tried = Set<Cell>()
+  for y in -side / 2..side / 2 {
+    for x in -side / 2..side / 2 { tried.add(Cell { x, y }) }
+  }
+
+  if grid.route_to_unexplored(start, 0.0, tried) is not none { panic("an opening was tried again") }
+  tried.swap_remove(corner)
+  route = grid.route_to_unexplored(start, 0.0, tried) else panic("the last opening wasn't found")
+  if route.cells.last() != corner { panic("that isn't the last opening") }
+}
+
+// The largest body has got to where all the cells under it are unknown.
+fn far_from_the_start() {
+  cells = [Cell { x: -5000, y: 0 }, Cell { x: 0, y: 0 }, Cell { x: 1, y: 1 }]
+  if Grid.new(3, 3, 1.0).first_bad_step(cells, 1000.0, 1) != 2 { panic("the step isn't bad") }
+}
+
 fn main() {
   widest_window()
   long_rays()
   largest_margin()
   routes_across(1000, radius: 10)
   routes_across(2100, radius: 1000)
+  last_opening(2000)
+  far_from_the_start()
 }

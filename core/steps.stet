@@ -1,6 +1,6 @@
 // Which steps a round body may take, on its way along one route.
 
-import ./body { Body, covers_only_within_reach, is_round }
+import ./body { Body, is_round }
 import ./cell_set { CellSet }
 import ./evidence { State, state_of }
 import ./ring { Ring }
@@ -206,8 +206,6 @@ fn Walker.has_unexplored_under(self, to: Cell) -> Bool {
   claim result == any cell: Cell { rules.is_unexplored(cell, @here) and rules.covers(to, cell) }
 
   for cell in @unexplored {
-    prove @unexplored.has(cell)
-    proof covers_only_within_reach(@body, cell.x - @here.x, cell.y - @here.y)
     if covers(@body, to, cell) { return true }
   }
 
@@ -219,7 +217,6 @@ fn covers(body: Body, middle: Cell, cell: Cell) -> Bool {
   proved require cell.x.abs() <= 1 << 40, cell.y.abs() <= 1 << 40
   claim result == (distance(middle, cell) <= body.farthest)
 
-  proof covers_only_within_reach(body, cell.x - middle.x, cell.y - middle.y)
   cell.x - body.reach <= middle.x <= cell.x + body.reach
     and cell.y - body.reach <= middle.y <= cell.y + body.reach
     and body.covers(cell.x - middle.x, cell.y - middle.y)

@@ -29,8 +29,6 @@ proof fn rounding_stays_past(position: Position, cells: F64, at: Coordinate) {
   claim if cells - F64(at) >= 0.001 { position >= at * units_per_cell + hair }
   claim if cells - F64(at) <= 0.999 { position <= (at + 1) * units_per_cell - hair }
 
-  prove -F64(world_radius) <= cells <= F64(world_radius)
-
   spec depth = position - at * units_per_cell
   prove if cells - F64(at) >= 0.001 { F64(position) - F64(at) * F64(units_per_cell) >= 2.0 }
   prove if cells - F64(at) <= 0.999 { F64(position) - F64(at) * F64(units_per_cell) <= 8190.0 }

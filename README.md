@@ -211,7 +211,7 @@ Scrolling and forgetting:
 - A new grid is unknown, and centered on (0, 0). Scrolling centers the window, and keeps the exact evidence of every cell that's still in view. Cells that are out of view are unknown, and they still are when they come into it.
 - Evidence stays within its limits, and a cell's state follows its sign.
 - A moved obstacle is forgotten if rays reach its cell, however the sensor moves. Once the passes through a cell since its last hit add up to more than `occupied_limit`, it isn't occupied. A full pass counts as `pass`, and a light one as an eighth of that, rounded up. They needn't come one after another. The cell is then free if it's in view and the latest sweep passed through it.
-- A ray along an axis does reach the cell that it hit, wherever it starts, if it gets 1/1,000 of a cell into it along that axis. Enough misses of that kind leave the cell free.
+- A ray along an axis does reach the cell that it hit, wherever it starts, if it's at least 1/1,000 of a cell long and gets that far into the cell along its axis. While the cell is in view, enough misses of that kind leave it free.
 
 Routes, for a round body that goes from one cell's middle to the next. **That the body's size matches the radius you give is only tested.**
 - A route goes by allowed steps from the start's cell to the goal's, or to an opening, and its cost is the sum of those steps.
@@ -220,7 +220,7 @@ Routes, for a round body that goes from one cell's middle to the next. **That th
 - A route, or any list that passes that check from its start, never takes the body onto an occupied or unknown cell that it didn't cover at the start. No step takes it nearer, along either axis, to an obstacle that it covers before or after that step. Its middle stays in view.
 - If a list passes from a later position, the rest of it never takes the body onto an unknown cell that it didn't cover at the start, or an occupied one that it doesn't cover at that position. Nor does it go nearer to an obstacle that it covers.
 - A question is refused for just the reasons under Routes, and its `BadQuestion` names one that applies. It can't change the grid, since the compiler only lets it read that.
-- The exploring loop, as demo/explore.stet has it, comes to an end whatever the scanner reports. That assumes that each scan returns. A bad ray ends it with a `BadRay`.
+- The exploring loop, as demo/explore.stet has it, comes to an end whatever the scanner reports. It doesn't scroll the window. That assumes that each scan returns. A bad ray ends it with a `BadRay`.
 
 What calls return:
 - The changes are exactly the cells whose state the call changed, each once, with the right states. Those that left the view come first, and each of the two groups goes row by row from the bottom left.

@@ -207,6 +207,31 @@ test "the window follows the sensor, and keeps what's still in view" {
   expect picture(grid) == ["?????", "??.#?", "...#?"]
 }
 
+test "a sensor that wobbles across an edge loses the outermost column" {
+  var grid = Grid.new(4, 2, 1.0)
+  _ = grid.add_sweep(middle, [hit(0.0, 1.0), hit(pi, 2.0)])
+  expect grid.add_sweep(Point { x: 1.0, y: 0.5 }, [])
+    == [Change { cell: at(-2, 0), before: :occupied, after: :unknown }]
+  expect grid.add_sweep(Point { x: 0.99, y: 0.5 }, []).is_empty()
+
+  expect grid.window() == Window { left: -2, bottom: -1, width: 4, height: 2 }
+  expect picture(grid) == ["?..#", "????"]
+  expect [-1, 0, 1].map(x => grid.evidence(at(x, 0)) else 0) == [-8, -8, 17]
+}
+
+test "a sweep scrolls first, so a hit on a cell that has just left the view marks nothing" {
+  var grid = Grid.new(5, 1, 1.0)
+  _ = grid.add_sweep(middle, [hit(pi, 2.0)])
+  sensor = Point { x: 1.5, y: 0.5 }
+  expect grid.add_sweep(sensor, [Ray { ..hit(pi, 3.0), origin: sensor }]) == [
+    Change { cell: at(-2, 0), before: :occupied, after: :unknown },
+    Change { cell: at(1, 0), before: :unknown, after: :free },
+  ]
+
+  expect picture(grid) == ["...??"]
+  expect [-1, 0, 1].map(x => grid.evidence(at(x, 0)) else 0) == [-16, -16, -8]
+}
+
 test "a refused sweep doesn't scroll the window" {
   var grid = Grid.new(3, 1, 1.0)
   _ = grid.add_rays([hit(0.0, 1.0)])

@@ -110,6 +110,28 @@ test "the loop maps two rooms with a scanner that can't see behind the robot" {
   expect_mapped(InPlace { place: two_rooms(), view: 270 }, margin: 6, radius: 0.2)
 }
 
+// A scanner that gives the same sweep each time.
+type Fixed { rays: List<Ray>, sweeps: Int = 0 }
+
+Fixed is Scanner {
+  fn scan(edit self, _origin: Point) -> List<Ray> {
+    @sweeps += 1
+    @rays
+  }
+}
+
+test "a robot that sees nothing gives up where it stands, and one that's walled in is done" {
+  origin = Point { x: 0.5, y: 0.5 }
+  walls =
+    List.filled_by(4, n => Ray { origin, angle: F64(n) * tau / 4.0, length: 1.0, is_hit: true })
+  (rays, is_done, sweeps) = each((List<Ray>(), false, 2), (walls, true, 1))
+
+  var grid = Grid.new(21, 21, 1.0), scanner = Fixed { rays }
+  var robot = Robot { position: origin, radius: 0.0 }
+  outcome = with Scanner = edit scanner { explore(edit grid, edit robot) }
+  expect outcome == is_done and scanner.sweeps == sweeps and robot.steps == 0
+}
+
 type Eighths = Int where 0 <= it <= 12
 
 fn cells_in_view(grid: Grid) -> List<Cell> {

@@ -2,7 +2,7 @@
 
 import math { pi }
 import random
-import rangemap { Grid, Point, Ray }
+import rangemap { Change, Grid, Point, Ray }
 import ./pictures { at }
 import ./places { Place, Rectangle, centered }
 
@@ -31,6 +31,19 @@ test "a ray straight down from a corner clears the cell that it hit" {
   }
 
   expect_column(grid, [-32, -32, -7, -24, -24, -24, -24, -24])
+}
+
+test "a ray straight down from a corner clears the cell that it hit by light passes too" {
+  var grid = Grid.new(21, 21, 1.0, margin: 2)
+  near = Ray { origin: zero, angle: either_width(270.0), length: 2.5, is_hit: true }
+  _ = grid.add_rays([near])
+  expect_column(grid, [-1, -1, 17])
+
+  far = Ray { ..near, length: 4.5 }
+  for _ in 0..17 { _ = grid.add_rays([far]) }
+  expect grid.evidence(at(0, -3)) == 0 and grid.state(at(0, -3)) == :occupied
+  expect grid.add_rays([far]) == [Change { cell: at(0, -3), before: :occupied, after: :free }]
+  expect_column(grid, [-40, -40, -1, -18, 70])
 }
 
 test "a ray at any right angle keeps to the sensor's column or row, and leaves no obstacle" {

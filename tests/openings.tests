@@ -1,6 +1,6 @@
 // The route to unexplored space.
 
-import rangemap { Grid, Route }
+import rangemap { Cell, Grid, Route }
 import ./pictures { along, at, dot, middle, pictured }
 
 // It has a gap of one cell on the left, and a door of three on the right.
@@ -46,6 +46,21 @@ test "a route ends at no opening that has been tried, but can go through one" {
   expect grid.route_to_unexplored(middle(3, 1), 0.0, Set.of([at(3, 1), at(2, 1)]))
     == Route { cells: along(3, 1, 1), cost: 10 }
   expect grid.route_to_unexplored(start, 0.0, Set.of([at(1, 1), at(3, 1)])) is none
+}
+
+test "each opening comes up once, by its cost, then its y and then its x" {
+  grid = pictured(["...", "...", "..."])
+  (sides, corners) = ([(1, 0), (0, 1), (2, 1), (1, 2)], [(0, 0), (2, 0), (0, 2), (2, 2)])
+  var tried = Set<Cell>()
+  for (ends, cost) in [(sides, 5), (corners, 7)] {
+    for (x, y) in ends {
+      expect grid.route_to_unexplored(middle(1, 1), 0.0, tried)
+        == Route { cells: [at(1, 1), at(x, y)], cost }
+      tried.add(at(x, y))
+    }
+  }
+
+  expect grid.route_to_unexplored(middle(1, 1), 0.0, tried) is none
 }
 
 test "an obstacle that a step backs away from doesn't hide an opening" {

@@ -50,6 +50,14 @@ test "a route crosses an unknown cell only if the body started on it" {
   expect grid.route(middle(6, 2), middle(4, 2), 2.5) is none
 }
 
+test "a route ends on an unknown cell only if the body started on it" {
+  (clear, goal) = (".......", middle(4, 3))
+  grid = pictured([clear, clear, clear, "....?..", clear, clear, clear])
+  expect grid.route(middle(3, 3), goal, 0.6) == Route { cells: along(3, 4, 3), cost: 5 }
+  expect grid.route(middle(3, 3), goal, 0.5) is none
+  expect grid.route(middle(2, 3), goal, 0.6) is none
+}
+
 test "a route comes and goes with the map" {
   var grid = pictured(["......"])
   (start, goal) = (middle(0, 0), middle(5, 0))

@@ -89,6 +89,15 @@ test "a route's start can have left the view, but not the cell that has been rea
   expect grid.first_bad_step([at(far, far)] + along(4, 6, 0), 0.0, reached: 1) == 3
 }
 
+test "a route can go back to a start that has left the view, but no farther" {
+  var grid = Grid.new(5, 1, 1.0)
+  _ = grid.add_rays(along(0, 1, 0).map(cell => dot(grid, cell, is_hit: false)))
+  _ = grid.center_on(middle(3, 0))
+  cells = along(0, 1, 0) + along(0, -1, 0)
+  expect grid.first_bad_step(cells, 0.0, reached: 1) == 3
+  expect grid.first_bad_step(cells, 0.0, reached: each(0, 2, 3)) fails :bad_start
+}
+
 test "an unknown cell that the body only covered after the start doesn't count as free" {
   grid = pictured([".......", ".......", "...?...", ".......", "......."])
   expect grid.first_bad_step(along(0, 4, 2), 1.0, reached: 3) == 4

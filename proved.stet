@@ -2,15 +2,16 @@
 // its proofs, and users can't import it.
 
 import ./core/body { Body }
+import ./core/rays {
+  a_crossing_is_no_touch, a_ray_along_an_axis_crosses_its_hit, a_ray_joins_up,
+  an_end_inside_is_a_crossing, at_most_touches, crosses, crosses_in_full, goes_through, hits,
+  is_good, is_inside, is_level, is_upright,
+}
 import ./core/rules {
   a_step_backs_away, a_walk_keeps_standing, cost_of, distance, keeps_away, progress_changes_no_step,
 }
 import ./core/window { is_step_toward }
-import ./rangemap {
-  Cell, Grid, Point, Ray, Route, a_crossing_is_no_touch, a_ray_along_an_axis_crosses_its_hit,
-  a_ray_joins_up, an_end_inside_is_a_crossing, is_inside, at_most_touches, crosses, crosses_in_full,
-  goes_through, hits, is_good, is_level, is_upright,
-}
+import ./rangemap { Cell, Grid, Point, Ray, Route }
 
 // A cell's middle is never placed in another cell, or far enough off to move a ray from a corner.
 pub proof fn a_middle_is_in_its_cell(grid: Grid, cell: Cell) {
@@ -115,7 +116,7 @@ pub fn a_ray_leaves_no_gap(edit grid: Grid, sensor: Point, ray: Ray, start: Cell
       }
     }
   } by {
-    a_ray_joins_up(grid, ray, cell, end)
+    a_ray_joins_up(ray, cell, end, grid.cell_size)
   }
 }
 

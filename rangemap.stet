@@ -6,74 +6,36 @@ must not panic
 
 import ./core/body { Body }
 import ./core/evidence { state_of }
+import ./core/rays { beams_of, crosses, crosses_in_full, hits, is_first_bad, is_good, spot_at }
 import ./core/ring { Ring }
 import ./core/rules { Rules }
 import ./core/search
-import ./core/segment {
-  Course, Segment, Spot, a_crossing_gets_inside, a_straight_segment_crosses, crossed_cells_join_up,
-  gets_well_into, is_rounded_from, is_well_inside, position_of, rounding_gets_into,
-  rounding_stays_inside, stays_out,
-}
 import ./core/steps { Walker }
-import ./core/sweep { Beam }
+import ./core/sweep
 import ./core/window
 
-pub type Cell = window.Cell
-pub type Window = window.Window
-pub type Coordinate = window.Coordinate
+// What a user passes in. A Ray has an `origin`, an `angle`, a `length` and `is_hit`.
+pub type Point = rays.Point
+pub type Ray = rays.Ray
+
+// A grid's settings.
 pub type Side = window.Side
-pub type State = evidence.State
+pub type CellSize = rays.CellSize
 pub type Weight = evidence.Weight
 pub type Weights = evidence.Weights
 pub type Margin = sweep.Margin
+
+// What the calls return.
+pub type Cell = window.Cell
+pub type Coordinate = window.Coordinate
+pub type Window = window.Window
+pub type State = evidence.State
 pub type Change = sweep.Change
 pub type Route = search.Route
 
-// A place in the world, in the same unit as rays' lengths and the cell size.
-pub data Point { x: F64, y: F64 }
-
-pub data Ray {
-  origin: Point,
-  angle: F64,   // In radians, from the x axis toward the y axis.
-  length: F64,  // How far away the obstacle is, or if there's none, how far the sensor can see.
-  is_hit: Bool,
-}
-
-// A right angle can't be exact, and its last digits mustn't choose the side of an edge. A 32-bit
-// float puts one of up to 360° out by about a quarter of this, in radians.
-const axis_tolerance = 1e-6
-
-// A ray whose angle is within a millionth of a radian of an axis goes exactly along it.
-pub fn Ray.end(self) -> Point {
-  (cos, sin) = (@angle.cos(), @angle.sin())
-  if cos.abs() <= axis_tolerance {
-    return Point { ..@origin, y: @origin.y + @length * sin.sign() }
-  }
-
-  if sin.abs() <= axis_tolerance {
-    return Point { ..@origin, x: @origin.x + @length * cos.sign() }
-  }
-
-  Point { x: @origin.x + @length * cos, y: @origin.y + @length * sin }
-}
-
-// A ray that can't be placed on the grid. `index` is its position in the sweep.
-pub data BadRay { index: Size, problem: Problem }
-
-pub type Problem = bad_origin | bad_angle | bad_length | too_long
-
-BadRay is Shown {
-  fn text(self) -> Text {
-    what = match @problem {
-      :bad_origin => "an origin that isn't a point within 2^35 cells of (0, 0)"
-      :bad_angle => "an angle that isn't a number within 2^53 of 0"
-      :bad_length => "a length that's negative or isn't finite"
-      :too_long => "an end that isn't within 2^35 cells of (0, 0)"
-    }
-
-    "ray {@index} has {what}"
-  }
-}
+// A ray that can't be placed on the grid, and why.
+pub type BadRay = rays.BadRay
+pub type Problem = rays.Problem
 
 // The window can't be centered on this point.
 pub data BadCenter { point: Point }
@@ -98,8 +60,6 @@ BadQuestion is Shown {
     }
   }
 }
-
-pub type CellSize = F64 where it > 0.0 and it.is_finite()
 
 pub type Grid {
   pub readonly cell_size: CellSize,
@@ -389,210 +349,7 @@ fn body_of(radius: F64, cell_size: CellSize) -> Body fails BadQuestion {
   Body.of(radius / cell_size) else fail :bad_radius
 }
 
-fn spot_at(point: Point, cell_size: CellSize) -> Spot? {
-  claim if result is some(spot) {
-    is_rounded_from(spot.x, point.x / cell_size) and is_rounded_from(spot.y, point.y / cell_size)
-  }
-
-  Spot { x: try position_of(point.x / cell_size), y: try position_of(point.y / cell_size) }
-}
-
-fn beams_of(rays: [Ray], cell_size: CellSize) -> List<Beam> fails BadRay {
-  claim succeeds == every ray in rays { is_good(ray, cell_size) }
-  claim if fails bad { is_first_bad(bad, rays, cell_size) }
-  claim if succeeds {
-    every cell: Cell {
-      sweep.is_hit(cell, result) == (any ray in rays { hits(ray, cell, cell_size) })
-        and sweep.is_crossed(cell, result) == (any ray in rays { crosses(ray, cell, cell_size) })
-    }
-  }
-
-  claim if succeeds {
-    every cell: Cell {
-      every margin: Margin {
-        sweep.is_crossed_in_full(cell, result, margin)
-          == any ray in rays { crosses_in_full(ray, cell, cell_size, margin) }
-      }
-    }
-  }
-
-  var beams = List<Beam>()
-  for index, ray in rays {
-    invariant beams.size == index
-    invariant every i in 0..index {
-      is_good(rays[i], cell_size) and is_placed(rays[i], beams[i], cell_size)
-    }
-
-    beams.push(beam_of(ray, cell_size) catch problem { fail BadRay { index, problem } })
-  }
-
-  beams
-}
-
-fn beam_of(ray: Ray, cell_size: CellSize) -> Beam fails Problem {
-  claim succeeds == is_good(ray, cell_size)
-  claim if fails problem { has_problem(ray, problem, cell_size) }
-  claim if succeeds { is_placed(ray, result, cell_size) }
-
-  start = spot_at(ray.origin, cell_size) else fail :bad_origin
-  if not (ray.angle.abs() <= F64(1 << 53)) { fail :bad_angle }  // It would have no sine.
-
-  // Sensors report a lost echo as infinity or NaN. Only the caller knows how far that ray saw.
-  if not (ray.length >= 0.0 and ray.length.is_finite()) { fail :bad_length }
-  tip = ray.end()
-  end = spot_at(tip, cell_size) else fail :too_long
-  course = course_of(ray.origin, tip, cell_size)
-  Beam { segment: Segment { start, end, course }, is_hit: ray.is_hit }
-}
-
-fn course_of(from: Point, to: Point, cell_size: CellSize) -> Course {
-  Course.of(to.x / cell_size - from.x / cell_size, to.y / cell_size - from.y / cell_size)
-}
-
 // The claims above are written in these terms.
-
-pub spec fn is_good(ray: Ray, cell_size: CellSize) -> Bool {
-  spot_at(ray.origin, cell_size) is not none
-    and spot_at(ray.end(), cell_size) is not none
-    and ray.angle.abs() <= F64(1 << 53)
-    and ray.length >= 0.0
-    and ray.length.is_finite()
-}
-
-spec fn has_problem(ray: Ray, problem: Problem, cell_size: CellSize) -> Bool {
-  has_origin = spot_at(ray.origin, cell_size) is not none
-  has_angle = ray.angle.abs() <= F64(1 << 53)
-  has_length = ray.length >= 0.0 and ray.length.is_finite()
-  match problem {
-    :bad_origin => not has_origin
-    :bad_angle => not has_angle
-    :bad_length => not has_length
-    :too_long => has_origin and has_angle and has_length and spot_at(ray.end(), cell_size) is none
-  }
-}
-
-// Whether a failure names the first bad ray of a sweep, and a problem that it has.
-spec fn is_first_bad(bad: BadRay, rays: [Ray], cell_size: CellSize) -> Bool {
-  bad.index < rays.size
-    and has_problem(rays[bad.index], bad.problem, cell_size)
-    and every i in 0..bad.index { is_good(rays[i], cell_size) }
-}
-
-pub spec fn hits(ray: Ray, cell: Cell, cell_size: CellSize) -> Bool {
-  ray.is_hit and spot_at(ray.end(), cell_size) is some(end) and end.cell() == cell
-}
-
-pub spec fn crosses(ray: Ray, cell: Cell, cell_size: CellSize) -> Bool {
-  spot_at(ray.origin, cell_size) is some(start)
-    and spot_at(ray.end(), cell_size) is some(end)
-    and Segment { start, end, course: course_of(ray.origin, ray.end(), cell_size) }.crosses(cell)
-}
-
-pub spec fn crosses_in_full(ray: Ray, cell: Cell, cell_size: CellSize, margin: Margin) -> Bool {
-  crosses(ray, cell, cell_size)
-    and spot_at(ray.end(), cell_size) is some(end)
-    and not (ray.is_hit and sweep.is_within(margin, cell, end.cell()))
-}
-
-// From the cell that a ray starts in, and any that it crosses, there's a step to the one that it
-// ends in, or to a nearer one that it crosses.
-pub proof fn a_ray_joins_up(grid: Grid, ray: Ray, cell: Cell, end: Cell) {
-  require crosses(ray, cell, grid.cell_size) or grid.cell_at(ray.origin) == cell
-  require grid.cell_at(ray.end()) == end, cell != end
-  claim any next: Cell {
-    window.is_step_toward(cell, next, end) and (crosses(ray, next, grid.cell_size) or next == end)
-  }
-
-  if spot_at(ray.origin, grid.cell_size) is some(first)
-      and spot_at(ray.end(), grid.cell_size) is some(last) {
-    spec course = course_of(ray.origin, ray.end(), grid.cell_size)
-    crossed_cells_join_up(Segment { start: first, end: last, course }, cell)
-  }
-}
-
-pub spec fn at_most_touches(ray: Ray, cell: Cell, cell_size: CellSize) -> Bool {
-  (x0, y0) = (ray.origin.x / cell_size, ray.origin.y / cell_size)
-  (x1, y1) = (ray.end().x / cell_size, ray.end().y / cell_size)
-  stays_out(x0, x1, cell.x, y1 - y0) or stays_out(y0, y1, cell.y, x1 - x0)
-}
-
-pub proof fn a_crossing_is_no_touch(ray: Ray, cell: Cell, cell_size: CellSize) {
-  claim if crosses(ray, cell, cell_size) { not at_most_touches(ray, cell, cell_size) }
-
-  if crosses(ray, cell, cell_size)
-      and spot_at(ray.origin, cell_size) is some(start)
-      and spot_at(ray.end(), cell_size) is some(end) {
-    a_crossing_gets_inside(
-      Segment { start, end, course: course_of(ray.origin, ray.end(), cell_size) },
-      cell,
-      ray.origin.x / cell_size,
-      ray.origin.y / cell_size,
-      ray.end().x / cell_size,
-      ray.end().y / cell_size,
-    )
-  }
-}
-
-pub spec fn is_inside(point: Point, cell: Cell, cell_size: CellSize) -> Bool {
-  is_well_inside(point.x / cell_size, cell.x) and is_well_inside(point.y / cell_size, cell.y)
-}
-
-pub proof fn an_end_inside_is_a_crossing(ray: Ray, cell: Cell, view: Window, cell_size: CellSize) {
-  require is_good(ray, cell_size), view.has(cell)
-  claim if is_inside(ray.origin, cell, cell_size) or is_inside(ray.end(), cell, cell_size) {
-    crosses(ray, cell, cell_size)
-  }
-
-  spec point = if is_inside(ray.origin, cell, cell_size) { ray.origin } else { ray.end() }
-  if is_inside(point, cell, cell_size) and spot_at(point, cell_size) is some(spot) {
-    rounding_stays_inside(spot.x, point.x / cell_size, cell.x)
-    rounding_stays_inside(spot.y, point.y / cell_size, cell.y)
-  }
-}
-
-// Whether a ray's angle is within a millionth of a radian of the y axis.
-pub spec fn is_upright(ray: Ray) -> Bool { ray.angle.cos().abs() <= 1e-6 }
-
-// The same for the x axis. No angle is both, but the prover doesn't know that.
-pub spec fn is_level(ray: Ray) -> Bool { ray.angle.sin().abs() <= 1e-6 and not is_upright(ray) }
-
-// Whether a level ray gets 1/1,000 of a cell into a cell's column, or an upright one into its row.
-pub spec fn goes_through(ray: Ray, cell: Cell, cell_size: CellSize) -> Bool {
-  (from, to) = (ray.origin, ray.end())
-  (is_level(ray) and gets_well_into(from.x / cell_size, to.x / cell_size, cell.x))
-    or (is_upright(ray) and gets_well_into(from.y / cell_size, to.y / cell_size, cell.y))
-}
-
-pub proof fn a_ray_along_an_axis_crosses_its_hit(
-  hit: Ray,
-  miss: Ray,
-  cell: Cell,
-  cell_size: CellSize,
-) {
-  require identical(miss.origin, hit.origin), identical(miss.angle, hit.angle)
-  require spot_at(hit.end(), cell_size) is some(mark) and mark.cell() == cell
-  require is_good(miss, cell_size), goes_through(miss, cell, cell_size)
-  claim crosses(miss, cell, cell_size)
-
-  spec (from, to) = (miss.origin, miss.end())
-  if spot_at(from, cell_size) is some(start) and spot_at(to, cell_size) is some(end) {
-    spec segment = Segment { start, end, course: course_of(from, to, cell_size) }
-    if is_level(miss) {
-      rounding_gets_into(start.x, end.x, from.x / cell_size, to.x / cell_size, cell.x)
-    } else {
-      rounding_gets_into(start.y, end.y, from.y / cell_size, to.y / cell_size, cell.y)
-    }
-
-    a_straight_segment_crosses(segment, cell)
-  }
-}
-
-spec fn is_placed(ray: Ray, beam: Beam, cell_size: CellSize) -> Bool {
-  spot_at(ray.origin, cell_size) == beam.segment.start
-    and spot_at(ray.end(), cell_size) == beam.segment.end
-    and course_of(ray.origin, ray.end(), cell_size) == beam.segment.course
-    and ray.is_hit == beam.is_hit
-}
 
 // Each cell in view has the evidence that it had before, with one sweep of the rays folded in.
 spec fn Grid.is_swept_from(self, before: Grid, rays: [Ray]) -> Bool {

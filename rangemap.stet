@@ -1,18 +1,20 @@
-// Folds noisy range readings into a scrolling grid of free, occupied and unknown cells.
+// Folds noisy range readings into a scrolling grid of free, occupied and unknown cells, and finds
+// routes through it. This file has the calls. Their claims use terms from terms.stet and core/.
 
 pub module
 
 must not panic
 
+part terms
+
 import ./core/body { Body }
 import ./core/evidence { state_of }
-import ./core/rays { beams_of, crosses, crosses_in_full, hits, is_first_bad, is_good, spot_at }
+import ./core/rays { beams_of, is_first_bad, is_good, spot_at }
 import ./core/ring { Ring }
-import ./core/rules { Rules }
 import ./core/search
 import ./core/steps { Walker }
 import ./core/sweep
-import ./core/window
+import ./core/window { index_of, is_row_by_row }
 
 // What a user passes in. A Ray has an `origin`, an `angle`, a `length` and `is_hit`.
 pub type Point = rays.Point
@@ -209,7 +211,7 @@ pub fn Grid.add_sweep(edit self, sensor: Point, rays: [Ray]) -> List<Change>
   claim if fails { identical(self, old self) }
   claim if succeeds { @is_centered_on(sensor) and @is_swept_from(old self, rays) }
   claim if succeeds { sweep.are_changes(result, old @ring, @ring) }
-  claim if succeeds { are_in_order(result, @window()) }
+  claim if succeeds { sweep.are_in_order(result, @window()) }
 
   beams = beams_of(rays, @cell_size)
   var changes = @center_on(sensor)
@@ -347,63 +349,4 @@ fn Grid.in_view(self, start: Cell?) -> Cell fails BadQuestion {
 fn body_of(radius: F64, cell_size: CellSize) -> Body fails BadQuestion {
   if radius < 0.0 { fail :bad_radius }  // Dividing could round it to 0.
   Body.of(radius / cell_size) else fail :bad_radius
-}
-
-// The claims above are written in these terms.
-
-// Each cell in view has the evidence that it had before, with one sweep of the rays folded in.
-spec fn Grid.is_swept_from(self, before: Grid, rays: [Ray]) -> Bool {
-  every cell: Cell {
-    if @window().has(cell) {
-      @ring.get(cell) == sweep.swept(
-        before.ring.get(cell),
-        any ray in rays { hits(ray, cell, @cell_size) },
-        any ray in rays { crosses_in_full(ray, cell, @cell_size, @margin) },
-        any ray in rays { crosses(ray, cell, @cell_size) },
-        @weights,
-      )
-    }
-  }
-}
-
-spec fn Grid.is_centered_on(self, point: Point) -> Bool { @cell_at(point) == @middle() }
-
-spec fn Grid.middle(self) -> Cell {
-  view = @window()
-  Cell { x: view.left + view.width / 2, y: view.bottom + view.height / 2 }
-}
-
-// What's wrong with a question's radius, or else with its start.
-spec fn Grid.problem_with(self, start: Cell?, radius: F64) -> BadQuestion? {
-  if not (radius >= 0.0 and radius / @cell_size <= 1000.0) { return :bad_radius }
-  if start is some(cell) and @window().has(cell) { none } else { :bad_start }
-}
-
-internal spec fn Grid.rules(self, start: Cell?, here: Cell?, radius: F64) -> Rules? {
-  Rules { ring: @ring, body: try Body.of(radius / @cell_size), start: try start, here: try here }
-}
-
-// Where a cell comes in a list of the whole view.
-spec fn index_of(x: Int, y: Int, view: Window) -> Int {
-  (y - view.bottom) * view.width + x - view.left
-}
-
-// The order is strict, so no cell is repeated.
-spec fn is_row_by_row(cells: [Cell]) -> Bool {
-  every i in 0..cells.size {
-    every j in 0..i { window.precedes(cells[j], cells[i]) }
-  }
-}
-
-// The cells that are out of view come first, and each of the two groups goes row by row.
-spec fn are_in_order(changes: [Change], view: Window) -> Bool {
-  every i in 0..changes.size {
-    every j in 0..i {
-      if view.has(changes[j].cell) == view.has(changes[i].cell) {
-        window.precedes(changes[j].cell, changes[i].cell)
-      } else {
-        view.has(changes[i].cell)
-      }
-    }
-  }
 }

@@ -75,6 +75,19 @@ pub spec fn are_row_by_row(changes: [Change]) -> Bool {
   }
 }
 
+// The cells that are out of view come first, and each of the two groups goes row by row.
+pub spec fn are_in_order(changes: [Change], view: Window) -> Bool {
+  every i in 0..changes.size {
+    every j in 0..i {
+      if view.has(changes[j].cell) == view.has(changes[i].cell) {
+        precedes(changes[j].cell, changes[i].cell)
+      } else {
+        view.has(changes[i].cell)
+      }
+    }
+  }
+}
+
 // Returns the cells whose state changed, row by row.
 pub fn fold(edit ring: Ring, beams: [Beam], weights: Weights, margin: Margin) -> List<Change> {
   claim ring.window == old ring.window

@@ -40,3 +40,15 @@ pub spec fn is_before(cell: Cell, x: Int, y: Int) -> Bool {
 }
 
 pub spec fn precedes(cell: Cell, other: Cell) -> Bool { is_before(cell, other.x, other.y) }
+
+// Where a cell comes in a list of the whole view.
+pub spec fn index_of(x: Int, y: Int, view: Window) -> Int {
+  (y - view.bottom) * view.width + x - view.left
+}
+
+// The order is strict, so no cell is repeated.
+pub spec fn is_row_by_row(cells: [Cell]) -> Bool {
+  every i in 0..cells.size {
+    every j in 0..i { precedes(cells[j], cells[i]) }
+  }
+}

@@ -1,7 +1,7 @@
 // The rules for steps and routes, as the claims state them. They speak of every cell that the body
 // covers, and share nothing with the code that judges a step.
 
-part proofs/harm
+part proofs/edge, proofs/harm, proofs/standing
 
 import ./body { Body, squared_distance }
 import ./evidence { State, state_of }
@@ -99,98 +99,4 @@ pub spec fn cost_of(cells: [Cell]) -> Int {
 
   if cells.size <= 1 { return 0 }
   cost_of(cells[..cells.size - 1]) + price(cells[cells.size - 2], cells[cells.size - 1])
-}
-
-// Whether a cell is in view. If the start has left the view, a cell that was under the body there
-// will do, since that counts as free.
-pub spec fn Rules.is_in_bounds(self, cell: Cell) -> Bool {
-  @ring.window.has(cell)
-    or (not @ring.window.has(@start)
-      and @covers(@start, cell)
-      and max(cell.x.abs(), cell.y.abs()) <= 1 << 39
-      and max(@start.x.abs(), @start.y.abs()) <= 1 << 38)
-}
-
-// Whether the body's middle is in bounds, and each cell under it is free, or is under it at `here`,
-// or is unknown and was under it at the start. Allowed steps keep that true.
-pub spec fn Rules.can_stand(self, middle: Cell) -> Bool {
-  @is_in_bounds(middle) and every cell: Cell {
-    if @covers(middle, cell) {
-      @state(cell) == :free
-        or @covers(@here, cell)
-        or (@state(cell) == :unknown and @covers(@start, cell))
-    }
-  }
-}
-
-// A side step takes the body farther from just the cells that are behind its new middle.
-pub proof fn what_a_step_leaves_behind(from: Cell, to: Cell, cell: Cell) {
-  require is_side_step(from, to)
-  claim (distance(to, cell) > distance(from, cell)) == is_behind(cell, from, to)
-}
-
-// Whether a cell is an obstacle that's under the body at `here`.
-pub spec fn Rules.stands_on(self, cell: Cell) -> Bool {
-  @covers(@here, cell) and @state(cell) == :occupied
-}
-
-// Which of the rows or columns along a side step a cell is in, counted from the body's middle.
-pub spec fn lane_of(cell: Cell, from: Cell, to: Cell) -> Int {
-  if to.y == from.y { cell.y - to.y } else { cell.x - to.x }
-}
-
-// Whether a cell is the foremost of its lane that the body covers after a side step.
-pub spec fn Rules.is_on_edge(self, cell: Cell, from: Cell, to: Cell) -> Bool {
-  lane = lane_of(cell, from, to)
-  ahead = if to.y == from.y { cell.x - to.x } else { cell.y - to.y }
-  lane.abs() <= @body.reach
-    and ahead.abs() == @body.half_width(lane)
-    and not is_behind(cell, from, to)
-}
-
-// The cells that a side step brings under the body are those of its leading edge.
-pub proof fn only_the_edge_is_new(rules: Rules, from: Cell, to: Cell) {
-  require is_side_step(from, to)
-  claim every cell: Cell {
-    rules.is_on_edge(cell, from, to) == (rules.covers(to, cell) and not rules.covers(from, cell))
-  } by {
-    body.is_round(rules.body, cell.x - to.x, cell.y - to.y)
-    body.is_round(rules.body, cell.x - from.x, cell.y - from.y)
-  }
-}
-
-pub spec fn is_behind(cell: Cell, from: Cell, to: Cell) -> Bool {
-  cell.x <= from.x < to.x
-    or cell.x >= from.x > to.x
-    or cell.y <= from.y < to.y
-    or cell.y >= from.y > to.y
-}
-
-pub proof fn a_side_step_keeps_standing(rules: Rules, from: Cell, to: Cell) {
-  require rules.can_stand(from), rules.allows_side_step(from, to)
-  claim rules.can_stand(to)
-
-  // The cell at the body's very front would be out of view before its middle was.
-  spec reach = rules.body.reach
-  spec front = Cell {
-    x: if to.x > from.x { to.x + reach } else if to.x < from.x { to.x - reach } else { to.x },
-    y: if to.y > from.y { to.y + reach } else if to.y < from.y { to.y - reach } else { to.y },
-  }
-
-  prove rules.covers(to, front) and not rules.is_unexplored(front, to)
-  prove rules.covers(to, to) and not rules.is_unexplored(to, to)
-  body.covers_only_within_reach(rules.body, to.x - rules.start.x, to.y - rules.start.y)
-}
-
-pub proof fn a_step_keeps_standing(rules: Rules, from: Cell, to: Cell) {
-  require rules.can_stand(from), rules.allows(from, to)
-  claim rules.can_stand(to)
-
-  if is_side_step(from, to) {
-    a_side_step_keeps_standing(rules, from, to)
-  } else {
-    // A diagonal step ends where two allowed side steps do.
-    a_side_step_keeps_standing(rules, from, Cell { x: to.x, y: from.y })
-    a_side_step_keeps_standing(rules, Cell { x: to.x, y: from.y }, to)
-  }
 }

@@ -1,4 +1,4 @@
-// Why allowed steps keep the body out of harm's way.
+// Why an allowed step never takes the body nearer to an obstacle that it covers.
 
 part of rules
 
@@ -25,18 +25,6 @@ pub proof fn a_step_backs_away(rules: Rules, from: Cell, to: Cell, cell: Cell) {
     // A diagonal step can begin along either axis, so the obstacle is behind it on both.
     a_side_step_backs_away(rules, from, Cell { x: to.x, y: from.y }, cell)
     a_side_step_backs_away(rules, from, Cell { x: from.x, y: to.y }, cell)
-  }
-}
-
-pub proof fn a_walk_keeps_standing(rules: Rules, cells: [Cell], reached: Int, at: Int) {
-  require 0 <= reached <= at < cells.size, rules.is_first_bad_step(none, cells, reached)
-  require cells[reached] == rules.here, rules.ring.window.has(rules.here)
-  claim rules.can_stand(cells[at])
-  decreases at
-
-  if at > reached {
-    a_walk_keeps_standing(rules, cells, reached, at - 1)
-    a_step_keeps_standing(rules, cells[at - 1], cells[at])
   }
 }
 

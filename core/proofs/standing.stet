@@ -1,0 +1,71 @@
+// What's true of the body's place wherever allowed steps have taken it.
+
+part of rules
+
+// Whether a cell is in view. If the start has left the view, a cell that was under the body there
+// will do, since that counts as free.
+pub spec fn Rules.is_in_bounds(self, cell: Cell) -> Bool {
+  @ring.window.has(cell)
+    or (not @ring.window.has(@start)
+      and @covers(@start, cell)
+      and max(cell.x.abs(), cell.y.abs()) <= 1 << 39
+      and max(@start.x.abs(), @start.y.abs()) <= 1 << 38)
+}
+
+// Whether the body's middle is in bounds, and each cell under it is free, or is under it at `here`,
+// or is unknown and was under it at the start. Allowed steps keep that true.
+pub spec fn Rules.can_stand(self, middle: Cell) -> Bool {
+  @is_in_bounds(middle) and every cell: Cell {
+    if @covers(middle, cell) {
+      @state(cell) == :free
+        or @covers(@here, cell)
+        or (@state(cell) == :unknown and @covers(@start, cell))
+    }
+  }
+}
+
+// Whether a cell is an obstacle that's under the body at `here`.
+pub spec fn Rules.stands_on(self, cell: Cell) -> Bool {
+  @covers(@here, cell) and @state(cell) == :occupied
+}
+
+pub proof fn a_side_step_keeps_standing(rules: Rules, from: Cell, to: Cell) {
+  require rules.can_stand(from), rules.allows_side_step(from, to)
+  claim rules.can_stand(to)
+
+  // The cell at the body's very front would be out of view before its middle was.
+  spec reach = rules.body.reach
+  spec front = Cell {
+    x: if to.x > from.x { to.x + reach } else if to.x < from.x { to.x - reach } else { to.x },
+    y: if to.y > from.y { to.y + reach } else if to.y < from.y { to.y - reach } else { to.y },
+  }
+
+  prove rules.covers(to, front) and not rules.is_unexplored(front, to)
+  prove rules.covers(to, to) and not rules.is_unexplored(to, to)
+  body.covers_only_within_reach(rules.body, to.x - rules.start.x, to.y - rules.start.y)
+}
+
+pub proof fn a_step_keeps_standing(rules: Rules, from: Cell, to: Cell) {
+  require rules.can_stand(from), rules.allows(from, to)
+  claim rules.can_stand(to)
+
+  if is_side_step(from, to) {
+    a_side_step_keeps_standing(rules, from, to)
+  } else {
+    // A diagonal step ends where two allowed side steps do.
+    a_side_step_keeps_standing(rules, from, Cell { x: to.x, y: from.y })
+    a_side_step_keeps_standing(rules, Cell { x: to.x, y: from.y }, to)
+  }
+}
+
+pub proof fn a_walk_keeps_standing(rules: Rules, cells: [Cell], reached: Int, at: Int) {
+  require 0 <= reached <= at < cells.size, rules.is_first_bad_step(none, cells, reached)
+  require cells[reached] == rules.here, rules.ring.window.has(rules.here)
+  claim rules.can_stand(cells[at])
+  decreases at
+
+  if at > reached {
+    a_walk_keeps_standing(rules, cells, reached, at - 1)
+    a_step_keeps_standing(rules, cells[at - 1], cells[at])
+  }
+}

@@ -7,9 +7,7 @@ import ./core/rays {
   an_end_inside_is_a_crossing, at_most_touches, crosses, crosses_in_full, goes_through, hits,
   is_good, is_inside, is_level, is_upright,
 }
-import ./core/rules {
-  a_step_backs_away, a_walk_keeps_standing, cost_of, distance, keeps_away, progress_changes_no_step,
-}
+import ./core/rules { a_step_backs_away, a_walk_keeps_standing, cost_of, distance, keeps_away }
 import ./core/window { is_step_toward }
 import ./rangemap { Cell, Grid, Point, Ray, Route }
 
@@ -310,7 +308,7 @@ pub proof fn a_good_route_is_harmless(grid: Grid, cells: [Cell], radius: F64) {
   claim if grid.first_bad_step(cells, radius) returns none { is_harmless(cells, grid, radius) }
 
   if grid.first_bad_step(cells, radius) returns none
-      and grid.rules(cells.first(), cells.first(), radius) is some(rules) {
+      and grid.rules(cells.first(), radius) is some(rules) {
     prove every at in 0..cells.size {
       grid.window().has(cells[at])
         and every cell: Cell { is_harmless_at(at, cell, cells, grid, radius) }
@@ -378,7 +376,7 @@ pub proof fn a_good_rest_is_harmless(
     keeps_away(cell, from, to)
   }
 
-  if grid.rules(cells.first(), cells.get(reached), radius) is some(rules) {
+  if grid.rules(cells.first(), radius) is some(rules) {
     a_walk_keeps_standing(rules, cells, reached, at)
     if grid.state(cell) == :occupied { a_step_backs_away(rules, from, to, cell) }
   }
@@ -416,12 +414,8 @@ proof fn a_good_list_stays_good(grid: Grid, cells: [Cell], radius: F64, reached:
   require grid.first_bad_step(cells, radius) returns none, reached < cells.size
   claim grid.first_bad_step(cells, radius, reached) returns none
 
-  if grid.rules(cells.first(), cells.first(), radius) is some(rules)
-      and grid.rules(cells.first(), cells.get(reached), radius) is some(later) {
+  if grid.rules(cells.first(), radius) is some(rules) {
     a_walk_keeps_standing(rules, cells, 0, reached)
-    prove every at in 1..cells.size { later.allows(cells[at - 1], cells[at]) } by {
-      progress_changes_no_step(rules, later, cells[at - 1], cells[at])
-    }
   }
 }
 

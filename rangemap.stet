@@ -265,7 +265,7 @@ pub fn Grid.route(self, start: Point, goal: Point, radius: F64) -> Route? fails 
   claim succeeds == (problem is none and @cell_at(goal) is not none)
   claim if fails bad { bad == (problem else :bad_goal) }
   claim if succeeds {
-    @rules(@cell_at(start), @cell_at(start), radius) is some(rules)
+    @rules(@cell_at(start), radius) is some(rules)
       and @cell_at(goal) is some(end)
       and search.is_best(result, :goal(end), rules)
   }
@@ -288,7 +288,7 @@ pub fn Grid.route_to_unexplored(self, start: Point, radius: F64, tried: Set<Cell
   claim succeeds == (problem is none)
   claim if fails bad { bad == problem }
   claim if succeeds {
-    @rules(@cell_at(start), @cell_at(start), radius) is some(rules)
+    @rules(@cell_at(start), radius) is some(rules)
       and search.is_best(result, :opening(tried), rules)
   }
 
@@ -323,8 +323,7 @@ pub fn Grid.first_bad_step(self, cells: [Cell], radius: F64, reached: Int = 0) -
   }
 
   claim if succeeds {
-    @rules(cells.first(), cells.get(reached), radius) is some(rules)
-      and rules.is_first_bad_step(result, cells, reached)
+    @rules(cells.first(), radius) is some(rules) and rules.is_first_bad_step(result, cells, reached)
   }
 
   claim terminates

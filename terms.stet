@@ -34,6 +34,6 @@ spec fn Grid.problem_with(self, start: Cell?, radius: F64) -> BadQuestion? {
   if start is some(cell) and @window().has(cell) { none } else { :bad_start }
 }
 
-internal spec fn Grid.rules(self, start: Cell?, here: Cell?, radius: F64) -> Rules? {
-  Rules { ring: @ring, body: try Body.of(radius / @cell_size), start: try start, here: try here }
+internal spec fn Grid.rules(self, start: Cell?, radius: F64) -> Rules? {
+  Rules { ring: @ring, body: try Body.of(radius / @cell_size), start: try start }
 }

@@ -8,9 +8,8 @@ import ./evidence { State, state_of }
 import ./ring { Ring }
 import ./window { Cell }
 
-// What one question is about. The body is at `here`, which is the route's start unless the question
-// is about the rest of it.
-pub spec data Rules { ring: Ring, body: Body, start: Cell, here: Cell }
+// What decides whether a step of a route is allowed. How far the body has got plays no part.
+pub spec data Rules { ring: Ring, body: Body, start: Cell }
 
 pub spec fn Rules.state(self, cell: Cell) -> State { state_of(@ring.get(cell)) }
 

@@ -67,7 +67,7 @@ pub fn cheapest_route(walker: Walker, target: Target) -> Route? {
   var search = Search { costs: CostMap.new(walker.ring.window), queue: Heap() }
   search.reach(walker.start, 0)
   while search.queue.pop(comes_first) is some(entry) {
-    invariant are_real(search.costs, rules)
+    invariant are_real(search.costs, walker)
     invariant search.is_in_order()
 
     // So a walk that the search hasn't followed yet goes through a cell that's waiting.
@@ -100,7 +100,7 @@ pub fn cheapest_route(walker: Walker, target: Target) -> Route? {
 }
 
 fn is_target(cell: Cell, target: Target, costs: CostMap, walker: Walker) -> Bool {
-  proved require are_real(costs, walker.rules()), costs.get(cell) is not none
+  proved require are_real(costs, walker), costs.get(cell) is not none
   claim result == target.has(cell, walker.rules())
 
   match target {
@@ -113,7 +113,7 @@ fn is_target(cell: Cell, target: Target, costs: CostMap, walker: Walker) -> Bool
 fn is_opening(cell: Cell, costs: CostMap, walker: Walker) -> Bool {
   spec rules = walker.rules()
 
-  proved require are_real(costs, rules), costs.get(cell) is not none
+  proved require are_real(costs, walker), costs.get(cell) is not none
   claim result == rules.is_opening(cell)
 
   for next in neighbors(cell) {
@@ -140,14 +140,14 @@ fn Search.reach(edit self, cell: Cell, cost: Cost) {
 fn Search.try_steps(edit self, from: Entry, walker: Walker) {
   spec rules = walker.rules()
 
-  proved require @is_in_order(), are_real(@costs, rules), @costs.get(from.cell) == from.cost
-  claim @is_in_order() and are_real(@costs, rules) and @has_improved_on(old self)
+  proved require @is_in_order(), are_real(@costs, walker), @costs.get(from.cell) == from.cost
+  claim @is_in_order() and are_real(@costs, walker) and @has_improved_on(old self)
   claim @costs.get(from.cell) == from.cost
   claim has_spread(from.cell, from.cost, @costs, rules)
 
   around = neighbors(from.cell)
   for at, next in around {
-    invariant are_real(@costs, rules)
+    invariant are_real(@costs, walker)
     invariant @has_improved_on(old self)
     invariant @costs.get(from.cell) == from.cost
     invariant every done in 0..at {
@@ -162,9 +162,9 @@ fn Search.try_steps(edit self, from: Entry, walker: Walker) {
     if @costs.get(next) is some(known) and known <= cost { continue }
     if walker.can_step(from.cell, next) {
       spec before = self
-      proof a_step_keeps_standing(rules, from.cell, next)
+      proof a_step_keeps_standing(rules, from.cell, next, walker.here)
       @reach(next, cost)
-      proof a_step_keeps_costs_real(before.costs, @costs, from.cell, next, rules)
+      proof a_step_keeps_costs_real(before.costs, @costs, from.cell, next, walker)
     }
   }
 }
@@ -173,7 +173,7 @@ fn Search.try_steps(edit self, from: Entry, walker: Walker) {
 fn way_to(end: Cell, costs: CostMap, walker: Walker) -> List<Cell> {
   spec rules = walker.rules()
 
-  proved require are_real(costs, rules), costs.get(end) is not none
+  proved require are_real(costs, walker), costs.get(end) is not none
   claim rules.is_walk(result, end) and cost_of(result) <= (costs.get(end) else 0)
   claim terminates
 
@@ -195,7 +195,7 @@ fn way_to(end: Cell, costs: CostMap, walker: Walker) -> List<Cell> {
 fn cell_before(cell: Cell, costs: CostMap, walker: Walker) -> Cell {
   spec rules = walker.rules()
 
-  proved require are_real(costs, rules), costs.get(cell) is not none, cell != walker.start
+  proved require are_real(costs, walker), costs.get(cell) is not none, cell != walker.start
   claim comes_from(cell, result, costs, rules)
 
   cost = costs.get(cell) else panic("the cell wasn't reached")

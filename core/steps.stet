@@ -22,25 +22,18 @@ pub type Walker {
   unexplored: List<Cell>,    // The unknown ones that it covers here, and didn't at the start.
 }
   claim @ring.window.has(@here)
-  claim every cell: Cell {
-    @obstacles.has(cell)
-      == Rules { ring: @ring, body: @body, start: @start, here: @here }.stands_on(cell)
-  }
+  claim every cell: Cell { @obstacles.has(cell) == @rules().stands_on(cell, @here) }
+  claim every cell: Cell { @unexplored.has(cell) == @rules().is_unexplored(cell, @here) }
 
-  claim every cell: Cell {
-    @unexplored.has(cell)
-      == Rules { ring: @ring, body: @body, start: @start, here: @here }.is_unexplored(cell, @here)
-  }
+pub spec fn Walker.rules(self) -> Rules { Rules { ring: @ring, body: @body, start: @start } }
 
-pub spec fn Walker.rules(self) -> Rules {
-  Rules { ring: @ring, body: @body, start: @start, here: @here }
-}
+pub spec fn Walker.can_stand(self, middle: Cell) -> Bool { @rules().can_stand(middle, @here) }
 
 pub fn Walker.new(ring: Ring, take body: Body, start: Cell, here: Cell) -> Walker {
   require ring.window.has(here)
-  claim identical(result.rules(), Rules { ring, body, start, here })
+  claim identical(result.rules(), Rules { ring, body, start }) and result.here == here
 
-  spec rules = Rules { ring, body, start, here }
+  spec rules = Rules { ring, body, start }
   prove every cell: Cell {
     rules.covers(here, cell)
       == ((cell.y - here.y).abs() <= body.reach
@@ -53,7 +46,7 @@ pub fn Walker.new(ring: Ring, take body: Body, start: Cell, here: Cell) -> Walke
     for dx in -half_width..half_width + 1 {
       invariant every other: Cell {
         obstacles.has(other)
-          == (window.is_before(other, here.x + dx, here.y + dy) and rules.stands_on(other))
+          == (window.is_before(other, here.x + dx, here.y + dy) and rules.stands_on(other, here))
       }
 
       invariant every other: Cell {
@@ -81,7 +74,7 @@ pub fn Walker.first_bad_step(self, cells: [Cell], reached: Size) -> Size? {
 
   for at in reached + 1..cells.size {
     if not @can_step(cells[at - 1], cells[at]) { return at }
-    proof a_step_keeps_standing(@rules(), cells[at - 1], cells[at])
+    proof a_step_keeps_standing(@rules(), cells[at - 1], cells[at], @here)
   }
 
   none
@@ -89,7 +82,7 @@ pub fn Walker.first_bad_step(self, cells: [Cell], reached: Size) -> Size? {
 
 // `to` can be any cell.
 pub fn Walker.can_step(self, from: Cell, to: Cell) -> Bool {
-  proved require @rules().can_stand(from)
+  proved require @can_stand(from)
   claim result == @rules().allows(from, to)
 
   is_near = from.x - 1 <= to.x <= from.x + 1 and from.y - 1 <= to.y <= from.y + 1
@@ -100,11 +93,11 @@ pub fn Walker.can_step(self, from: Cell, to: Cell) -> Bool {
 }
 
 fn Walker.can_step_by_way_of(self, from: Cell, corner: Cell, to: Cell) -> Bool {
-  proved require @rules().can_stand(from), is_side_step(from, corner), is_side_step(corner, to)
+  proved require @can_stand(from), is_side_step(from, corner), is_side_step(corner, to)
   claim result == @rules().allows_by_way_of(from, corner, to)
 
   if @stop(from, corner) is not none { return false }
-  proof a_side_step_keeps_standing(@rules(), from, corner)
+  proof a_side_step_keeps_standing(@rules(), from, corner, @here)
   @stop(corner, to) is none
 }
 
@@ -114,7 +107,7 @@ fn Walker.can_step_by_way_of(self, from: Cell, corner: Cell, to: Cell) -> Bool {
 pub fn Walker.stop(self, from: Cell, to: Cell) -> Stop? {
   spec rules = @rules()
 
-  proved require rules.can_stand(from), is_side_step(from, to)
+  proved require @can_stand(from), is_side_step(from, to)
   claim (result == :obstacle) == rules.meets_obstacle(from, to)
   claim (result is none) == rules.allows_side_step(from, to)
 
@@ -166,7 +159,9 @@ fn Walker.has_obstacle_ahead(self, from: Cell, to: Cell) -> Bool {
   spec rules = @rules()
 
   proved require @rules().is_in_bounds(from), is_side_step(from, to)
-  claim result == any cell: Cell { rules.stands_on(cell) and rules.is_obstacle(cell, from, to) }
+  claim result == any cell: Cell {
+    rules.stands_on(cell, @here) and rules.is_obstacle(cell, from, to)
+  }
 
   prove every cell: Cell {
     rules.is_obstacle(cell, from, to)
@@ -180,7 +175,7 @@ fn Walker.has_obstacle_ahead(self, from: Cell, to: Cell) -> Bool {
   }
 
   prove every cell: Cell {
-    if rules.stands_on(cell) {
+    if rules.stands_on(cell, @here) {
       (cell.x - @here.x).abs() <= @body.reach and (cell.y - @here.y).abs() <= @body.reach
     }
   }

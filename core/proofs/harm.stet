@@ -27,9 +27,3 @@ pub proof fn a_step_backs_away(rules: Rules, from: Cell, to: Cell, cell: Cell) {
     a_side_step_backs_away(rules, from, Cell { x: from.x, y: to.y }, cell)
   }
 }
-
-// Whether a step is allowed goes by the route's start, and not by how far the body has got.
-pub proof fn progress_changes_no_step(rules: Rules, later: Rules, from: Cell, to: Cell) {
-  require identical(later, Rules { ..rules, here: later.here })
-  claim later.allows(from, to) == rules.allows(from, to)
-}

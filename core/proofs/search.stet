@@ -12,12 +12,13 @@ spec fn comes_from(cell: Cell, from: Cell, costs: CostMap, rules: Rules) -> Bool
 }
 
 // Each cost is that of some walk from the start, or more.
-spec fn are_real(costs: CostMap, rules: Rules) -> Bool {
+spec fn are_real(costs: CostMap, walker: Walker) -> Bool {
+  rules = walker.rules()
   costs.window == rules.ring.window
-    and rules.here == rules.start
+    and walker.here == rules.start
     and costs.get(rules.start) == 0
     and (every cell: Cell {
-      if costs.get(cell) is some(cost) { rules.can_stand(cell) and cost <= 7 * costs.count() }
+      if costs.get(cell) is some(cost) { walker.can_stand(cell) and cost <= 7 * costs.count() }
     })
     and every cell: Cell {
       if costs.get(cell) is not none and cell != rules.start { has_source(cell, costs, rules) }
@@ -68,18 +69,19 @@ proof fn a_step_keeps_costs_real(
   after: CostMap,
   from: Cell,
   to: Cell,
-  rules: Rules,
+  walker: Walker,
 ) {
+  spec rules = walker.rules()
   spec cost = (before.get(from) else 0) + price(from, to)
 
-  require are_real(before, rules), before.get(from) is not none
-  require rules.allows(from, to), rules.can_stand(to), not is_at_most(before.get(to), cost)
+  require are_real(before, walker), before.get(from) is not none
+  require rules.allows(from, to), walker.can_stand(to), not is_at_most(before.get(to), cost)
   require after.window == before.window,
     after.count() == before.count() + Int(before.get(to) is none)
   require after.get(to) is some(now) and now == cost
   require every cell: Cell { cell == to or after.get(cell) == before.get(cell) }
 
-  claim are_real(after, rules)
+  claim are_real(after, walker)
 
   prove comes_from(to, from, after, rules)
 }

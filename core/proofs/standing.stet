@@ -1,4 +1,5 @@
-// What's true of the body's place wherever allowed steps have taken it.
+// What's true of the body's place wherever allowed steps have taken it. They begin at `here`, which
+// is the route's start, or the cell that the body has got to if only the rest is checked.
 
 part of rules
 
@@ -14,24 +15,24 @@ pub spec fn Rules.is_in_bounds(self, cell: Cell) -> Bool {
 
 // Whether the body's middle is in bounds, and each cell under it is free, or is under it at `here`,
 // or is unknown and was under it at the start. Allowed steps keep that true.
-pub spec fn Rules.can_stand(self, middle: Cell) -> Bool {
+pub spec fn Rules.can_stand(self, middle: Cell, here: Cell) -> Bool {
   @is_in_bounds(middle) and every cell: Cell {
     if @covers(middle, cell) {
       @state(cell) == :free
-        or @covers(@here, cell)
+        or @covers(here, cell)
         or (@state(cell) == :unknown and @covers(@start, cell))
     }
   }
 }
 
 // Whether a cell is an obstacle that's under the body at `here`.
-pub spec fn Rules.stands_on(self, cell: Cell) -> Bool {
-  @covers(@here, cell) and @state(cell) == :occupied
+pub spec fn Rules.stands_on(self, cell: Cell, here: Cell) -> Bool {
+  @covers(here, cell) and @state(cell) == :occupied
 }
 
-pub proof fn a_side_step_keeps_standing(rules: Rules, from: Cell, to: Cell) {
-  require rules.can_stand(from), rules.allows_side_step(from, to)
-  claim rules.can_stand(to)
+pub proof fn a_side_step_keeps_standing(rules: Rules, from: Cell, to: Cell, here: Cell) {
+  require rules.can_stand(from, here), rules.allows_side_step(from, to)
+  claim rules.can_stand(to, here)
 
   // The cell at the body's very front would be out of view before its middle was.
   spec reach = rules.body.reach
@@ -45,27 +46,27 @@ pub proof fn a_side_step_keeps_standing(rules: Rules, from: Cell, to: Cell) {
   body.covers_only_within_reach(rules.body, to.x - rules.start.x, to.y - rules.start.y)
 }
 
-pub proof fn a_step_keeps_standing(rules: Rules, from: Cell, to: Cell) {
-  require rules.can_stand(from), rules.allows(from, to)
-  claim rules.can_stand(to)
+pub proof fn a_step_keeps_standing(rules: Rules, from: Cell, to: Cell, here: Cell) {
+  require rules.can_stand(from, here), rules.allows(from, to)
+  claim rules.can_stand(to, here)
 
   if is_side_step(from, to) {
-    a_side_step_keeps_standing(rules, from, to)
+    a_side_step_keeps_standing(rules, from, to, here)
   } else {
     // A diagonal step ends where two allowed side steps do.
-    a_side_step_keeps_standing(rules, from, Cell { x: to.x, y: from.y })
-    a_side_step_keeps_standing(rules, Cell { x: to.x, y: from.y }, to)
+    a_side_step_keeps_standing(rules, from, Cell { x: to.x, y: from.y }, here)
+    a_side_step_keeps_standing(rules, Cell { x: to.x, y: from.y }, to, here)
   }
 }
 
 pub proof fn a_walk_keeps_standing(rules: Rules, cells: [Cell], reached: Int, at: Int) {
   require 0 <= reached <= at < cells.size, rules.is_first_bad_step(none, cells, reached)
-  require cells[reached] == rules.here, rules.ring.window.has(rules.here)
-  claim rules.can_stand(cells[at])
+  require rules.ring.window.has(cells[reached])
+  claim rules.can_stand(cells[at], here: cells[reached])
   decreases at
 
   if at > reached {
     a_walk_keeps_standing(rules, cells, reached, at - 1)
-    a_step_keeps_standing(rules, cells[at - 1], cells[at])
+    a_step_keeps_standing(rules, cells[at - 1], cells[at], here: cells[reached])
   }
 }

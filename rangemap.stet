@@ -260,7 +260,7 @@ pub fn Grid.add_rays(edit self, rays: [Ray]) -> List<Change> fails BadRay {
 // Returns the cheapest route that a round body can take from the start's cell to the goal's, or
 // none if there's no route. The radius is in the same unit as the cell size.
 pub fn Grid.route(self, start: Point, goal: Point, radius: F64) -> Route? fails BadQuestion {
-  spec problem = @problem_with(@cell_at(start), radius)
+  spec problem = @problem_with_search(@cell_at(start), radius)
 
   claim succeeds == (problem is none and @cell_at(goal) is not none)
   claim if fails bad { bad == (problem else :bad_goal) }
@@ -273,7 +273,7 @@ pub fn Grid.route(self, start: Point, goal: Point, radius: F64) -> Route? fails 
   claim terminates
 
   body = body_of(radius, @cell_size)
-  walker = @walker(body, @cell_at(start))
+  walker = @walker_at_start(body, @cell_at(start))
   search.cheapest_route(walker, :goal(@cell_at(goal) else fail :bad_goal))
 }
 
@@ -283,7 +283,7 @@ pub fn Grid.route(self, start: Point, goal: Point, radius: F64) -> Route? fails 
 // to explore from here.
 pub fn Grid.route_to_unexplored(self, start: Point, radius: F64, tried: Set<Cell> = Set()) -> Route?
     fails BadQuestion {
-  spec problem = @problem_with(@cell_at(start), radius)
+  spec problem = @problem_with_search(@cell_at(start), radius)
 
   claim succeeds == (problem is none)
   claim if fails bad { bad == problem }
@@ -299,7 +299,7 @@ pub fn Grid.route_to_unexplored(self, start: Point, radius: F64, tried: Set<Cell
   claim terminates
 
   body = body_of(radius, @cell_size)
-  search.cheapest_route(@walker(body, @cell_at(start)), :opening(tried))
+  search.cheapest_route(@walker_at_start(body, @cell_at(start)), :opening(tried))
 }
 
 // Checks a route for a round body that started in the first cell, and has got to the one at the
@@ -308,20 +308,10 @@ pub fn Grid.route_to_unexplored(self, start: Point, radius: F64, tried: Set<Cell
 // view.
 pub fn Grid.first_bad_step(self, cells: [Cell], radius: F64, reached: Int = 0) -> Size?
     fails BadQuestion {
-  spec problem = @problem_with(cells.get(reached), radius)
+  spec problem = @problem_with_check(cells, radius, reached)
 
   claim succeeds == (problem is none)
-  claim if fails bad {
-    bad
-      == if problem == :bad_radius or 0 <= reached < cells.size {
-        problem
-      } else if cells.is_empty() {
-        :no_cells
-      } else {
-        :bad_position
-      }
-  }
-
+  claim if fails bad { bad == problem }
   claim if succeeds {
     @rules(cells.first(), radius) is some(rules) and rules.is_first_bad_step(result, cells, reached)
   }
@@ -334,13 +324,15 @@ pub fn Grid.first_bad_step(self, cells: [Cell], radius: F64, reached: Int = 0) -
   Walker.new(@ring, body, start, @in_view(here)).first_bad_step(cells, reached)
 }
 
-fn Grid.walker(self, take body: Body, start: Cell?) -> Walker fails BadQuestion {
+fn Grid.walker_at_start(self, take body: Body, start: Cell?) -> Walker fails BadQuestion {
   cell = @in_view(start)
-  Walker.new(@ring, body, cell, here: cell)
+  Walker.new(@ring, body, start: cell, here: cell)
 }
 
-fn Grid.in_view(self, start: Cell?) -> Cell fails BadQuestion {
-  cell = start else fail :bad_start
+// A question's steps begin at the cell that the body is in, so that has to be in view. It's refused
+// as a bad start even if the body is partway along a route.
+fn Grid.in_view(self, here: Cell?) -> Cell fails BadQuestion {
+  cell = here else fail :bad_start
   if not @window().has(cell) { fail :bad_start }
   cell
 }

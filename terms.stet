@@ -28,12 +28,25 @@ spec fn Grid.middle(self) -> Cell {
   Cell { x: view.left + view.width / 2, y: view.bottom + view.height / 2 }
 }
 
-// What's wrong with a question's radius, or else with its start.
-spec fn Grid.problem_with(self, start: Cell?, radius: F64) -> BadQuestion? {
-  if not (radius >= 0.0 and radius / @cell_size <= 1000.0) { return :bad_radius }
+// The first thing that's wrong with a search's radius or its start.
+spec fn Grid.problem_with_search(self, start: Cell?, radius: F64) -> BadQuestion? {
+  if not @accepts_radius(radius) { return :bad_radius }
   if start is some(cell) and @window().has(cell) { none } else { :bad_start }
 }
 
+// The first thing that's wrong with the arguments of `first_bad_step`.
+spec fn Grid.problem_with_check(self, cells: [Cell], radius: F64, reached: Int) -> BadQuestion? {
+  if not @accepts_radius(radius) { return :bad_radius }
+  if cells.is_empty() { return :no_cells }
+  if not (0 <= reached < cells.size) { return :bad_position }
+  if @window().has(cells[reached]) { none } else { :bad_start }
+}
+
+spec fn Grid.accepts_radius(self, radius: F64) -> Bool {
+  radius >= 0.0 and radius / @cell_size <= 1000.0
+}
+
+// The rules for the steps of a route that has this start.
 internal spec fn Grid.rules(self, start: Cell?, radius: F64) -> Rules? {
   Rules { ring: @ring, body: try Body.of(radius / @cell_size), start: try start }
 }

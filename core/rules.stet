@@ -6,7 +6,7 @@ part proofs/edge, proofs/harm, proofs/standing
 import ./body { Body, squared_distance }
 import ./evidence { State, state_of }
 import ./ring { Ring }
-import ./window { Cell }
+import ./window { Cell, Window }
 
 // What decides whether a step of a route is allowed. How far the body has got plays no part.
 pub spec data Rules { ring: Ring, body: Body, start: Cell }

@@ -131,6 +131,13 @@ pub fn Walker.stop(self, from: Cell, to: Cell) -> Stop? {
     }
   }
 
+  // An unknown cell that stops the step is on the leading edge, or was under the body at `here`.
+  prove every cell: Cell {
+    if rules.is_unexplored(cell, to) { is_unknown }
+  } by {
+    cases rules.covers(from, cell)
+  }
+
   if is_unknown { :unknown } else { none }
 }
 

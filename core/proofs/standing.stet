@@ -4,13 +4,21 @@
 part of rules
 
 // Whether a cell is in view. If the start has left the view, a cell that was under the body there
-// will do, since that counts as free.
+// will do, since that counts as free. A list can start anywhere, but the body can only step out of
+// view if the start is within its reach of that step, and it then stays within reach of the start.
+// Those two limits show that the arithmetic on its place can't overflow.
 pub spec fn Rules.is_in_bounds(self, cell: Cell) -> Bool {
-  @ring.window.has(cell)
-    or (not @ring.window.has(@start)
+  view = @ring.window
+  view.has(cell)
+    or (not view.has(@start)
       and @covers(@start, cell)
-      and max(cell.x.abs(), cell.y.abs()) <= 1 << 39
-      and max(@start.x.abs(), @start.y.abs()) <= 1 << 38)
+      and is_near(@start, view, @body.reach + 1)
+      and is_near(cell, view, 2 * @body.reach + 1))
+}
+
+// Whether a cell is at most this many columns and rows outside the view.
+spec fn is_near(cell: Cell, view: Window, gap: Int) -> Bool {
+  view.left - gap <= cell.x < view.right() + gap and view.bottom - gap <= cell.y < view.top() + gap
 }
 
 // Whether the body's middle is in bounds, and each cell under it is free, or is under it at `here`,

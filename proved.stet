@@ -1,5 +1,6 @@
-// Harms that must never happen, stated with only the calls that a user has. This file is here for
-// its proofs, and users can't import it.
+// Harms that must never happen when a user makes the package's calls. The claims take their terms
+// for rays, bodies and costs from core/, and their proofs take lemmas from there and from
+// proofs/checks.stet. This file is here for its proofs, and users can't import it.
 
 import ./core/body { Body }
 import ./core/rays {
@@ -7,9 +8,11 @@ import ./core/rays {
   an_end_inside_is_a_crossing, at_most_touches, crosses, crosses_in_full, goes_through, hits,
   is_good, is_inside, is_level, is_upright,
 }
-import ./core/rules { a_step_backs_away, a_walk_keeps_standing, cost_of, distance, keeps_away }
+import ./core/rules { cost_of, distance, keeps_away }
 import ./core/window { is_step_toward }
-import ./rangemap { Cell, Grid, Point, Ray, Route }
+import ./rangemap {
+  Cell, Grid, Point, Ray, Route, a_good_list_stays_good, a_good_step_keeps_the_rules,
+}
 
 // A cell's middle is never placed in another cell, or far enough off to move a ray from a corner.
 pub proof fn a_middle_is_in_its_cell(grid: Grid, cell: Cell) {
@@ -282,42 +285,63 @@ spec fn covers(grid: Grid, radius: F64, middle: Cell, cell: Cell) -> Bool {
   Body.of(radius / grid.cell_size) is some(body) and distance(middle, cell) <= body.farthest
 }
 
-// The body's middle stays in view. The body never gets onto an occupied or unknown cell that it
-// didn't cover at the start, or nearer to an obstacle that it covers before or after a step.
-spec fn is_harmless(cells: [Cell], grid: Grid, radius: F64) -> Bool {
-  every at in 0..cells.size {
-    grid.window().has(cells[at])
-      and every cell: Cell { is_harmless_at(at, cell, cells, grid, radius) }
+// Whether the step to position `at` does no harm by one cell, for a body that has got to `reached`.
+// It doesn't take the body onto an unknown cell that it didn't cover at the list's start, or onto
+// an obstacle that it isn't on yet, or nearer to one that it covers before or after the step.
+spec fn is_harmless_at(
+  at: Int,
+  cell: Cell,
+  cells: [Cell],
+  reached: Int,
+  grid: Grid,
+  radius: F64,
+) -> Bool {
+  if not (0 <= reached < at < cells.size) { return true }
+  (from, to) = (cells[at - 1], cells[at])
+  is_covered = covers(grid, radius, to, cell)
+  match grid.state(cell) {
+    :free => true
+    :unknown => not is_covered or covers(grid, radius, cells[0], cell)
+    :occupied => (not is_covered or covers(grid, radius, cells[reached], cell))
+      and if is_covered or covers(grid, radius, from, cell) { keeps_away(cell, from, to) }
   }
 }
 
-spec fn is_harmless_at(at: Int, cell: Cell, cells: [Cell], grid: Grid, radius: F64) -> Bool {
-  if not (0 < at < cells.size) { return true }
-  (from, to) = (cells[at - 1], cells[at])
-  (if covers(grid, radius, to, cell) and grid.state(cell) != :free {
-    covers(grid, radius, cells[0], cell)
-  })
-    and if grid.state(cell) == :occupied
-        and (covers(grid, radius, from, cell) or covers(grid, radius, to, cell)) {
-          keeps_away(cell, from, to)
-        }
+// Whether every step of a whole list is harmless, and the body's middle stays in view.
+spec fn is_harmless(cells: [Cell], grid: Grid, radius: F64) -> Bool {
+  every at in 0..cells.size {
+    grid.window().has(cells[at])
+      and every cell: Cell { is_harmless_at(at, cell, cells, 0, grid, radius) }
+  }
 }
 
-// That goes for any list that passes the check, and so for each route that's found.
+// What's left of a list that passes the check is harmless, whichever position it's checked from.
+pub proof fn a_good_rest_is_harmless(
+  grid: Grid,
+  cells: [Cell],
+  radius: F64,
+  reached: Size,
+  at: Size,
+  cell: Cell,
+) {
+  require reached < at < cells.size, grid.first_bad_step(cells, radius, reached) returns none
+  claim is_harmless_at(at, cell, cells, reached, grid, radius)
+
+  a_good_step_keeps_the_rules(grid, cells, radius, reached, at, cell)
+}
+
+// So is all of a list that passes from its start, and so each route that's found.
 pub proof fn a_good_route_is_harmless(grid: Grid, cells: [Cell], radius: F64) {
   claim if grid.first_bad_step(cells, radius) returns none { is_harmless(cells, grid, radius) }
 
-  if grid.first_bad_step(cells, radius) returns none
-      and grid.rules(cells.first(), radius) is some(rules) {
+  if grid.first_bad_step(cells, radius) returns none {
     prove every at in 0..cells.size {
       grid.window().has(cells[at])
-        and every cell: Cell { is_harmless_at(at, cell, cells, grid, radius) }
+        and every cell: Cell { is_harmless_at(at, cell, cells, 0, grid, radius) }
     } by {
-      a_walk_keeps_standing(rules, cells, 0, at)
-      prove every cell: Cell { is_harmless_at(at, cell, cells, grid, radius) } by {
-        if at > 0 and grid.state(cell) == :occupied {
-          a_step_backs_away(rules, cells[at - 1], cells[at], cell)
-        }
+      a_good_list_stays_good(grid, cells, radius, at)
+      prove every cell: Cell { is_harmless_at(at, cell, cells, 0, grid, radius) } by {
+        if at > 0 { a_good_rest_is_harmless(grid, cells, radius, 0, at, cell) }
       }
     }
   }
@@ -353,35 +377,6 @@ pub proof fn a_route_to_an_opening_is_harmless(
   }
 }
 
-// What's left of a list that passes the check never takes the body onto an unknown cell that it
-// didn't cover at the list's start, or onto an obstacle that it isn't on yet, or nearer to one.
-pub proof fn a_good_rest_is_harmless(
-  grid: Grid,
-  cells: [Cell],
-  radius: F64,
-  reached: Size,
-  at: Size,
-  cell: Cell,
-) {
-  spec (from, to) = (cells[at - 1], cells[at])
-
-  require reached < at < cells.size, grid.first_bad_step(cells, radius, reached) returns none
-
-  claim if covers(grid, radius, to, cell) and grid.state(cell) != :free {
-    covers(grid, radius, cells[if grid.state(cell) == :unknown { 0 } else { reached }], cell)
-  }
-
-  claim if grid.state(cell) == :occupied
-      and (covers(grid, radius, from, cell) or covers(grid, radius, to, cell)) {
-    keeps_away(cell, from, to)
-  }
-
-  if grid.rules(cells.first(), radius) is some(rules) {
-    a_walk_keeps_standing(rules, cells, reached, at)
-    if grid.state(cell) == :occupied { a_step_backs_away(rules, from, to, cell) }
-  }
-}
-
 // A robot that follows a route is never stranded partway, as long as the map stays as it is.
 pub proof fn a_route_stays_good(grid: Grid, start: Point, goal: Point, radius: F64, at: Size) {
   claim if grid.route(start, goal, radius) returns some(route) and at < route.cells.size {
@@ -407,15 +402,6 @@ pub proof fn a_route_to_an_opening_stays_good(
 
   if grid.route_to_unexplored(start, radius, tried) returns some(route) and at < route.cells.size {
     a_good_list_stays_good(grid, route.cells, radius, at)
-  }
-}
-
-proof fn a_good_list_stays_good(grid: Grid, cells: [Cell], radius: F64, reached: Size) {
-  require grid.first_bad_step(cells, radius) returns none, reached < cells.size
-  claim grid.first_bad_step(cells, radius, reached) returns none
-
-  if grid.rules(cells.first(), radius) is some(rules) {
-    a_walk_keeps_standing(rules, cells, 0, reached)
   }
 }
 

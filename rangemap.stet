@@ -5,7 +5,7 @@ pub module
 
 must not panic
 
-part terms
+part terms, proofs/checks
 
 import ./core/body { Body }
 import ./core/evidence { state_of }

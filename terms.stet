@@ -47,6 +47,6 @@ spec fn Grid.accepts_radius(self, radius: F64) -> Bool {
 }
 
 // The rules for the steps of a route that has this start.
-internal spec fn Grid.rules(self, start: Cell?, radius: F64) -> Rules? {
+spec fn Grid.rules(self, start: Cell?, radius: F64) -> Rules? {
   Rules { ring: @ring, body: try Body.of(radius / @cell_size), start: try start }
 }

@@ -150,7 +150,10 @@ pub proof fn crossed_cells_join_up(segment: Segment, cell: Cell) {
 }
 
 // Adds each cell of the set's window that the segment crosses, if it's in the area and not in the
-// hole. The work depends on how much of the area is in the window, however long the segment is.
+// hole. Those two are for the grid's margin. A sweep traces a ray with the square around its hit as
+// the hole, for its full passes, and then with that square as the area, for its light ones.
+//
+// The work depends on how much of the area is in the window, however long the segment is.
 pub fn Segment.trace(self, edit crossed: CellSet, area: Window, hole: Window? = none) {
   claim crossed.window == old crossed.window
   claim every cell: Cell {
@@ -191,14 +194,14 @@ pub fn Segment.trace(self, edit crossed: CellSet, area: Window, hole: Window? = 
   }
 
   // In each row, the line covers the columns between where it meets the lower and the upper edge,
-  // except for one that it gets less than a margin into. That's where it only grazes a corner.
+  // except for one that it gets less than `min_depth` into. That's where it only grazes a corner.
   // These are all numbers of columns, times the denominator.
   run = high.x - low.x
   denominator = rise * units_per_cell
-  margin = min(hair * (run.abs() + rise), units_per_cell / 2 * min(run.abs(), rise))
+  min_depth = min(hair * (run.abs() + rise), units_per_cell / 2 * min(run.abs(), rise))
   lower = i128(low.x) * rise + i128(bottom * units_per_cell - low.y) * run
-  to_first = min(run, 0) * units_per_cell + margin - 1
-  to_last = max(run, 0) * units_per_cell - margin
+  to_first = min(run, 0) * units_per_cell + min_depth - 1
+  to_last = max(run, 0) * units_per_cell - min_depth
 
   proof line_stays_in_range(upward, bottom)
   step = Fraction.of(i128(run) * units_per_cell, denominator)
@@ -219,7 +222,7 @@ pub fn Segment.trace(self, edit crossed: CellSet, area: Window, hole: Window? = 
     proof floor_stays_in_range(first, upward.numerator(y) + to_first, denominator)
     proof floor_stays_in_range(last, upward.numerator(y) + to_last, denominator)
     prove every x: Int { upward.splits(x, y) == (first.floor <= x <= last.floor) } by {
-      splits_between_crossings(upward, x, y, first, last, margin)
+      splits_between_crossings(upward, x, y, first, last, min_depth)
     }
 
     from = if y == west.y { after_west } else { left }

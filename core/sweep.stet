@@ -16,8 +16,8 @@ pub data Beam { segment: Segment, is_hit: Bool }
 pub data Change { cell: Cell, before: State, after: State }
 
 type Marks {
-  reached: CellSet,
-  full: CellSet?,  // The cells that are hit or passed in full, or none if no pass can be light.
+  reached: CellSet,  // The cells that are hit or passed, even lightly.
+  full: CellSet?,    // The cells that are hit or passed in full, or none if no pass can be light.
   hit: CellSet,
 }
 
@@ -156,26 +156,28 @@ fn Marks.of(beams: [Beam], window: Window, margin: Margin) -> Marks {
     if result.hit.has(cell) { result.reached.has(cell) }
   }
 
-  var reached = CellSet.new(window), hit = CellSet.new(window)
+  // First the hits and the full passes, which leave a hole for the margin around each beam's hit.
+  var full = CellSet.new(window), hit = CellSet.new(window)
   for done, beam in beams {
     invariant every cell: Cell {
-      reached.has(cell)
+      full.has(cell)
         == (window.has(cell)
           and (is_crossed_in_full(cell, beams[..done], margin) or is_hit(cell, beams[..done])))
     }
 
-    beam.segment.trace(edit reached, window, hole: beam.light_area(margin))
+    beam.segment.trace(edit full, window, hole: beam.light_area(margin))
     end = beam.segment.end.cell()
     if beam.is_hit and window.has(end) {
-      reached.add(end)  // A hit marks this cell even if it only touches it.
+      full.add(end)  // A hit marks this cell even if it only touches it.
       hit.add(end)
     }
   }
 
-  if margin == 0 { return Marks { reached, full: none, hit } }  // Each hole was just a hit's cell.
+  // With no margin, each hole was just a hit's cell, so there's nothing else to reach.
+  if margin == 0 { return Marks { reached: full, full: none, hit } }
 
   // Now fill in the holes. The cells that this adds are the ones that are only passed lightly.
-  full = copy reached
+  var reached = copy full
   for done, beam in beams {
     invariant every cell: Cell {
       reached.has(cell)

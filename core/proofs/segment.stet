@@ -32,7 +32,7 @@ proof fn splits_between_crossings(
   y: Int,
   first: Fraction,
   last: Fraction,
-  margin: Int,
+  min_depth: Int,
 ) {
   spec run = segment.end.x - segment.start.x
   spec rise = segment.end.y - segment.start.y
@@ -40,19 +40,19 @@ proof fn splits_between_crossings(
   spec leftmost = segment.numerator(y) + min(run, 0) * units_per_cell
   spec rightmost = segment.numerator(y) + max(run, 0) * units_per_cell
 
-  require margin == min(hair * (run.abs() + rise), units_per_cell / 2 * min(run.abs(), rise))
-  require first.equals(leftmost + margin - 1, denominator)
-  require last.equals(rightmost - margin, denominator)
+  require min_depth == min(hair * (run.abs() + rise), units_per_cell / 2 * min(run.abs(), rise))
+  require first.equals(leftmost + min_depth - 1, denominator)
+  require last.equals(rightmost - min_depth, denominator)
 
   claim segment.splits(x, y) == (first.floor <= x <= last.floor)
 
   prove segment.splits(x, y)
-    == (leftmost + margin <= (x + 1) * denominator and x * denominator <= rightmost - margin)
+    == (leftmost + min_depth <= (x + 1) * denominator and x * denominator <= rightmost - min_depth)
 }
 
 proof fn line_stays_in_range(segment: Segment, y: Int) {
   spec rise = segment.end.y - segment.start.y
-  spec limit = max_columns / 2 * rise * units_per_cell  // The rest is room for a step and a margin.
+  spec limit = max_columns / 2 * rise * units_per_cell  // The rest is room for a step and a depth.
 
   require rise > 0, segment.start.cell().y <= y <= segment.end.cell().y
 

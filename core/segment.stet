@@ -1,7 +1,7 @@
 // Finds the cells that a straight line crosses. It works in whole numbers, so rounding can't make
 // it skip a cell or overrun the line's end.
 
-part proofs/axes, proofs/ends, proofs/gaps, proofs/segment
+part proofs/axes, proofs/ends, proofs/gaps, proofs/lines, proofs/rounding, proofs/trace
 
 import ./cell_set { CellSet }
 import ./window { Cell, Coordinate, Window, is_outside, is_step_toward, world_radius }

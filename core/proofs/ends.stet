@@ -1,5 +1,4 @@
-// Why rounding a ray's ends can't turn a touch of a cell into a crossing, or lose an end that's
-// well inside one.
+// Why rounding a ray's ends can't turn a touch of a cell into a crossing.
 
 part of segment
 
@@ -39,45 +38,9 @@ pub proof fn a_crossing_gets_inside(
   if stays_out(y0, y1, cell.y, x1 - x0) {
     rounding_stays_out(segment.start.y, segment.end.y, y0, y1, cell.y, x1 - x0)
     if not segment.has_end_in(cell) {
-      follows_its_column(
-        Segment { ..segment, start: segment.start.flipped(), end: segment.end.flipped() },
-        Cell { x: cell.y, y: cell.x },
-      )
+      follows_its_column(segment.flipped(), Cell { x: cell.y, y: cell.x })
       was_almost_parallel(segment.start.flipped(), segment.end.flipped(), y0, x0, y1, x1)
     }
-  }
-}
-
-spec fn Spot.flipped(self) -> Spot { Spot { x: @y, y: @x } }
-
-proof fn rounding_stays_out(
-  start: Position,
-  end: Position,
-  from: F64,
-  to: F64,
-  at: Coordinate,
-  along: F64,
-) {
-  require is_rounded_from(start, from), is_rounded_from(end, to), stays_out(from, to, at, along)
-  claim not gets_into(at, start, end)
-
-  rounding_keeps_depth(start, from, at)
-  rounding_keeps_depth(end, to, at)
-}
-
-proof fn rounding_keeps_depth(position: Position, cells: F64, at: Coordinate) {
-  require is_rounded_from(position, cells)
-  claim if cells - F64(at) <= 0.0001 { position < at * units_per_cell + hair }
-  claim if cells - F64(at) >= 0.9999 { position > (at + 1) * units_per_cell - hair }
-
-  spec depth = position - at * units_per_cell
-  prove -F64(world_radius) <= cells <= F64(world_radius)
-  if 0 <= depth < units_per_cell {
-    prove cells.floor() == F64(at)
-  } else if depth < 0 {
-    prove cells.floor() <= F64(at - 1)
-  } else {
-    prove cells.floor() >= F64(at + 1)
   }
 }
 
@@ -127,36 +90,10 @@ proof fn was_almost_parallel(start: Spot, end: Spot, x0: F64, y0: F64, x1: F64, 
   slope_has_room(end.x - start.x, end.y - start.y, x1 - x0, y1 - y0)
 }
 
-proof fn rounding_keeps_distance(start: Position, end: Position, from: F64, to: F64) {
-  require is_rounded_from(start, from), is_rounded_from(end, to)
-  claim is_near(end - start, to - from)
-}
-
-spec fn is_near(units: Int, cells: F64) -> Bool {
-  units.abs() <= 1 << 49
-    and cells.abs() <= 1e11
-    and (F64(units) - cells * F64(units_per_cell)).abs() <= 3.0
-}
-
 proof fn slope_has_room(run: Int, rise: Int, dx: F64, dy: F64) {
   require is_near(run, dx), is_near(rise, dy), rise.abs() >= 4096 * max(run.abs(), 1)
   claim dy.abs() > 1000.0 * dx.abs()
 
   spec sideways = F64(max(run.abs(), 1))
   prove dx.abs() * 8192.0 <= 4.01 * sideways
-}
-
-// Whether a distance from 0 is at least 1/1,000 of a cell inside a column or a row.
-pub spec fn is_well_inside(cells: F64, at: Int) -> Bool { 0.001 <= cells - F64(at) <= 0.999 }
-
-pub proof fn rounding_stays_inside(position: Position, cells: F64, at: Int) {
-  require at.abs() <= 4 * world_radius
-  require is_rounded_from(position, cells), is_well_inside(cells, at)
-  claim at * units_per_cell + hair <= position <= (at + 1) * units_per_cell - hair
-
-  prove -F64(world_radius) <= cells <= F64(world_radius)
-
-  spec depth = position - at * units_per_cell
-  prove 2.0 <= F64(position) - F64(at) * F64(units_per_cell) <= 8190.0
-  prove 1.5 <= F64(depth) <= 8190.5
 }

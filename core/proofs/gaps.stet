@@ -2,9 +2,6 @@
 
 part of segment
 
-spec fn Segment.run(self) -> Int { @end.x - @start.x }
-spec fn Segment.rise(self) -> Int { @end.y - @start.y }
-
 // How far a cell's middle is to the right of the line, times the segment's length.
 spec fn Segment.offset(self, cell: Cell) -> Int {
   half = units_per_cell / 2

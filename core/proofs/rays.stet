@@ -5,7 +5,7 @@ part of rays
 
 import ../segment {
   a_crossing_gets_inside, a_straight_segment_crosses, crossed_cells_join_up, gets_well_into,
-  is_well_inside, rounding_gets_into, rounding_stays_inside, stays_out,
+  is_well_inside, rounding_gets_into, rounding_stays_past, stays_out,
 }
 import ../window { Window, is_step_toward }
 
@@ -62,8 +62,8 @@ pub proof fn an_end_inside_is_a_crossing(ray: Ray, cell: Cell, view: Window, cel
 
   spec point = if is_inside(ray.origin, cell, cell_size) { ray.origin } else { ray.end() }
   if is_inside(point, cell, cell_size) and spot_at(point, cell_size) is some(spot) {
-    rounding_stays_inside(spot.x, point.x / cell_size, cell.x)
-    rounding_stays_inside(spot.y, point.y / cell_size, cell.y)
+    rounding_stays_past(spot.x, point.x / cell_size, cell.x)
+    rounding_stays_past(spot.y, point.y / cell_size, cell.y)
   }
 }
 

@@ -8,22 +8,7 @@ spec fn Fraction.equals(self, numerator: Int, denominator: Int) -> Bool {
 
 // The line meets the lower edge of row y at this many columns, over its rise times units_per_cell.
 spec fn Segment.numerator(self, y: Int) -> Int {
-  @start.x * (@end.y - @start.y) + (y * units_per_cell - @start.y) * (@end.x - @start.x)
-}
-
-proof fn level_segment_splits_its_span(segment: Segment, cell: Cell) {
-  require segment.start.y == segment.end.y
-  claim if segment.spans(cell) { segment.splits(cell.x, cell.y) }
-
-  if segment.spans(cell) {
-    spec middle = cell.x * units_per_cell + units_per_cell / 2
-    level_line_meets(segment, middle, cell.y * units_per_cell, (cell.y + 1) * units_per_cell)
-  }
-}
-
-proof fn level_line_meets(segment: Segment, x: Int, bottom: Int, top: Int) {
-  require segment.start.y == segment.end.y, bottom < segment.start.y < top
-  claim segment.meets(x, x, bottom, top)
+  @start.x * @rise() + (y * units_per_cell - @start.y) * @run()
 }
 
 proof fn splits_between_crossings(
@@ -34,8 +19,7 @@ proof fn splits_between_crossings(
   last: Fraction,
   min_depth: Int,
 ) {
-  spec run = segment.end.x - segment.start.x
-  spec rise = segment.end.y - segment.start.y
+  spec (run, rise) = (segment.run(), segment.rise())
   spec denominator = rise * units_per_cell
   spec leftmost = segment.numerator(y) + min(run, 0) * units_per_cell
   spec rightmost = segment.numerator(y) + max(run, 0) * units_per_cell
@@ -51,16 +35,15 @@ proof fn splits_between_crossings(
 }
 
 proof fn line_stays_in_range(segment: Segment, y: Int) {
-  spec rise = segment.end.y - segment.start.y
+  spec rise = segment.rise()
   spec limit = max_columns / 2 * rise * units_per_cell  // The rest is room for a step and a depth.
 
   require rise > 0, segment.start.cell().y <= y <= segment.end.cell().y
 
   claim -limit <= segment.numerator(y) <= limit
 
-  spec run = segment.end.x - segment.start.x
   spec height = y * units_per_cell - segment.start.y
-  product_is_bounded(height, rise * units_per_cell, run, 1 << 49)
+  product_is_bounded(height, rise * units_per_cell, segment.run(), 1 << 49)
   product_is_bounded(rise, rise, segment.start.x, 1 << 48)
 }
 
@@ -68,9 +51,4 @@ proof fn floor_stays_in_range(fraction: Fraction, numerator: Int, denominator: I
   require fraction.equals(numerator, denominator)
   require -max_columns * denominator <= numerator <= max_columns * denominator
   claim -max_columns <= fraction.floor <= max_columns
-}
-
-proof fn product_is_bounded(a: Int, a_limit: Int, b: Int, b_limit: Int) {
-  require -a_limit <= a <= a_limit, -b_limit <= b <= b_limit
-  claim -a_limit * b_limit <= a * b <= a_limit * b_limit
 }

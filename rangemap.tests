@@ -1,28 +1,8 @@
 import math { pi }
 import sim
 import tasks
-
-const middle = Point { x: 0.5, y: 0.5 }
-
-fn hit(angle: F64, length: F64) -> Ray { Ray { origin: middle, angle, length, is_hit: true } }
-fn miss(angle: F64, length: F64) -> Ray { Ray { origin: middle, angle, length, is_hit: false } }
-fn at(x: Int, y: Int) -> Cell { Cell { x, y } }
-
-// Draws the window with its top row first.
-fn picture(grid: Grid) -> List<Text> {
-  view = grid.window()
-  List.filled_by(view.height, row => {
-    var line = ""
-    for x in view.left..view.right() {
-      line.add(match grid.state(at(x, view.top() - 1 - row)) {
-        :unknown => "?"
-        :free => "."
-        :occupied => "#"
-      })
-    }
-
-    line
-  })
+import ./tests/helpers {
+  at, cells_that_are, degrees, expect_known, hit, hit_between, middle, miss, on_wall, picture, zero,
 }
 
 test "rays clear their way, and only a hit marks an obstacle at its end" {
@@ -65,7 +45,7 @@ test "a hit outside the window marks no obstacle on its rim" {
 
 test "a ray can start outside the window" {
   var grid = Grid.new(7, 1, 1.0)
-  _ = grid.add_rays([Ray { ..hit(0.0, 1e10), origin: Point { x: 0.5 - 1e10, y: 0.5 } }])
+  _ = grid.add_rays([hit(0.0, 1e10, Point { x: 0.5 - 1e10, y: 0.5 })])
   expect picture(grid) == ["...#???"]
 }
 
@@ -79,9 +59,7 @@ test "an obstacle that has moved is forgotten, however long it stood there" {
 
 // A sweep of one ray, from the middle of a cell to the middle of cell (0, 0).
 fn look_from(edit grid: Grid, x: Int, y: Int, is_hit: Bool) {
-  origin = grid.center_of(at(x, y))
-  ray = Ray { origin, angle: F64(-y).atan2(F64(-x)), length: F64(x).hypot(F64(y)), is_hit }
-  _ = grid.add_sweep(origin, [ray])
+  _ = grid.add_sweep(middle(x, y), [Ray { ..hit_between((x, y), (0, 0)), is_hit }])
 }
 
 test "a sensor that circles an obstacle forgets it on the ninth sweep that finds it gone" {
@@ -92,8 +70,9 @@ test "a sensor that circles an obstacle forgets it on the ninth sweep that finds
     look_from(edit grid, x, y, is_hit: false)
 
     // A sweep that sees nothing doesn't count, and nor does one that's refused.
-    _ = grid.add_sweep(middle, [])
-    expect grid.add_sweep(middle, [miss(0.0, 1.0), miss(0.0, -1.0)]) fails BadRay { index: 1, .. }
+    _ = grid.add_sweep(middle(0, 0), [])
+    refused = [miss(0.0, 1.0), miss(0.0, -1.0)]
+    expect grid.add_sweep(middle(0, 0), refused) fails BadRay { index: 1, .. }
     expect grid.evidence(at(0, 0)) == 62 - 8 * done
   }
 
@@ -123,7 +102,7 @@ test "a grid reports evidence up to the largest weights" {
   weights = Weights { hit: 20_000, pass: 30_000, occupied_limit: 32_767, free_limit: 32_767 }
   var grid = Grid.new(3, 1, 1.0, weights)
   for (free, occupied) in [(-30_000, 20_000), (-32_767, 32_767)] {
-    _ = grid.add_sweep(middle, [hit(0.0, 1.0)])
+    _ = grid.add_sweep(middle(0, 0), [hit(0.0, 1.0)])
     expect grid.evidence(at(0, 0)) == free and grid.evidence(at(1, 0)) == occupied
   }
 }
@@ -163,8 +142,8 @@ test "any cell can be asked about" (cell: Cell) {
 
 test "a sweep with a bad ray is refused, and changes nothing" {
   cases: List<(Ray, Problem)> = [
-    (Ray { ..hit(0.0, 1.0), origin: Point { x: 0.0, y: F64.nan() } }, :bad_origin),
-    (Ray { ..hit(0.0, 1.0), origin: Point { x: -4e10, y: 0.0 } }, :bad_origin),
+    (hit(0.0, 1.0, Point { x: 0.0, y: F64.nan() }), :bad_origin),
+    (hit(0.0, 1.0, Point { x: -4e10, y: 0.0 }), :bad_origin),
     (hit(F64.nan(), 1.0), :bad_angle),
     (hit(-1e16, 1.0), :bad_angle),
     (hit(0.0, -0.1), :bad_length),
@@ -193,11 +172,11 @@ test "a refusal says which ray was bad, and why" {
 
 test "the window follows the sensor, and keeps what's still in view" {
   var grid = Grid.new(5, 3, 1.0)
-  _ = grid.add_sweep(middle, [hit(0.0, 2.0), hit(pi, 2.0)])
+  _ = grid.add_sweep(middle(0, 0), [hit(0.0, 2.0), hit(pi, 2.0)])
   expect picture(grid) == ["?????", "#...#", "?????"]
 
   sensor = Point { x: 1.5, y: 1.5 }
-  expect grid.add_sweep(sensor, [Ray { ..hit(0.0, 1.0), origin: sensor }]) == [
+  expect grid.add_sweep(sensor, [hit(0.0, 1.0, sensor)]) == [
     Change { cell: at(-2, 0), before: :occupied, after: :unknown },
     Change { cell: at(1, 1), before: :unknown, after: :free },
     Change { cell: at(2, 1), before: :unknown, after: :occupied },
@@ -209,7 +188,7 @@ test "the window follows the sensor, and keeps what's still in view" {
 
 test "a sensor that wobbles across an edge loses the outermost column" {
   var grid = Grid.new(4, 2, 1.0)
-  _ = grid.add_sweep(middle, [hit(0.0, 1.0), hit(pi, 2.0)])
+  _ = grid.add_sweep(middle(0, 0), [hit(0.0, 1.0), hit(pi, 2.0)])
   expect grid.add_sweep(Point { x: 1.0, y: 0.5 }, [])
     == [Change { cell: at(-2, 0), before: :occupied, after: :unknown }]
   expect grid.add_sweep(Point { x: 0.99, y: 0.5 }, []).is_empty()
@@ -221,9 +200,9 @@ test "a sensor that wobbles across an edge loses the outermost column" {
 
 test "a sweep scrolls first, so a hit on a cell that has just left the view marks nothing" {
   var grid = Grid.new(5, 1, 1.0)
-  _ = grid.add_sweep(middle, [hit(pi, 2.0)])
+  _ = grid.add_sweep(middle(0, 0), [hit(pi, 2.0)])
   sensor = Point { x: 1.5, y: 0.5 }
-  expect grid.add_sweep(sensor, [Ray { ..hit(pi, 3.0), origin: sensor }]) == [
+  expect grid.add_sweep(sensor, [hit(pi, 3.0, sensor)]) == [
     Change { cell: at(-2, 0), before: :occupied, after: :unknown },
     Change { cell: at(1, 0), before: :unknown, after: :free },
   ]
@@ -248,7 +227,7 @@ test "the window can go to the corners of the world" {
   var grid = Grid.new(3, 3, 1.0)
   last = F64(1 << 35) - 0.5
   for sensor in [Point { x: last, y: -last }, Point { x: -last, y: last }] {
-    _ = grid.add_sweep(sensor, [Ray { ..hit(0.0, 0.1), origin: sensor }])
+    _ = grid.add_sweep(sensor, [hit(0.0, 0.1, sensor)])
     expect picture(grid) == ["???", "?#?", "???"]
   }
 }
@@ -276,26 +255,6 @@ test "free space that runs up to the window's rim is a frontier" {
   expect picture(grid) == ["...", "...", "..."]
   expect grid.frontier().size == 8 and not grid.is_frontier(at(0, 0))
 }
-
-fn cells_that_are(grid: Grid, state: State) -> Set<(Int, Int)> {
-  view = grid.window()
-  var cells = Set<(Int, Int)>()
-  for y in view.bottom..view.top() {
-    for x in view.left..view.right() {
-      if grid.state(at(x, y)) == state { cells.add((x, y)) }
-    }
-  }
-
-  cells
-}
-
-// Every other cell has to be unknown.
-fn expect_known(grid: Grid, free: [(Int, Int)], occupied: [(Int, Int)]) {
-  expect cells_that_are(grid, :free) == Set.of(free)
-  expect cells_that_are(grid, :occupied) == Set.of(occupied)
-}
-
-fn degrees(angle: F64) -> F64 { angle.to_radians() }
 
 test "a hit up and to the left leaves the cells beside its diagonal alone" {
   var grid = Grid.new(9, 9, 1.0)
@@ -326,7 +285,7 @@ test "a ray to another cell's middle can pass through a corner" {
 test "a diagonal passes through the corners of small cells" {
   var grid = Grid.new(9, 9, 0.05)
   sensor = Point { x: 0.525, y: 0.525 }
-  _ = grid.add_sweep(sensor, [Ray { ..hit(degrees(315.0), 0.2), origin: sensor }])
+  _ = grid.add_sweep(sensor, [hit(degrees(315.0), 0.2, sensor)])
   expect_known(grid, free: [(10, 10), (11, 9), (12, 8)], occupied: [(13, 7)])
 }
 
@@ -344,8 +303,7 @@ test "a ray that starts or ends on a corner clears only the cells on its way" {
   var grid = Grid.new(9, 9, 1.0)
   angle = degrees(each(45.0, 135.0, 225.0, 315.0))
   (dx, dy) = (if angle.cos() > 0.0 { 1 } else { -1 }, if angle.sin() > 0.0 { 1 } else { -1 })
-  origin = Point { x: 0.0, y: 0.0 }
-  ray = Ray { origin, angle, length: 2.0 * 2.0.sqrt(), is_hit: each(false, true) }
+  ray = Ray { origin: zero, angle, length: 2.0 * 2.0.sqrt(), is_hit: each(false, true) }
   _ = grid.add_rays([ray])
 
   end = grid.cell_at(ray.end()) else panic("the ray leaves the world")
@@ -360,9 +318,7 @@ test "a ray that starts or ends on a corner clears only the cells on its way" {
 test "a ray along an edge leaves no gap" {
   var grid = Grid.new(9, 9, 1.0)
   quarter = each(-4..=4)
-  _ = grid.add_rays([
-    Ray { ..miss(F64(quarter) * pi / 2.0, 3.7), origin: Point { x: 0.0, y: 0.0 } },
-  ])
+  _ = grid.add_rays([miss(F64(quarter) * pi / 2.0, 3.7, zero)])
   steps = Set.of(cells_that_are(grid, :free).map(((x, y)) => if quarter % 2 == 0 { x } else { y }))
   expect steps
     == if quarter.floor_mod(4) < 2 { Set.of([0, 1, 2, 3]) } else { Set.of([-1, -2, -3, -4]) }
@@ -386,10 +342,8 @@ test "misses that end on edges leave the cells beyond them alone" {
 test "misses that end on the edges of small cells leave the cells beyond them alone" {
   var grid = Grid.new(9, 9, 0.05)
   sensor = Point { x: 0.525, y: 0.525 }
-  _ = grid.add_sweep(sensor, [0.0, 90.0, 180.0, 270.0].map(angle => {
-    Ray { ..miss(degrees(angle), 0.125), origin: sensor }
-  }))
-
+  rays = [0.0, 90.0, 180.0, 270.0].map(angle => miss(degrees(angle), 0.125, sensor))
+  _ = grid.add_sweep(sensor, rays)
   expect_known(grid, free: cross.map(((x, y)) => (10 + x, 10 + y)), occupied: [])
 }
 
@@ -408,13 +362,9 @@ test "a wall isn't worn away by a guard whose sight stops at its face" {
   expect [0, 1, 2, 3].map(x => grid.evidence(at(x, 0)) else 0) == [-40, -40, -40, 17]
 }
 
-const on_wall = Point { x: 3.0, y: 0.5 }
-
 test "a scanner that's mounted on a wall leaves it alone" {
   var grid = Grid.new(9, 9, 1.0)
-  _ = grid.add_rays(List.filled_by(179, n => {
-    Ray { ..miss(degrees(F64(91 + n)), 2.0), origin: on_wall }
-  }))
+  _ = grid.add_rays(List.filled_by(179, n => miss(degrees(F64(91 + n)), 2.0, on_wall)))
 
   expect grid.state(at(2, 0)) == :free and grid.evidence(at(2, 0)) == -8
   expect cells_that_are(grid, :unknown).count(((x, _)) => x >= 3) == 2 * 9
@@ -428,31 +378,30 @@ fn grid_after(ray: Ray) -> Grid {
 }
 
 test "a ray along an edge leaves the cells past its ends alone" {
-  origin = Point { x: 0.0, y: 0.0 }
-  right = grid_after(Ray { ..miss(0.0, 3.0), origin })
+  right = grid_after(miss(0.0, 3.0, zero))
   expect_known(right, free: [(0, 0), (1, 0), (2, 0)], occupied: [])
 
-  left = grid_after(Ray { ..miss(degrees(180.0), 3.0), origin })
+  left = grid_after(miss(degrees(180.0), 3.0, zero))
   expect_known(left, free: [(-1, 0), (-2, 0), (-3, 0)], occupied: [])
 }
 
 test "a ray that ends or starts 1/1,000 of a cell inside a cell clears it" {
   expect_known(grid_after(miss(0.0, 2.501)), free: [(0, 0), (1, 0), (2, 0), (3, 0)], occupied: [])
 
-  ray = Ray { ..miss(degrees(180.0), 1.5), origin: Point { x: 3.001, y: 0.5 } }
+  ray = miss(degrees(180.0), 1.5, Point { x: 3.001, y: 0.5 })
   expect_known(grid_after(ray), free: [(3, 0), (2, 0), (1, 0)], occupied: [])
 }
 
 test "a hit marks a cell that its end touches, and leaves alone one that its start touches" {
   expect_known(grid_after(hit(0.0, 2.5)), free: [(0, 0), (1, 0), (2, 0)], occupied: [(3, 0)])
 
-  ray = Ray { ..hit(degrees(180.0), 1.5), origin: on_wall }
+  ray = hit(degrees(180.0), 1.5, on_wall)
   expect_known(grid_after(ray), free: [(2, 0)], occupied: [(1, 0)])
 }
 
 test "a ray of no length on an edge or a corner changes nothing, unless it's a hit" {
   origin = each(on_wall, Point { x: 3.5, y: 0.0 }, Point { x: 3.0, y: 0.0 })
   angle = degrees(45.0 * F64(each(0..8)))
-  expect_known(grid_after(Ray { ..miss(angle, 0.0), origin }), free: [], occupied: [])
-  expect_known(grid_after(Ray { ..hit(angle, 0.0), origin }), free: [], occupied: [(3, 0)])
+  expect_known(grid_after(miss(angle, 0.0, origin)), free: [], occupied: [])
+  expect_known(grid_after(hit(angle, 0.0, origin)), free: [], occupied: [(3, 0)])
 }

@@ -1,6 +1,6 @@
 import random
 import rangemap { Margin, Weights }
-import /tests/pictures { at, dot }
+import /tests/helpers { at, cells_in_view, dot }
 import /tests/places { Place, Rectangle, centered }
 
 fn robot_in(grid: Grid, radius: F64) -> Robot {
@@ -133,14 +133,6 @@ test "a robot that sees nothing gives up where it stands, and one that's walled 
 }
 
 type Eighths = Int where 0 <= it <= 12
-
-fn cells_in_view(grid: Grid) -> List<Cell> {
-  view = grid.window()
-  List.filled_by(
-    view.width * view.height,
-    n => at(view.left + n % view.width, view.bottom + n / view.width),
-  )
-}
 
 // A scanner that reports obstacles coming and going all over the window.
 type Erratic { blank: Grid, rng: random.Rng, sweeps: Int = 0 }

@@ -3,16 +3,11 @@
 import math { pi }
 import random
 import rangemap { Change, Grid, Point, Ray }
-import ./pictures { at }
+import ./helpers { at, degrees, hit, miss, zero }
 import ./places { Place, Rectangle, centered }
 
-const zero = Point { x: 0.0, y: 0.0 }
-
-// An angle in radians, as it is or once it has been through a 32-bit float.
-fn either_width(degrees: F64) -> F64 {
-  angle = degrees.to_radians()
-  each(angle, F64(F32(angle)))
-}
+// An angle as it is or once it has been through a 32-bit float.
+fn either_width(angle: F64) -> F64 { each(angle, F64(F32(angle))) }
 
 // The evidence in column 0, from row -1 down. All else has to be unknown.
 fn expect_column(grid: Grid, amounts: [Int]) {
@@ -22,12 +17,12 @@ fn expect_column(grid: Grid, amounts: [Int]) {
 
 test "a ray straight down from a corner clears the cell that it hit" {
   var grid = Grid.new(21, 21, 1.0)
-  hit = Ray { origin: zero, angle: either_width(each(270.0, -90.0)), length: 2.5, is_hit: true }
-  _ = grid.add_rays([hit])
+  ray = hit(either_width(degrees(each(270.0, -90.0))), 2.5, zero)
+  _ = grid.add_rays([ray])
   expect_column(grid, [-8, -8, 17])
 
   for _ in 0..3 {
-    _ = grid.add_rays([Ray { ..hit, length: 8.0, is_hit: false }])
+    _ = grid.add_rays([Ray { ..ray, length: 8.0, is_hit: false }])
   }
 
   expect_column(grid, [-32, -32, -7, -24, -24, -24, -24, -24])
@@ -35,7 +30,7 @@ test "a ray straight down from a corner clears the cell that it hit" {
 
 test "a ray straight down from a corner clears the cell that it hit by light passes too" {
   var grid = Grid.new(21, 21, 1.0, margin: 2)
-  near = Ray { origin: zero, angle: either_width(270.0), length: 2.5, is_hit: true }
+  near = hit(either_width(degrees(270.0)), 2.5, zero)
   _ = grid.add_rays([near])
   expect_column(grid, [-1, -1, 17])
 
@@ -50,10 +45,10 @@ test "a ray at any right angle keeps to the sensor's column or row, and leaves n
   var grid = Grid.new(401, 401, 0.05)
   (place, quarter) = (each(0.0, 1.0, 0.15, 0.3, 0.025), each(-4..=4))
   origin = Point { x: place, y: place }
-  hit = Ray { origin, angle: either_width(90.0 * F64(quarter)), length: 3.52, is_hit: true }
-  var changes = grid.add_rays([hit])
+  ray = hit(either_width(degrees(90.0 * F64(quarter))), 3.52, origin)
+  var changes = grid.add_rays([ray])
   for _ in 0..3 {
-    changes += grid.add_rays([Ray { ..hit, length: 8.0, is_hit: false }])
+    changes += grid.add_rays([Ray { ..ray, length: 8.0, is_hit: false }])
   }
 
   sensor = try grid.cell_at(origin)
@@ -86,16 +81,14 @@ test "a scanner that's parked on a corner sees that a door has opened" {
 // Whether a hit leaves an obstacle that the same ray hasn't cleared after going past it 20 times.
 fn stays(origin: Point, angle: F64, length: F64) -> Bool {
   var grid = Grid.new(21, 21, 1.0)
-  _ = grid.add_rays([Ray { origin, angle, length, is_hit: true }])
-  for _ in 0..20 {
-    _ = grid.add_rays([Ray { origin, angle, length: 8.0, is_hit: false }])
-  }
+  _ = grid.add_rays([hit(angle, length, origin)])
+  for _ in 0..20 { _ = grid.add_rays([miss(angle, 8.0, origin)]) }
 
   grid.states().has(:occupied)
 }
 
 test "a mark can stay if the ray only touches that cell, in the three ways that README.md gives" {
-  expect stays(Point { x: 0.5, y: 0.5 }, (135.0).to_radians(), 2.5 * 2.0.sqrt())
+  expect stays(Point { x: 0.5, y: 0.5 }, degrees(135.0), 2.5 * 2.0.sqrt())
   expect stays(zero, -pi / 2.0 - 1e-5, 2.5)
   expect stays(zero, -pi / 2.0, 0.0)
 }
@@ -117,18 +110,18 @@ fn any_hit(angle: F64, far: Scale, edit rng: random.Rng) -> (Ray, Grid) {
   size = one_of(cell_sizes, edit rng)
   origin = Point { x: cells_within(far, edit rng) * size, y: cells_within(far, edit rng) * size }
   length = max(cells_within(rng.below(far + 1), edit rng).abs(), 0.001) * size
-  hit = Ray { origin, angle, length, is_hit: true }
+  ray = hit(angle, length, origin)
   var grid = Grid.new(3, 3, size)
-  _ = grid.add_sweep(hit.end(), [hit])
+  _ = grid.add_sweep(ray.end(), [ray])
   expect grid.states()[4] == :occupied
-  (hit, grid)
+  (ray, grid)
 }
 
 // Whether three sweeps of the same ray, which now goes well past its hit, leave no obstacle.
-fn is_forgotten(hit: Ray, edit grid: Grid, edit rng: random.Rng) -> Bool {
+fn is_forgotten(ray: Ray, edit grid: Grid, edit rng: random.Rng) -> Bool {
   length =
-    hit.length + one_of([1.0, 2.5, 1000.0, 1e9 * rng.float() + 1.0], edit rng) * grid.cell_size
-  for _ in 0..3 { _ = grid.add_rays([Ray { ..hit, length, is_hit: false }]) }
+    ray.length + one_of([1.0, 2.5, 1000.0, 1e9 * rng.float() + 1.0], edit rng) * grid.cell_size
+  for _ in 0..3 { _ = grid.add_rays([Ray { ..ray, length, is_hit: false }]) }
   not grid.states().has(:occupied)
 }
 
@@ -138,13 +131,13 @@ test "a ray along an axis clears its own mark, from anywhere and at any distance
 ) {
   var rng = random.new(seed)
   for quarter in -4..=4 {
-    exact = (90.0 * F64(quarter)).to_radians()
+    exact = degrees(90.0 * F64(quarter))
     near = exact + 0.999e-6 * (2.0 * rng.float() - 1.0)
     for angle in [exact, F64(F32(exact)), F64(F32(90 * quarter).to_radians()), near] {
-      var (hit, grid) = any_hit(angle, far, edit rng)
-      (start, end) = (try grid.cell_at(hit.origin), try grid.cell_at(hit.end()))
+      var (ray, grid) = any_hit(angle, far, edit rng)
+      (start, end) = (try grid.cell_at(ray.origin), try grid.cell_at(ray.end()))
       expect if quarter % 2 == 0 { end.y == start.y } else { end.x == start.x }
-      expect is_forgotten(hit, edit grid, edit rng)
+      expect is_forgotten(ray, edit grid, edit rng)
     }
   }
 }
@@ -157,10 +150,10 @@ test "a ray at any angle clears its own mark, if it hit 1/1,000 of a cell inside
   for _ in 0..100 {
     slant = one_of([1.1e-6, 1e-5, 0.0002, 0.001, pi / 4.0, rng.float()], edit rng)
     angle = F64(rng.below(9) - 4) * pi / 2.0 + one_of([slant, -slant], edit rng)
-    var (hit, grid) = any_hit(angle, far, edit rng)
-    depths = [hit.end().x, hit.end().y].map(place => (place / grid.cell_size).floor_mod(1.0))
+    var (ray, grid) = any_hit(angle, far, edit rng)
+    depths = [ray.end().x, ray.end().y].map(place => (place / grid.cell_size).floor_mod(1.0))
     if depths.all(depth => 0.001 <= depth <= 0.999) {
-      expect is_forgotten(hit, edit grid, edit rng)
+      expect is_forgotten(ray, edit grid, edit rng)
     }
   }
 }

@@ -4,6 +4,7 @@
 import math { pi }
 import random
 import rangemap { Cell, Change, Grid, Point, Ray }
+import ./helpers { dot, miss, on_wall, zero }
 
 type Scale = Int where 0 <= it <= 34
 
@@ -82,53 +83,47 @@ test "an edge that floats can't hold is where the division puts it" {
 // Three sweeps that pass through a wall that was hit once are enough to clear it.
 fn walls_left(walls: [Cell], ray: Ray) -> List<Cell> {
   var grid = Grid.new(9, 9, 1.0)
-  _ = grid.add_rays(walls.map(wall => {
-    Ray { origin: grid.center_of(wall), angle: 0.0, length: 0.0, is_hit: true }
-  }))
-
+  _ = grid.add_rays(walls.map(wall => dot(grid, wall, is_hit: true)))
   for _ in 0..3 { _ = grid.add_rays([ray]) }
   walls.filter(wall => grid.state(wall) == :occupied)
 }
 
-fn miss(x: F64, y: F64, angle: F64, length: F64) -> Ray {
-  Ray { origin: Point { x, y }, angle, length, is_hit: false }
-}
-
 test "a ray that starts or ends on a wall's face leaves it alone, whichever cell that point is in" {
   (left, right) = (Cell { x: -3, y: 0 }, Cell { x: 3, y: 0 })
-  expect walls_left([left, right], miss(0.5, 0.5, 0.0, 2.5)) == [left, right]
-  expect walls_left([left, right], miss(3.0, 0.5, pi, 2.5)) == [left, right]
-  expect walls_left([left, right], miss(0.5, 0.5, pi, 2.5)) == [left, right]
-  expect walls_left([left, right], miss(-2.0, 0.5, 0.0, 2.5)) == [left, right]
+  expect walls_left([left, right], miss(0.0, 2.5)) == [left, right]
+  expect walls_left([left, right], miss(pi, 2.5, on_wall)) == [left, right]
+  expect walls_left([left, right], miss(pi, 2.5)) == [left, right]
+  expect walls_left([left, right], miss(0.0, 2.5, Point { x: -2.0, y: 0.5 })) == [left, right]
 
   // So does a ray that keeps off the faces.
-  expect walls_left([left, right], miss(0.5, 0.5, 0.0, 2.499)) == [left, right]
-  expect walls_left([left, right], miss(2.999, 0.5, pi, 2.5)) == [left, right]
+  expect walls_left([left, right], miss(0.0, 2.499)) == [left, right]
+  expect walls_left([left, right], miss(pi, 2.5, Point { x: 2.999, y: 0.5 })) == [left, right]
 }
 
 test "a ray along an edge clears the side that its start is in" {
   (left, right) = (Cell { x: -1, y: -3 }, Cell { x: 0, y: -3 })
-  expect walls_left([left, right], miss(0.0, 0.0, -pi / 2.0, 3.7)) == [left]
-  expect walls_left([left, right], miss(0.0, 0.0, 3.0 * pi / 2.0, 3.7)) == [left]
-  expect walls_left([left, right], miss(-1e-9, 0.0, each(-pi / 2.0, 3.0 * pi / 2.0), 3.7))
-    == [right]
+  expect walls_left([left, right], miss(-pi / 2.0, 3.7, zero)) == [left]
+  expect walls_left([left, right], miss(3.0 * pi / 2.0, 3.7, zero)) == [left]
+
+  beside = miss(each(-pi / 2.0, 3.0 * pi / 2.0), 3.7, Point { x: -1e-9, y: 0.0 })
+  expect walls_left([left, right], beside) == [right]
 }
 
 test "a ray that starts on a face runs along it if its slope is within 1/4096, and not otherwise" {
   wall = Cell { x: 3, y: 0 }
   length = each(0.001, 0.3, 4.0)
-  expect walls_left([wall], miss(3.0, 0.5, pi / 2.0 + 1.0 / 4100.0, length)).is_empty()
-  expect walls_left([wall], miss(3.0, 0.5, pi / 2.0 + 1.0 / 4090.0, length)) == [wall]
+  expect walls_left([wall], miss(pi / 2.0 + 1.0 / 4100.0, length, on_wall)).is_empty()
+  expect walls_left([wall], miss(pi / 2.0 + 1.0 / 4090.0, length, on_wall)) == [wall]
 }
 
 test "a ray has to be 1/4096 of a cell long to run along an edge" {
   wall = Cell { x: 3, y: 0 }
-  expect walls_left([wall], miss(3.0, 0.5, pi / 2.0, 1.0 / 4090.0)).is_empty()
-  expect walls_left([wall], miss(3.0, 0.5, pi / 2.0, 1.0 / 4100.0)) == [wall]
+  expect walls_left([wall], miss(pi / 2.0, 1.0 / 4090.0, on_wall)).is_empty()
+  expect walls_left([wall], miss(pi / 2.0, 1.0 / 4100.0, on_wall)) == [wall]
 }
 
 test "a ray that stays within a rounding of an edge can clear a cell that it never enters" {
   // It's below y = 0 from x = 0.5001 on, but its rounded ends are as far above as below.
   (below, above) = (Cell { x: 1, y: -1 }, Cell { x: 1, y: 0 })
-  expect walls_left([below, above], miss(0.5, 1e-9, -1e-5, 6.0)) == [below]
+  expect walls_left([below, above], miss(-1e-5, 6.0, Point { x: 0.5, y: 1e-9 })) == [below]
 }

@@ -1,24 +1,13 @@
 // Rays pass lightly through the cells near their hits.
 
 import rangemap { Change, Grid, Margin, Ray, Weights }
-import ./pictures { at, middle }
+import ./helpers { at, hit_between, middle }
 
 fn new_grid(margin: Margin = 2, weights: Weights = Weights {}) -> Grid {
   Grid.new(21, 21, 1.0, weights, margin)
 }
 
-// A hit from the middle of one cell to the middle of another.
-fn hit(from: (Int, Int), to: (Int, Int)) -> Ray {
-  (run, rise) = (F64(to.0 - from.0), F64(to.1 - from.1))
-  Ray {
-    origin: middle(from.0, from.1),
-    angle: rise.atan2(run),
-    length: run.hypot(rise),
-    is_hit: true,
-  }
-}
-
-fn eastward() -> Ray { hit((0, 0), (6, 0)) }
+fn eastward() -> Ray { hit_between((0, 0), (6, 0)) }
 
 fn sweep_eastward(edit grid: Grid, count: Size = 1) {
   for _ in 0..count { _ = grid.add_rays([eastward()]) }
@@ -30,7 +19,7 @@ fn row(first: Int, last: Int) -> List<(Int, Int)> {
 }
 
 // These cells have to have -8, -1 and 17, and every other has to be unknown.
-fn expect_known(grid: Grid, full: [(Int, Int)], light: [(Int, Int)], hits: [(Int, Int)]) {
+fn expect_marks(grid: Grid, full: [(Int, Int)], light: [(Int, Int)], hits: [(Int, Int)]) {
   view = grid.window()
   for y in view.bottom..view.top() {
     for x in view.left..view.right() {
@@ -47,47 +36,47 @@ fn expect_known(grid: Grid, full: [(Int, Int)], light: [(Int, Int)], hits: [(Int
 test "a ray passes lightly through the cells within the margin of its hit" {
   var grid = new_grid()
   sweep_eastward(edit grid)
-  expect_known(grid, full: row(0, 3), light: row(4, 5), hits: [(6, 0)])
+  expect_marks(grid, full: row(0, 3), light: row(4, 5), hits: [(6, 0)])
 }
 
 test "no pass is light with a margin of 0, which is the default" {
   var grid = each(new_grid(margin: 0), Grid.new(21, 21, 1.0))
   sweep_eastward(edit grid)
-  expect_known(grid, full: row(0, 5), light: [], hits: [(6, 0)])
+  expect_marks(grid, full: row(0, 5), light: [], hits: [(6, 0)])
 }
 
 test "the largest margin makes all of a short ray light" {
   var grid = new_grid(margin: 1000)
   sweep_eastward(edit grid)
-  expect_known(grid, full: [], light: row(0, 5), hits: [(6, 0)])
+  expect_marks(grid, full: [], light: row(0, 5), hits: [(6, 0)])
 }
 
 test "a ray that hit nothing passes through all of its cells in full" {
   var grid = new_grid()
   _ = grid.add_rays([Ray { ..eastward(), is_hit: false }])
-  expect_known(grid, full: row(0, 6), light: [], hits: [])
+  expect_marks(grid, full: row(0, 6), light: [], hits: [])
 }
 
 test "the margin reaches to the corners of a square" {
   var grid = new_grid()
-  _ = grid.add_rays([hit((0, 0), (-5, -5))])
-  expect_known(grid, full: [(0, 0), (-1, -1), (-2, -2)], light: [(-3, -3), (-4, -4)], hits: [
+  _ = grid.add_rays([hit_between((0, 0), (-5, -5))])
+  expect_marks(grid, full: [(0, 0), (-1, -1), (-2, -2)], light: [(-3, -3), (-4, -4)], hits: [
     (-5, -5),
   ])
 }
 
 test "a cell's column and its row both have to be within the margin" {
   var grid = new_grid()
-  _ = grid.add_rays([hit((0, 0), (1, 6))])
+  _ = grid.add_rays([hit_between((0, 0), (1, 6))])
   full = [(0, 0), (0, 1), (0, 2), (0, 3), (1, 3)]
-  expect_known(grid, full, light: [(1, 4), (1, 5)], hits: [(1, 6)])
+  expect_marks(grid, full, light: [(1, 4), (1, 5)], hits: [(1, 6)])
 }
 
 test "an obstacle near a hit is forgotten, but more slowly" {
   cases: List<(Margin, Size, Int, Int)> = [(2, 17, 0, -1), (0, 2, 1, -7)]
   for (margin, count, worn, freed) in cases {
     var grid = new_grid(margin)
-    _ = grid.add_rays([hit((4, 0), (4, 0))])
+    _ = grid.add_rays([hit_between((4, 0), (4, 0))])
     sweep_eastward(edit grid, count)
     expect grid.evidence(at(4, 0)) == worn and grid.state(at(4, 0)) == :occupied
     expect grid.add_rays([eastward()])
@@ -98,22 +87,22 @@ test "an obstacle near a hit is forgotten, but more slowly" {
 
 test "a full pass wins over a light one, and each ray goes by its own hit" {
   var grid = new_grid()
-  northward = hit((4, -3), (4, 5))
+  northward = hit_between((4, -3), (4, 5))
   _ = grid.add_rays(each([eastward(), northward], [northward, eastward()]))
   full = row(0, 4) + [(4, -3), (4, -2), (4, -1), (4, 1), (4, 2)]
-  expect_known(grid, full, light: [(5, 0), (4, 3), (4, 4)], hits: [(6, 0), (4, 5)])
+  expect_marks(grid, full, light: [(5, 0), (4, 3), (4, 4)], hits: [(6, 0), (4, 5)])
 }
 
 test "a hit that's out of view still has its margin" {
   var grid = new_grid()
-  _ = grid.add_rays([hit((7, 0), (11, 0))])
-  expect_known(grid, full: row(7, 8), light: row(9, 10), hits: [])
+  _ = grid.add_rays([hit_between((7, 0), (11, 0))])
+  expect_marks(grid, full: row(7, 8), light: row(9, 10), hits: [])
 }
 
 test "a sweep that scrolls uses the margin too" {
   var grid = new_grid()
-  _ = grid.add_sweep(middle(7, 0), [hit((7, 0), (11, 0))])
-  expect_known(grid, full: row(7, 8), light: row(9, 10), hits: [(11, 0)])
+  _ = grid.add_sweep(middle(7, 0), [hit_between((7, 0), (11, 0))])
+  expect_marks(grid, full: row(7, 8), light: row(9, 10), hits: [(11, 0)])
 }
 
 test "a light pass goes by the grid's weights, and stops at its limit" {
@@ -128,7 +117,7 @@ test "a light pass goes by the grid's weights, and stops at its limit" {
 
 test "a light pass still clears cells if a full one weighs less than 8" {
   var grid = new_grid(weights: Weights { pass: each(1..8) })
-  _ = grid.add_rays([hit((4, 0), (4, 0))])
+  _ = grid.add_rays([hit_between((4, 0), (4, 0))])
   sweep_eastward(edit grid)
   expect grid.evidence(at(5, 0)) == -1 and grid.evidence(at(4, 0)) == 16
   sweep_eastward(edit grid, 17)
@@ -138,6 +127,6 @@ test "a light pass still clears cells if a full one weighs less than 8" {
 test "a margin can reach past the edge of the world" {
   var grid = new_grid(margin: 1000)
   (near, last) = each(((1 << 35) - 2, (1 << 35) - 1), (1 - (1 << 35), -(1 << 35)))
-  _ = grid.add_sweep(middle(near, last), [hit((near, last), (last, last))])
-  expect_known(grid, full: [], light: [(near, last)], hits: [(last, last)])
+  _ = grid.add_sweep(middle(near, last), [hit_between((near, last), (last, last))])
+  expect_marks(grid, full: [], light: [(near, last)], hits: [(last, last)])
 }

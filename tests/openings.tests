@@ -1,7 +1,7 @@
 // The route to unexplored space.
 
 import rangemap { Cell, Grid, Route }
-import ./pictures { along, at, dot, middle, pictured }
+import ./helpers { along, at, dot, middle, pictured }
 
 // It has a gap of one cell on the left, and a door of three on the right.
 fn room() -> Grid {

@@ -3,7 +3,7 @@
 
 import random
 import rangemap { Cell, Grid, Point, Ray, Route, State }
-import ./pictures { at, dot, middle }
+import ./helpers { at, dot, middle }
 
 // The radius is in cells.
 type Model { grid: Grid, start: Cell, radius: F64 }

@@ -1,7 +1,7 @@
 // The route to a goal.
 
 import rangemap { Cell, Grid, Point, Route }
-import ./pictures { along, at, dot, middle, pictured }
+import ./helpers { along, at, dot, middle, pictured }
 
 fn wall() -> Grid { pictured([".....", "..#..", "..#.."]) }
 

@@ -1,7 +1,7 @@
 // Checking a route, which is where the rules for steps can be seen one at a time.
 
 import rangemap { BadQuestion, Cell, Grid }
-import ./pictures { along, at, dot, middle, pictured }
+import ./helpers { along, at, dot, middle, pictured }
 
 test "a diagonal step needs both ways around its corner" {
   diagonal = [at(0, 0), at(1, 1)]

@@ -4,11 +4,12 @@
 import math { tau }
 import random
 import rangemap { BadRay, Cell, Grid, Point, Ray }
+import ./draws { Run, number_within }
 
 const origin = Point { x: 0.5, y: 0.5 }
 
-type Scale = Int where 0 <= it <= 36
-type Run = Int where -15 <= it <= 15
+// An angle has up to 2^TurnScale whole turns added.
+type TurnScale = Int where 0 <= it <= 36
 
 fn obstacles_after(angle: F64, length: F64) -> List<Cell> {
   var grid = Grid.new(31, 31, 1.0)
@@ -18,12 +19,12 @@ fn obstacles_after(angle: F64, length: F64) -> List<Cell> {
 
 test "a hit marks the cell that it's aimed at, however many whole turns are added" (
   seed: u32,
-  scale: Scale,
+  scale: TurnScale,
   x: Run,
   y: Run,
 ) {
   var rng = random.new(seed)
-  turns = rng.below((2 << scale) + 1) - (1 << scale)
+  turns = number_within(scale, edit rng)
   angle = F64(y).atan2(F64(x)) + tau * F64(turns)
   expect obstacles_after(angle, F64(x).hypot(F64(y))) == [Cell { x, y }]
 }

@@ -3,6 +3,7 @@
 import math { pi }
 import random
 import rangemap { Change, Grid, Point, Ray }
+import ./draws { Scale, any_cell_size, number_within, one_of }
 import ./helpers { at, degrees, hit, miss, zero }
 import ./places { Place, Rectangle, centered }
 
@@ -93,23 +94,21 @@ test "a mark can stay if the ray only touches that cell, in the three ways that 
   expect stays(zero, -pi / 2.0, 0.0)
 }
 
-const cell_sizes = [1.0, 0.05, 0.1, 0.3, 0.001, 7.0]
-
-type Scale = Int where 0 <= it <= 33
-
-fn one_of(choices: [F64], edit rng: random.Rng) -> F64 { choices[rng.below(choices.size)] }
-
 // A number of cells that's whole, nearly whole, or anything.
-fn cells_within(scale: Scale, edit rng: random.Rng) -> F64 {
+fn awkward_number(scale: Scale, edit rng: random.Rng) -> F64 {
   offset = one_of([0.0, 0.0, 1e-9, 0.0001, 0.0003, 0.5, rng.float()], edit rng)
-  F64(rng.below(2 << scale) - (1 << scale)) + one_of([offset, -offset], edit rng)
+  F64(number_within(scale, edit rng)) + one_of([offset, -offset], edit rng)
 }
 
 // Returns a hit from anywhere, and a grid in which it has marked the middle cell.
 fn any_hit(angle: F64, far: Scale, edit rng: random.Rng) -> (Ray, Grid) {
-  size = one_of(cell_sizes, edit rng)
-  origin = Point { x: cells_within(far, edit rng) * size, y: cells_within(far, edit rng) * size }
-  length = max(cells_within(rng.below(far + 1), edit rng).abs(), 0.001) * size
+  size = any_cell_size(edit rng)
+  origin = Point {
+    x: awkward_number(far, edit rng) * size,
+    y: awkward_number(far, edit rng) * size,
+  }
+
+  length = max(awkward_number(rng.below(far + 1), edit rng).abs(), 0.001) * size
   ray = hit(angle, length, origin)
   var grid = Grid.new(3, 3, size)
   _ = grid.add_sweep(ray.end(), [ray])

@@ -4,19 +4,7 @@
 import math { pi }
 import random
 import rangemap { Cell, Grid, Point, Ray }
-
-const cell_sizes = [1.0, 0.05, 0.1, 0.3, 0.001, 7.0]
-
-type Scale = Int where 0 <= it <= 33
-type Run = Int where -15 <= it <= 15
-
-fn number_within(scale: Scale, edit rng: random.Rng) -> Int {
-  rng.below((2 << scale) + 1) - (1 << scale)
-}
-
-fn cell_within(scale: Scale, edit rng: random.Rng) -> Cell {
-  Cell { x: number_within(scale, edit rng), y: number_within(scale, edit rng) }
-}
+import ./draws { Run, Scale, any_cell_size, cell_within, number_within }
 
 // A ray that's aimed within a millionth of a radian of an axis goes along it.
 fn straightened(run: Int, rise: Int) -> (Int, Int) {
@@ -88,7 +76,7 @@ test "a ray from a middle reaches the cells that it enters, and none that it onl
 
   // It ends in the middle that it's aimed at, on an edge or a corner, or just anywhere.
   for times in [1.0, 0.5, 1.5, 3.0 * rng.float()] {
-    var grid = Grid.new(33, 33, cell_sizes[rng.below(cell_sizes.size)])
+    var grid = Grid.new(33, 33, any_cell_size(edit rng))
     _ = grid.center_on(grid.center_of(start))
     expect_aimed_ray(edit grid, start, run, rise, times, is_hit)
   }
@@ -104,7 +92,7 @@ test "a ray between two middles leaves the cells that it touches alone, however 
     start = cell_within(far, edit rng)
     x = number_within(rng.below(34), edit rng)
     y = number_within(rng.below(34), edit rng)
-    var grid = Grid.new(9, 9, cell_sizes[rng.below(cell_sizes.size)])
+    var grid = Grid.new(9, 9, any_cell_size(edit rng))
     _ = grid.center_on(grid.center_of(Cell { x: start.x + x, y: start.y + y }))
     expect_aimed_ray(edit grid, start, 2 * x + 1, 2 * y + 1, 1.0, is_hit: true)
   }
@@ -121,7 +109,7 @@ test "a flat ray of up to 2,000 cells leaves the cells that it touches alone, wh
     long = (3999 - 2 * rng.below(1 << rng.below(11))) * (2 * rng.below(2) - 1)
     short = 2 * rng.below(2) - 1
     (run, rise) = if rng.below(2) == 0 { (long, short) } else { (short, long) }
-    var grid = Grid.new(9, 9, cell_sizes[rng.below(cell_sizes.size)])
+    var grid = Grid.new(9, 9, any_cell_size(edit rng))
     _ = grid.center_on(grid.center_of(Cell { x: start.x + run / 2, y: start.y + rise / 2 }))
     times = 0.5 + (2000.0 / F64(long.abs()) - 0.5) * rng.float().powi(4)
     expect_aimed_ray(edit grid, start, run, rise, times, is_hit: false)
@@ -134,7 +122,7 @@ test "a ray from anywhere goes through a corner that it's aimed at, and cuts one
 ) {
   var rng = random.new(seed)
   for offset in [0.0, 0.0001, -0.0001, 0.001, -0.001] {
-    var grid = Grid.new(2, 2, cell_sizes[rng.below(cell_sizes.size)])
+    var grid = Grid.new(2, 2, any_cell_size(edit rng))
     corner = cell_within(far, edit rng)
     _ = grid.center_on(grid.center_of(corner))
 

@@ -4,9 +4,11 @@
 import math { pi }
 import random
 import rangemap { Cell, Change, Grid, Point, Ray }
+import ./draws { cell_within }
 import ./helpers { dot, miss, on_wall, zero }
 
-type Scale = Int where 0 <= it <= 34
+// No ray needs room here, so a cell can be farther away than a Scale allows.
+type PointScale = Int where 0 <= it <= 34
 
 fn bottom_left(cell: Cell, cell_size: F64) -> Point {
   Point { x: F64(cell.x) * cell_size, y: F64(cell.y) * cell_size }
@@ -42,12 +44,12 @@ test "a point on an edge is in the greater cell, for each whole cell size up to 
 
 test "a point on an edge is in the greater cell, however small or far away that is" (
   seed: u32,
-  far: Scale,
+  far: PointScale,
 ) {
   var rng = random.new(seed)
   for _ in 0..20 {
     cell_size = F64(1 + rng.below(1 << 18)) / F64(1 << rng.below(40))
-    cell = Cell { x: rng.below(2 << far) - (1 << far), y: rng.below(2 << far) - (1 << far) }
+    cell = cell_within(far, edit rng)
     expect_cells_around_corner(cell, cell_size)
   }
 }

@@ -4,19 +4,14 @@
 import math { pi }
 import random
 import rangemap { Cell, Grid, Point, Ray, State }
-
-const cell_sizes = [1.0, 0.05, 0.1, 0.3, 0.001, 7.0]
-
-type Scale = Int where 0 <= it <= 33
-
-fn one_of(choices: [F64], edit rng: random.Rng) -> F64 { choices[rng.below(choices.size)] }
+import ./draws { Scale, any_cell_size, cell_within, one_of }
 
 // A new grid around some cell, which is seen after a number of quarter turns about its middle.
 type Scene { grid: Grid, cell: Cell, turns: Int }
 
 fn Scene.new(far: Scale, edit rng: random.Rng) -> Scene {
-  var grid = Grid.new(15, 15, one_of(cell_sizes, edit rng))
-  cell = Cell { x: rng.below(2 << far) - (1 << far), y: rng.below(2 << far) - (1 << far) }
+  var grid = Grid.new(15, 15, any_cell_size(edit rng))
+  cell = cell_within(far, edit rng)
   _ = grid.center_on(grid.center_of(cell))
   Scene { grid, cell, turns: rng.below(4) }
 }

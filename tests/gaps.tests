@@ -3,13 +3,14 @@
 
 import random
 import rangemap { Cell, Grid, Point, Ray }
+import ./draws { one_of }
 
 const offsets = [0.0, 1e-9, 0.0001, 0.0002, 0.0003, 0.001, 0.4999, 0.5]
 
 type Reach = Int where 0 <= it <= 30
 
 fn coordinate(reach: Reach, edit rng: random.Rng) -> F64 {
-  offset = offsets[rng.below(offsets.size)]
+  offset = one_of(offsets, edit rng)
   F64(rng.below(2 * reach + 1) - reach) + if rng.below(2) == 0 { offset } else { -offset }
 }
 

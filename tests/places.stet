@@ -1,5 +1,6 @@
-// Closed places, and what a scanner with no noise measures in them.
+// Closed places, and what a scanner measures in them.
 
+import random
 import rangemap { Point, Ray }
 
 pub data Rectangle { left: F64, right: F64, bottom: F64, top: F64 }
@@ -44,4 +45,13 @@ pub fn Place.measure(self, origin: Point, angle: F64) -> Ray {
 // A sweep of `count` rays, which are a degree apart. The first one's angle is in degrees.
 pub fn Place.scan(self, origin: Point, first: F64 = 0.5, count: Size = 360) -> List<Ray> {
   List.filled_by(count, n => @measure(origin, (first + F64(n)).to_radians()))
+}
+
+// Adds noise with this standard deviation to each ray's length.
+pub fn with_noise(take rays: List<Ray>, deviation: F64, edit rng: random.Rng) -> List<Ray> {
+  for edit ray in rays {
+    ray.length += 2.0 * deviation * (rng.float() + rng.float() + rng.float() - 1.5)
+  }
+
+  rays
 }

@@ -3,7 +3,7 @@
 
 import random
 import rangemap { Grid, Margin, Point }
-import ./places { Place, Rectangle }
+import ./places { Place, Rectangle, with_noise }
 
 // The margin that README.md advises for a sensor that sees `reach` far, and goes no nearer to a
 // wall than `nearest`.
@@ -29,11 +29,11 @@ pub fn Drive.opens_route(self, margin: Margin, radius: F64) -> Bool {
   var grid = Grid.new(420, 140, 0.05, margin: margin), rng = random.new(1)
   for y in [partition.bottom - @nearest, partition.top + @nearest] {
     for n in 0..100 + @parked_sweeps {
-      var rays = hall.scan(Point { x: -5.0 + 0.1 * F64(min(n, 99)), y })
+      sensor = Point { x: -5.0 + 0.1 * F64(min(n, 99)), y }
+      var rays = with_noise(hall.scan(sensor), @noise, edit rng)
       for edit ray in rays {
-        length = ray.length + 2.0 * @noise * (rng.float() + rng.float() + rng.float() - 1.5)
-        ray.length = min(length, @range)
-        ray.is_hit = length <= @range
+        ray.is_hit = ray.length <= @range
+        ray.length = min(ray.length, @range)
       }
 
       _ = grid.add_rays(rays)

@@ -1,9 +1,9 @@
-// A noisy scanner drives down a closed hall, whose long walls it sees at a slant.
+// How well a margin keeps a wall whole, when a noisy scanner drives along it and sees it at a
+// slant.
 
-import math { tau }
 import random
-import rangemap { Cell, Grid, Margin, Point, Ray }
-import ./places { Place, Rectangle }
+import rangemap { Cell, Grid, Margin, Point }
+import ./places { Place, Rectangle, with_noise }
 import ./split_hall { Drive, advised_margin }
 
 const cell_size = 0.05
@@ -13,25 +13,17 @@ const cell_size = 0.05
 const half_length = 200
 const half_width = 30
 
-// How far a ray goes before it meets one of two opposite walls. Their faces are `depth` of the way
-// through their cells, and the deeper they are, the more of those cells a ray passes through.
-fn distance_to_wall(from: F64, speed: F64, half: Int, depth: F64) -> F64 {
-  face = if speed < 0.0 { F64(1 - half) - depth } else { F64(half) + depth }
-  (face * cell_size - from) / speed
-}
+// The walls' faces are `depth` of the way through their cells, and the deeper they are, the more of
+// those cells a ray passes through.
+fn hall(depth: F64) -> Place {
+  floor = Rectangle {
+    left: (F64(1 - half_length) - depth) * cell_size,
+    right: (F64(half_length) + depth) * cell_size,
+    bottom: (F64(1 - half_width) - depth) * cell_size,
+    top: (F64(half_width) + depth) * cell_size,
+  }
 
-fn scan(origin: Point, depth: F64, edit rng: random.Rng) -> List<Ray> {
-  List.filled_by(360, n => {
-    angle = tau * (F64(n) + 0.5) / 360.0
-    distance = min(
-      distance_to_wall(origin.x, angle.cos(), half_length, depth),
-      distance_to_wall(origin.y, angle.sin(), half_width, depth),
-    )
-
-    // Its standard deviation is 1 cm.
-    noise = 0.02 * (rng.float() + rng.float() + rng.float() - 1.5)
-    Ray { origin, angle, length: distance + noise, is_hit: true }
-  })
+  Place { floor }
 }
 
 fn has_obstacle_near(grid: Grid, x: Int, y: Int) -> Bool {
@@ -42,7 +34,8 @@ fn has_obstacle_near(grid: Grid, x: Int, y: Int) -> Bool {
 fn holes(margin: Margin, depth: F64) -> Int {
   var grid = Grid.new(420, 80, cell_size, margin: margin), rng = random.new(1), count = 0
   for n in 0..100 {
-    _ = grid.add_rays(scan(Point { x: 0.1 * F64(n - 50), y: 0.0 }, depth, edit rng))
+    rays = hall(depth).scan(Point { x: 0.1 * F64(n - 50), y: 0.0 })
+    _ = grid.add_rays(with_noise(rays, 0.01, edit rng))
   }
 
   for y in -half_width..=half_width {

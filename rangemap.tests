@@ -1,9 +1,7 @@
 import math { pi }
 import sim
 import tasks
-import ./tests/helpers {
-  at, cells_that_are, degrees, expect_known, hit, hit_between, middle, miss, on_wall, picture, zero,
-}
+import ./tests/helpers { at, hit, hit_between, middle, miss, picture }
 
 test "rays clear their way, and only a hit marks an obstacle at its end" {
   var grid = Grid.new(7, 5, 1.0)
@@ -254,154 +252,4 @@ test "free space that runs up to the window's rim is a frontier" {
   _ = grid.add_rays(List.filled_by(8, eighth => miss(F64(eighth) * pi / 4.0, 9.0)))
   expect picture(grid) == ["...", "...", "..."]
   expect grid.frontier().size == 8 and not grid.is_frontier(at(0, 0))
-}
-
-test "a hit up and to the left leaves the cells beside its diagonal alone" {
-  var grid = Grid.new(9, 9, 1.0)
-  _ = grid.add_rays([hit(degrees(135.0), 3.0 * 2.0.sqrt())])
-  expect_known(grid, free: [(0, 0), (-1, 1), (-2, 2)], occupied: [(-3, 3)])
-}
-
-test "a hit down and to the left leaves the cells beside its diagonal alone" {
-  var grid = Grid.new(9, 9, 1.0)
-  _ = grid.add_rays([hit(degrees(225.0), 2.0 * 2.0.sqrt())])
-  expect_known(grid, free: [(0, 0), (-1, -1)], occupied: [(-2, -2)])
-}
-
-test "a sweep along the four diagonals clears only those" {
-  var grid = Grid.new(9, 9, 1.0), free: List<(Int, Int)> = [(0, 0)]
-  _ = grid.add_rays([45.0, 135.0, 225.0, 315.0].map(angle => miss(degrees(angle), 4.0)))
-  for k in 1..=3 { free.extend([(k, k), (-k, k), (-k, -k), (k, -k)]) }
-  expect_known(grid, free, occupied: [])
-  expect free.all(((x, y)) => grid.evidence(at(x, y)) == -8)
-}
-
-test "a ray to another cell's middle can pass through a corner" {
-  var grid = Grid.new(9, 9, 1.0)
-  _ = grid.add_rays([hit((-3.0).atan2(1.0), 10.0.sqrt())])
-  expect_known(grid, free: [(0, 0), (0, -1), (1, -2)], occupied: [(1, -3)])
-}
-
-test "a diagonal passes through the corners of small cells" {
-  var grid = Grid.new(9, 9, 0.05)
-  sensor = Point { x: 0.525, y: 0.525 }
-  _ = grid.add_sweep(sensor, [hit(degrees(315.0), 0.2, sensor)])
-  expect_known(grid, free: [(10, 10), (11, 9), (12, 8)], occupied: [(13, 7)])
-}
-
-test "a wall beside a diagonal isn't worn away" {
-  var grid = Grid.new(9, 9, 1.0)
-  _ = grid.add_rays([hit(degrees(90.0), 1.0)])
-  for _ in 0..10 { _ = grid.add_rays([miss(degrees(135.0), 4.0)]) }
-  free = [(0, 0), (-1, 1), (-2, 2), (-3, 3)]
-  expect_known(grid, free, occupied: [(0, 1)])
-  expect grid.evidence(at(0, 1)) == 17
-  expect free.all(((x, y)) => grid.evidence(at(x, y)) == -40)
-}
-
-test "a ray that starts or ends on a corner clears only the cells on its way" {
-  var grid = Grid.new(9, 9, 1.0)
-  angle = degrees(each(45.0, 135.0, 225.0, 315.0))
-  (dx, dy) = (if angle.cos() > 0.0 { 1 } else { -1 }, if angle.sin() > 0.0 { 1 } else { -1 })
-  ray = Ray { origin: zero, angle, length: 2.0 * 2.0.sqrt(), is_hit: each(false, true) }
-  _ = grid.add_rays([ray])
-
-  end = grid.cell_at(ray.end()) else panic("the ray leaves the world")
-  way = [((dx - 1) / 2, (dy - 1) / 2), ((3 * dx - 1) / 2, (3 * dy - 1) / 2)]
-  if ray.is_hit {
-    expect_known(grid, way.filter(cell => cell != (end.x, end.y)), occupied: [(end.x, end.y)])
-  } else {
-    expect_known(grid, way, occupied: [])
-  }
-}
-
-test "a ray along an edge leaves no gap" {
-  var grid = Grid.new(9, 9, 1.0)
-  quarter = each(-4..=4)
-  _ = grid.add_rays([miss(F64(quarter) * pi / 2.0, 3.7, zero)])
-  steps = Set.of(cells_that_are(grid, :free).map(((x, y)) => if quarter % 2 == 0 { x } else { y }))
-  expect steps
-    == if quarter.floor_mod(4) < 2 { Set.of([0, 1, 2, 3]) } else { Set.of([-1, -2, -3, -4]) }
-}
-
-test "a ray that's a degree off a diagonal reaches the cells whose corners it cuts" {
-  var grid = Grid.new(9, 9, 1.0)
-  _ = grid.add_rays([hit(degrees(134.0), 4.0)])
-  free = [(0, 0), (0, 1), (-1, 1), (-1, 2), (-2, 2), (-2, 3)]
-  expect_known(grid, free, occupied: [(-3, 3)])
-}
-
-const cross = [(0, 0), (1, 0), (2, 0), (-1, 0), (-2, 0), (0, 1), (0, 2), (0, -1), (0, -2)]
-
-test "misses that end on edges leave the cells beyond them alone" {
-  var grid = Grid.new(9, 9, 1.0)
-  _ = grid.add_rays([0.0, 90.0, 180.0, 270.0].map(angle => miss(degrees(angle), 2.5)))
-  expect_known(grid, free: cross, occupied: [])
-}
-
-test "misses that end on the edges of small cells leave the cells beyond them alone" {
-  var grid = Grid.new(9, 9, 0.05)
-  sensor = Point { x: 0.525, y: 0.525 }
-  rays = [0.0, 90.0, 180.0, 270.0].map(angle => miss(degrees(angle), 0.125, sensor))
-  _ = grid.add_sweep(sensor, rays)
-  expect_known(grid, free: cross.map(((x, y)) => (10 + x, 10 + y)), occupied: [])
-}
-
-test "misses that end on corners leave the cells around them alone" {
-  var grid = Grid.new(9, 9, 1.0)
-  angles = [45.0, 135.0, 225.0, 315.0]
-  _ = grid.add_rays(angles.map(angle => miss(degrees(angle), 1.5 * 2.0.sqrt())))
-  expect_known(grid, free: [(0, 0), (1, 1), (-1, 1), (-1, -1), (1, -1)], occupied: [])
-}
-
-test "a wall isn't worn away by a guard whose sight stops at its face" {
-  var grid = Grid.new(9, 9, 1.0)
-  _ = grid.add_rays([hit(0.0, 3.0)])
-  for _ in 0..10 { _ = grid.add_rays([miss(0.0, 2.5)]) }
-  expect_known(grid, free: [(0, 0), (1, 0), (2, 0)], occupied: [(3, 0)])
-  expect [0, 1, 2, 3].map(x => grid.evidence(at(x, 0)) else 0) == [-40, -40, -40, 17]
-}
-
-test "a scanner that's mounted on a wall leaves it alone" {
-  var grid = Grid.new(9, 9, 1.0)
-  _ = grid.add_rays(List.filled_by(179, n => miss(degrees(F64(91 + n)), 2.0, on_wall)))
-
-  expect grid.state(at(2, 0)) == :free and grid.evidence(at(2, 0)) == -8
-  expect cells_that_are(grid, :unknown).count(((x, _)) => x >= 3) == 2 * 9
-}
-
-// What a new grid makes of one ray.
-fn grid_after(ray: Ray) -> Grid {
-  var grid = Grid.new(9, 9, 1.0)
-  _ = grid.add_rays([ray])
-  grid
-}
-
-test "a ray along an edge leaves the cells past its ends alone" {
-  right = grid_after(miss(0.0, 3.0, zero))
-  expect_known(right, free: [(0, 0), (1, 0), (2, 0)], occupied: [])
-
-  left = grid_after(miss(degrees(180.0), 3.0, zero))
-  expect_known(left, free: [(-1, 0), (-2, 0), (-3, 0)], occupied: [])
-}
-
-test "a ray that ends or starts 1/1,000 of a cell inside a cell clears it" {
-  expect_known(grid_after(miss(0.0, 2.501)), free: [(0, 0), (1, 0), (2, 0), (3, 0)], occupied: [])
-
-  ray = miss(degrees(180.0), 1.5, Point { x: 3.001, y: 0.5 })
-  expect_known(grid_after(ray), free: [(3, 0), (2, 0), (1, 0)], occupied: [])
-}
-
-test "a hit marks a cell that its end touches, and leaves alone one that its start touches" {
-  expect_known(grid_after(hit(0.0, 2.5)), free: [(0, 0), (1, 0), (2, 0)], occupied: [(3, 0)])
-
-  ray = hit(degrees(180.0), 1.5, on_wall)
-  expect_known(grid_after(ray), free: [(2, 0)], occupied: [(1, 0)])
-}
-
-test "a ray of no length on an edge or a corner changes nothing, unless it's a hit" {
-  origin = each(on_wall, Point { x: 3.5, y: 0.0 }, Point { x: 3.0, y: 0.0 })
-  angle = degrees(45.0 * F64(each(0..8)))
-  expect_known(grid_after(miss(angle, 0.0, origin)), free: [], occupied: [])
-  expect_known(grid_after(hit(angle, 0.0, origin)), free: [], occupied: [(3, 0)])
 }

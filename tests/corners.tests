@@ -1,10 +1,63 @@
-// Checks rays that meet corners, given as users give them, by an angle and a length that can't be
-// exact. The right cells are worked out from where each ray was aimed.
+// A ray leaves alone the cells that it only touches at a corner. The rays are given as users give
+// them, by an angle and a length that can't be exact.
 
 import math { pi }
 import random
 import rangemap { Cell, Grid, Point, Ray }
 import ./draws { Run, Scale, any_cell_size, cell_within, number_within }
+import ./helpers { at, degrees, expect_known, hit, miss }
+
+test "a hit up and to the left leaves the cells beside its diagonal alone" {
+  var grid = Grid.new(9, 9, 1.0)
+  _ = grid.add_rays([hit(degrees(135.0), 3.0 * 2.0.sqrt())])
+  expect_known(grid, free: [(0, 0), (-1, 1), (-2, 2)], occupied: [(-3, 3)])
+}
+
+test "a hit down and to the left leaves the cells beside its diagonal alone" {
+  var grid = Grid.new(9, 9, 1.0)
+  _ = grid.add_rays([hit(degrees(225.0), 2.0 * 2.0.sqrt())])
+  expect_known(grid, free: [(0, 0), (-1, -1)], occupied: [(-2, -2)])
+}
+
+test "a sweep along the four diagonals clears only those" {
+  var grid = Grid.new(9, 9, 1.0), free: List<(Int, Int)> = [(0, 0)]
+  _ = grid.add_rays([45.0, 135.0, 225.0, 315.0].map(angle => miss(degrees(angle), 4.0)))
+  for k in 1..=3 { free.extend([(k, k), (-k, k), (-k, -k), (k, -k)]) }
+  expect_known(grid, free, occupied: [])
+  expect free.all(((x, y)) => grid.evidence(at(x, y)) == -8)
+}
+
+test "a ray to another cell's middle can pass through a corner" {
+  var grid = Grid.new(9, 9, 1.0)
+  _ = grid.add_rays([hit((-3.0).atan2(1.0), 10.0.sqrt())])
+  expect_known(grid, free: [(0, 0), (0, -1), (1, -2)], occupied: [(1, -3)])
+}
+
+test "a diagonal passes through the corners of small cells" {
+  var grid = Grid.new(9, 9, 0.05)
+  sensor = Point { x: 0.525, y: 0.525 }
+  _ = grid.add_sweep(sensor, [hit(degrees(315.0), 0.2, sensor)])
+  expect_known(grid, free: [(10, 10), (11, 9), (12, 8)], occupied: [(13, 7)])
+}
+
+test "a wall beside a diagonal isn't worn away" {
+  var grid = Grid.new(9, 9, 1.0)
+  _ = grid.add_rays([hit(degrees(90.0), 1.0)])
+  for _ in 0..10 { _ = grid.add_rays([miss(degrees(135.0), 4.0)]) }
+  free = [(0, 0), (-1, 1), (-2, 2), (-3, 3)]
+  expect_known(grid, free, occupied: [(0, 1)])
+  expect grid.evidence(at(0, 1)) == 17
+  expect free.all(((x, y)) => grid.evidence(at(x, y)) == -40)
+}
+
+test "a ray that's a degree off a diagonal reaches the cells whose corners it cuts" {
+  var grid = Grid.new(9, 9, 1.0)
+  _ = grid.add_rays([hit(degrees(134.0), 4.0)])
+  free = [(0, 0), (0, 1), (-1, 1), (-1, 2), (-2, 2), (-2, 3)]
+  expect_known(grid, free, occupied: [(-3, 3)])
+}
+
+// The rest are generated, and work out the right cells from where each ray was aimed.
 
 // A ray that's aimed within a millionth of a radian of an axis goes along it.
 fn straightened(run: Int, rise: Int) -> (Int, Int) {

@@ -1,10 +1,116 @@
-// Checks rays that start or end on a cell's outline, or just inside it. They're given as users give
-// them, by numbers that can't be exact, and the right answer comes from where each was aimed.
+// A ray leaves alone a cell that it only touches with its start or its end, and clears one that it
+// gets just inside. The rays are given as users give them, by numbers that can't be exact.
 
 import math { pi }
 import random
 import rangemap { Cell, Grid, Point, Ray, State }
 import ./draws { Scale, any_cell_size, cell_within, one_of }
+import ./helpers { at, cells_that_are, degrees, expect_known, hit, miss, on_wall, walls_left, zero }
+
+const cross = [(0, 0), (1, 0), (2, 0), (-1, 0), (-2, 0), (0, 1), (0, 2), (0, -1), (0, -2)]
+
+test "misses that end on edges leave the cells beyond them alone" {
+  var grid = Grid.new(9, 9, 1.0)
+  _ = grid.add_rays([0.0, 90.0, 180.0, 270.0].map(angle => miss(degrees(angle), 2.5)))
+  expect_known(grid, free: cross, occupied: [])
+}
+
+test "misses that end on the edges of small cells leave the cells beyond them alone" {
+  var grid = Grid.new(9, 9, 0.05)
+  sensor = Point { x: 0.525, y: 0.525 }
+  rays = [0.0, 90.0, 180.0, 270.0].map(angle => miss(degrees(angle), 0.125, sensor))
+  _ = grid.add_sweep(sensor, rays)
+  expect_known(grid, free: cross.map(((x, y)) => (10 + x, 10 + y)), occupied: [])
+}
+
+test "misses that end on corners leave the cells around them alone" {
+  var grid = Grid.new(9, 9, 1.0)
+  angles = [45.0, 135.0, 225.0, 315.0]
+  _ = grid.add_rays(angles.map(angle => miss(degrees(angle), 1.5 * 2.0.sqrt())))
+  expect_known(grid, free: [(0, 0), (1, 1), (-1, 1), (-1, -1), (1, -1)], occupied: [])
+}
+
+test "a ray that starts or ends on a corner clears only the cells on its way" {
+  var grid = Grid.new(9, 9, 1.0)
+  angle = degrees(each(45.0, 135.0, 225.0, 315.0))
+  (dx, dy) = (if angle.cos() > 0.0 { 1 } else { -1 }, if angle.sin() > 0.0 { 1 } else { -1 })
+  ray = Ray { origin: zero, angle, length: 2.0 * 2.0.sqrt(), is_hit: each(false, true) }
+  _ = grid.add_rays([ray])
+
+  end = grid.cell_at(ray.end()) else panic("the ray leaves the world")
+  way = [((dx - 1) / 2, (dy - 1) / 2), ((3 * dx - 1) / 2, (3 * dy - 1) / 2)]
+  if ray.is_hit {
+    expect_known(grid, way.filter(cell => cell != (end.x, end.y)), occupied: [(end.x, end.y)])
+  } else {
+    expect_known(grid, way, occupied: [])
+  }
+}
+
+test "a ray that starts or ends on a wall's face leaves it alone, whichever cell that point is in" {
+  (left, right) = (Cell { x: -3, y: 0 }, Cell { x: 3, y: 0 })
+  expect walls_left([left, right], miss(0.0, 2.5)) == [left, right]
+  expect walls_left([left, right], miss(pi, 2.5, on_wall)) == [left, right]
+  expect walls_left([left, right], miss(pi, 2.5)) == [left, right]
+  expect walls_left([left, right], miss(0.0, 2.5, Point { x: -2.0, y: 0.5 })) == [left, right]
+
+  // So does a ray that keeps off the faces.
+  expect walls_left([left, right], miss(0.0, 2.499)) == [left, right]
+  expect walls_left([left, right], miss(pi, 2.5, Point { x: 2.999, y: 0.5 })) == [left, right]
+}
+
+test "a wall isn't worn away by a guard whose sight stops at its face" {
+  var grid = Grid.new(9, 9, 1.0)
+  _ = grid.add_rays([hit(0.0, 3.0)])
+  for _ in 0..10 { _ = grid.add_rays([miss(0.0, 2.5)]) }
+  expect_known(grid, free: [(0, 0), (1, 0), (2, 0)], occupied: [(3, 0)])
+  expect [0, 1, 2, 3].map(x => grid.evidence(at(x, 0)) else 0) == [-40, -40, -40, 17]
+}
+
+test "a scanner that's mounted on a wall leaves it alone" {
+  var grid = Grid.new(9, 9, 1.0)
+  _ = grid.add_rays(List.filled_by(179, n => miss(degrees(F64(91 + n)), 2.0, on_wall)))
+
+  expect grid.state(at(2, 0)) == :free and grid.evidence(at(2, 0)) == -8
+  expect cells_that_are(grid, :unknown).count(((x, _)) => x >= 3) == 2 * 9
+}
+
+// What a new grid makes of one ray.
+fn grid_after(ray: Ray) -> Grid {
+  var grid = Grid.new(9, 9, 1.0)
+  _ = grid.add_rays([ray])
+  grid
+}
+
+test "a ray along an edge leaves the cells past its ends alone" {
+  right = grid_after(miss(0.0, 3.0, zero))
+  expect_known(right, free: [(0, 0), (1, 0), (2, 0)], occupied: [])
+
+  left = grid_after(miss(degrees(180.0), 3.0, zero))
+  expect_known(left, free: [(-1, 0), (-2, 0), (-3, 0)], occupied: [])
+}
+
+test "a ray that ends or starts 1/1,000 of a cell inside a cell clears it" {
+  expect_known(grid_after(miss(0.0, 2.501)), free: [(0, 0), (1, 0), (2, 0), (3, 0)], occupied: [])
+
+  ray = miss(degrees(180.0), 1.5, Point { x: 3.001, y: 0.5 })
+  expect_known(grid_after(ray), free: [(3, 0), (2, 0), (1, 0)], occupied: [])
+}
+
+test "a hit marks a cell that its end touches, and leaves alone one that its start touches" {
+  expect_known(grid_after(hit(0.0, 2.5)), free: [(0, 0), (1, 0), (2, 0)], occupied: [(3, 0)])
+
+  ray = hit(degrees(180.0), 1.5, on_wall)
+  expect_known(grid_after(ray), free: [(2, 0)], occupied: [(1, 0)])
+}
+
+test "a ray of no length on an edge or a corner changes nothing, unless it's a hit" {
+  origin = each(on_wall, Point { x: 3.5, y: 0.0 }, Point { x: 3.0, y: 0.0 })
+  angle = degrees(45.0 * F64(each(0..8)))
+  expect_known(grid_after(miss(angle, 0.0, origin)), free: [], occupied: [])
+  expect_known(grid_after(hit(angle, 0.0, origin)), free: [], occupied: [(3, 0)])
+}
+
+// The rest are generated, and work out the right answer from where each ray was aimed.
 
 // A new grid around some cell, which is seen after a number of quarter turns about its middle.
 type Scene { grid: Grid, cell: Cell, turns: Int }

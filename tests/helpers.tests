@@ -88,3 +88,11 @@ pub fn expect_known(grid: Grid, free: [(Int, Int)], occupied: [(Int, Int)]) {
   expect cells_that_are(grid, :free) == Set.of(free)
   expect cells_that_are(grid, :occupied) == Set.of(occupied)
 }
+
+// The walls that a ray doesn't wear away. Each is hit once, so three passes are enough to clear it.
+pub fn walls_left(walls: [Cell], ray: Ray) -> List<Cell> {
+  var grid = Grid.new(9, 9, 1.0)
+  _ = grid.add_rays(walls.map(wall => dot(grid, wall, is_hit: true)))
+  for _ in 0..3 { _ = grid.add_rays([ray]) }
+  walls.filter(wall => grid.state(wall) == :occupied)
+}

@@ -1,5 +1,6 @@
 // Runs the built package on the widest window, on a large sweep of rays that cross the world, on
-// the largest margin, and on long routes and the largest body.
+// the largest margin, and on long routes and the largest body. It's a script, and stet only runs
+// those from test/. The other tests are in tests/.
 
 import math { pi, tau }
 import rangemap { Cell, Grid, Point, Ray, Side }

@@ -116,7 +116,6 @@ pub fn Walker.stop(self, from: Cell, to: Cell) -> Stop? {
 
   var is_unknown = @has_unexplored_under(to)
   for across in -@body.reach..@body.reach + 1 {
-    invariant if is_unknown { rules.meets_unknown(to) }
     invariant every other: Cell {
       if rules.is_on_edge(other, from, to) and lane_of(other, from, to) < across {
         rules.state(other) != :occupied and (is_unknown or not rules.is_unexplored(other, to))
@@ -134,8 +133,6 @@ pub fn Walker.stop(self, from: Cell, to: Cell) -> Stop? {
   // An unknown cell that stops the step is on the leading edge, or was under the body at `here`.
   prove every cell: Cell {
     if rules.is_unexplored(cell, to) { is_unknown }
-  } by {
-    cases rules.covers(from, cell)
   }
 
   if is_unknown { :unknown } else { none }

@@ -23,7 +23,7 @@ pub proof fn a_step_backs_away(rules: Rules, from: Cell, to: Cell, cell: Cell) {
     a_side_step_backs_away(rules, from, to, cell)
   } else {
     // A diagonal step can begin along either axis, so the obstacle is behind it on both.
-    a_side_step_backs_away(rules, from, Cell { x: to.x, y: from.y }, cell)
-    a_side_step_backs_away(rules, from, Cell { x: from.x, y: to.y }, cell)
+    a_side_step_backs_away(rules, from, Cell { x: to.x, y: from.y }, cell)  // Along x.
+    a_side_step_backs_away(rules, from, Cell { x: from.x, y: to.y }, cell)  // Along y.
   }
 }

@@ -51,6 +51,8 @@ pub proof fn a_side_step_keeps_standing(rules: Rules, from: Cell, to: Cell, here
 
   prove rules.covers(to, front) and not rules.is_unexplored(front, to)
   prove rules.covers(to, to) and not rules.is_unexplored(to, to)
+
+  // A middle that's out of view is unknown, so it's within reach of the start.
   body.covers_only_within_reach(rules.body, to.x - rules.start.x, to.y - rules.start.y)
 }
 
@@ -62,8 +64,8 @@ pub proof fn a_step_keeps_standing(rules: Rules, from: Cell, to: Cell, here: Cel
     a_side_step_keeps_standing(rules, from, to, here)
   } else {
     // A diagonal step ends where two allowed side steps do.
-    a_side_step_keeps_standing(rules, from, Cell { x: to.x, y: from.y }, here)
-    a_side_step_keeps_standing(rules, Cell { x: to.x, y: from.y }, to, here)
+    a_side_step_keeps_standing(rules, from, Cell { x: to.x, y: from.y }, here)  // Along x,
+    a_side_step_keeps_standing(rules, Cell { x: to.x, y: from.y }, to, here)    // and then y.
   }
 }
 

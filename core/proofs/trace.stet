@@ -44,7 +44,6 @@ proof fn line_stays_in_range(segment: Segment, y: Int) {
 
   spec height = y * units_per_cell - segment.start.y
   product_is_bounded(height, rise * units_per_cell, segment.run(), 1 << 49)
-  product_is_bounded(rise, rise, segment.start.x, 1 << 48)
 }
 
 proof fn floor_stays_in_range(fraction: Fraction, numerator: Int, denominator: Int) {
